@@ -1,0 +1,47 @@
+// One power law, and how far a table's entry may be from it.
+
+// No river stands 10 km from any datum, so a stage beyond that is a mistake.
+pub const max_stage = 10_000_000
+pub const nanometres_per_millimetre = 1_000_000
+
+// In litres per second. It's about ten times the Amazon in flood, and leaves a u32 room for the
+// tolerance above it.
+pub const max_flow = 4e9
+
+// In millimetres.
+pub type Stage = Int where -max_stage <= it <= max_stage
+
+// In nanometres. As an integer it gives an exact depth, which is 0 at the offset itself. A float's
+// stray 1e-17 m would be many litres per second under a small exponent.
+pub type Offset = Int where it.abs() <= max_stage * nanometres_per_millimetre
+
+pub type Positive = F64 where 0.0 < it <= F64.max_value()
+pub type Flow = F64 where 0.0 <= it <= max_flow
+
+// Discharge in m³/s is coefficient × (stage − offset in metres) ^ exponent.
+pub data Curve { coefficient: Positive, offset: Offset, exponent: Positive }
+
+// Returns the height of the stage above the offset, in nanometres. It's negative below the offset.
+pub inline fn Curve.depth(self, stage: Stage) -> F64 {
+  F64(stage * nanometres_per_millimetre - @offset)
+}
+
+// Returns the discharge in litres per second. Nothing flows at or below the offset.
+pub inline fn Curve.flow(self, stage: Stage) -> F64 {
+  metres = max(@depth(stage), 0.0) / 1e9
+  metres.pow(@exponent) * @coefficient * 1000.0
+}
+
+// Returns how far an entry may be from this flow. It's a billionth short of the full tolerance, so
+// that the rounding in the flow itself can't take an entry over the line.
+fn allowance(flow: Flow) -> F64 { max(flow * 0.005, 1.0) * 0.999_999_999 }
+
+// Returns the lowest entry that can stand for this flow.
+pub fn lowest_entry(flow: Flow) -> u32 { whole_litres(max(flow - allowance(flow), 0.0).ceil()) }
+
+// Returns the highest entry that can stand for this flow.
+pub fn highest_entry(flow: Flow) -> u32 { whole_litres((flow + allowance(flow)).floor()) }
+
+fn whole_litres(flow: F64) -> u32 {
+  u32(flow.to_int(0, u32.max_value()) else panic("a flow and its tolerance fit in a u32"))
+}
