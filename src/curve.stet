@@ -45,3 +45,7 @@ pub fn highest_entry(flow: Flow) -> u32 { whole_litres((flow + allowance(flow)).
 fn whole_litres(flow: F64) -> u32 {
   u32(flow.to_int(0, u32.max_value()) else panic("a flow and its tolerance fit in a u32"))
 }
+
+// Rounds a flow that's from 0 to the largest u32. Adding 2^52 leaves the nearest integer in a
+// float's low bits, which takes vector code half the time of a checked conversion.
+pub inline fn nearest_entry(flow: F64) -> u32 { u32.wrap((flow + 4_503_599_627_370_496.0).bits()) }

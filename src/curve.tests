@@ -29,3 +29,9 @@ test "the range has each entry that's within the tolerance, and no other" (thous
   expect low == 0 or flow - F64(low - 1) > tolerance * 0.999_999
   expect F64(high + 1) - flow > tolerance * 0.999_999
 }
+
+test "a flow is rounded to the nearest litre" (litres: u32) {
+  expect nearest_entry(F64(litres)) == litres
+  expect nearest_entry(F64(litres) + 0.49) == litres
+  expect litres == 0 or nearest_entry(F64(litres) - 0.49) == litres
+}

@@ -1,4 +1,5 @@
 // Segments for the tests to share.
+import random
 import ./curve { Curve, Stage }
 import ./rating { Segment }
 
@@ -11,3 +12,28 @@ pub fn line(from: Stage, to: Stage, flow: F64, slope: F64) -> Segment {
     curve: Curve { coefficient: slope, offset: from * 1_000_000 - depth, exponent: 1.0 },
   }
 }
+
+// Makes up segments that join, with odd exponents, offsets and flows. Each starts near the flow
+// at which the one before it ended, and often a little below it.
+pub fn odd_segments(seed: Int) -> List<Segment> {
+  var rng = random.new(seed), segments = List<Segment>()
+  var from = rng.between(-3000, 3000) * pick(edit rng, [1, 1, 3000])
+  var flow = (10.0).pow(rng.float() * 9.0 - 1.0)
+  for _ in 0..=rng.below(4) {
+    to = from + 1 + rng.below(pick(edit rng, [2, 20, 400]))
+    exponent = pick(edit rng, [1.0, 2.0, 3.0, 0.01, 0.5, 1.5, 2.5, 12.0, 0.1 + 4.0 * rng.float()])
+    depth = rng.between(1, pick(edit rng, [2, 50, 2000, 500_000]) * 1_000_000)
+    coefficient = flow / 1000.0 / (F64(depth) / 1e9).pow(exponent)
+    dry = if segments.is_empty() and rng.chance(0.3) { depth + rng.below(5) * 1_000_000 } else { 0 }
+    curve = Curve { coefficient, offset: from * 1_000_000 - depth + dry, exponent }
+    segments.push(Segment { from, to, curve })
+
+    jump = pick(edit rng, [1.0, 1.3, 0.988 + 0.012 * rng.float(), 0.988 + 0.012 * rng.float()])
+    flow = (curve.flow(to - 1) * jump).clamp(0.01, 1e10)
+    from = to
+  }
+
+  segments
+}
+
+fn pick<T: Copy>(edit rng: random.Rng, choices: [T]) -> T { choices[rng.below(choices.size)] }

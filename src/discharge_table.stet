@@ -1,0 +1,69 @@
+// Compiles a rating into a table.
+import ./curve { Stage }
+import ./direct
+import ./rating { Rating, last_stage }
+
+pub type Table {
+  pub readonly bottom: Stage,
+  // `entries[i]` is the discharge in litres per second at the stage `bottom + i`.
+  pub readonly entries: List<u32>,
+  // For each segment, the position of its first entry.
+  pub readonly starts: List<Size>,
+}
+  // A higher stage never reads a lower discharge.
+  claim @entries.is_sorted()
+
+pub fn compile(rating: Rating) -> Table {
+  // There's one entry for each millimetre of the rated range.
+  claim result.bottom == rating.segments[0].from
+  claim result.bottom + result.entries.size - 1 == rating.segments[rating.segments.size - 1].to
+
+  // Each segment is marked as starting at its breakpoint.
+  claim result.starts.size == rating.segments.size
+  claim every i, segment in rating.segments { result.bottom + result.starts[i] == segment.from }
+
+  bottom = rating.bottom()
+  var entries = List.filled(rating.top() - bottom + 1, u32(0)), starts = List<Size>()
+  for i, segment in rating.segments {
+    spec done = if i < rating.segments.size {
+      rating.segments[i].from - bottom
+    } else {
+      entries.size
+    }
+
+    invariant every k in 1..done { entries[k - 1] <= entries[k] }
+    invariant i == 0 or entries[done - 1] <= rating.ceilings[i - 1]
+
+    start = segment.from - bottom
+    end = last_stage(rating.segments, i) - bottom + 1
+    floor = if start == 0 { 0 } else { entries[start - 1] }
+    direct.fill(segment.curve, segment.from, edit entries[start..end])
+    level(edit entries[start..end], floor, rating.ceilings[i])
+    starts.push(start)
+  }
+
+  Table { bottom, entries, starts }
+}
+
+// Raises each entry to `floor` and to the entries before it, and lowers it to `ceiling`. That keeps
+// the table level where a curve drops at a breakpoint, or where rounding would make it dip.
+simd fn level(edit entries: [u32], floor: u32, ceiling: u32) {
+  require floor <= ceiling
+
+  claim entries.is_sorted()
+  claim every entry in entries { floor <= entry <= ceiling }
+
+  // No entry is moved further than it has to be.
+  claim every i, entry in entries {
+    entry == min(max((old entries)[i], if i == 0 { floor } else { entries[i - 1] }), ceiling)
+  }
+
+  for edit entry in entries { entry = min(max(entry, floor), ceiling) }
+
+  // Dips are rare, and counting them is vectorized, while mending them isn't.
+  var has_dip = false
+  for i in 1..entries.size { has_dip |= entries[i] < entries[i - 1] }
+  if not has_dip { return }
+
+  for i in 1..entries.size { entries[i] = max(entries[i], entries[i - 1]) }
+}

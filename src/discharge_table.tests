@@ -1,0 +1,35 @@
+import ./fixtures { line, odd_segments }
+import ./model
+
+test "a segment's entries start at its breakpoint, and no sooner" {
+  table = compile(Rating([line(-2, 1, 10.0, 1.0), line(1, 3, 500.0, 100.0)]))
+  expect table.bottom == -2
+  expect table.entries == [10, 11, 12, 500, 600, 700]
+  expect table.starts == [0, 3]
+}
+
+test "the table stays level until a segment that starts low has caught up" {
+  table = compile(Rating([line(0, 2, 10_000.0, 10.0), line(2, 6, 9985.0, 10.0)]))
+  expect table.entries == [10_000, 10_010, 10_010, 10_010, 10_010, 10_015, 10_025]
+}
+
+test "a drop of over half a percent is shared with the segment below" {
+  table = compile(Rating([line(0, 4, 10_000.0, 20.0), line(4, 6, 9980.0, 40.0)]))
+  expect table.entries == [10_000, 10_020, 10_029, 10_029, 10_029, 10_029, 10_060]
+}
+
+test "a dip inside a segment is filled in" {
+  var entries: List<u32> = [1, 5, 4, 4, 6, 9, 7]
+  level(edit entries, 2, 8)
+  expect entries == [2, 5, 5, 5, 6, 8, 8]
+}
+
+test "a rating gets a table that keeps the rules, unless there's no such table" (seed: Int) {
+  segments = odd_segments(seed)
+  rating = Rating(segments) catch _ {
+    expect not model.has_table(segments)
+    return
+  }
+
+  model.expect_rules(segments, compile(rating).entries)
+}

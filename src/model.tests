@@ -1,0 +1,39 @@
+// The spec's rules, written out slowly, with none of the compilers' code.
+import ./rating { Segment }
+
+// Returns the curve's discharge in litres per second, for each millimetre of the rated range.
+pub fn true_flows(segments: [Segment]) -> List<F64> {
+  (bottom, top) = (segments[0].from, segments[segments.size - 1].to)
+  List.filled_by(top - bottom + 1, i => {
+    stage = bottom + i
+    segment = segments.last_where(each => each.from <= stage) else panic("the stage is rated")
+    metres = F64(stage * 1_000_000 - segment.curve.offset) / 1e9
+    if metres <= 0.0 { return 0.0 }
+    1000.0 * segment.curve.coefficient * (segment.curve.exponent * metres.ln()).exp()
+  })
+}
+
+fn tolerance(flow: F64) -> F64 {
+  if flow < 200.0 { 1.0 } else { flow / 200.0 }
+}
+
+pub fn expect_rules(segments: [Segment], entries: [u32]) {
+  flows = true_flows(segments)
+  expect entries.size == flows.size
+  for i, entry in entries {
+    expect (F64(entry) - flows[i]).abs() <= tolerance(flows[i])
+    expect i == 0 or entries[i - 1] <= entry
+  }
+}
+
+// Tries to build the lowest table that keeps the rules, with a hair of the tolerance to spare.
+pub fn has_table(segments: [Segment]) -> Bool {
+  var entry = 0.0
+  for flow in true_flows(segments) {
+    allowed = tolerance(flow) * 0.999_999
+    entry = max(entry, (flow - allowed).ceil())
+    if flow > 4e9 or entry > flow + allowed { return false }
+  }
+
+  true
+}
