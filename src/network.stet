@@ -1,0 +1,127 @@
+// Reads a network's ratings from CSV, which has a row for each segment.
+import csv
+import ./curve { Curve, Offset, Positive, Stage }
+import ./rating { Rating, Refusal, Segment }
+
+const columns = ["station", "from_m", "to_m", "coefficient", "offset_m", "exponent"]
+
+type Metres = Decimal(3)
+type FineMetres = Decimal(9)
+
+pub data Station { name: Text, rating: Rating }
+pub data Problem { line: Int, message: Text }
+pub data Invalid { problems: List<Problem> }
+
+// What has been read of one station. `lines` has the line that each segment came from.
+type Draft { segments: List<Segment> = [], lines: List<Int> = [], has_bad_row: Bool = false }
+type BadRow { message: Text }
+
+// Returns the stations in the order that they first appear, or fails with what's wrong with each.
+pub fn read(text: Str) -> List<Station> {
+  var problems = List<Problem>(), stations = List<Station>()
+  drafts = read_drafts(text, edit problems) catch csv.ParseError(e) {
+    fail Invalid { problems: problems + [Problem { line: e.line, message: "{e.kind.message()}" }] }
+  }
+
+  for name, draft in drafts {
+    // Without one of its rows, a station would seem to have a gap too.
+    if draft.has_bad_row { continue }
+    rating = Rating(draft.segments) catch refusal {
+      message = "station {name}: {explain(refusal, draft.segments)}"
+      problems.push(Problem { line: draft.lines[refusal.segment], message })
+      continue
+    }
+
+    stations.push(Station { name, rating })
+  }
+
+  if not problems.is_empty() {
+    fail Invalid { problems: problems.sorted_by(each => each.line) }
+  }
+
+  if stations.is_empty() {
+    fail Invalid { problems: [Problem { line: 1, message: "there are no segments" }] }
+  }
+
+  stations
+}
+
+fn read_drafts(text: Str, edit problems: List<Problem>) -> Map<Text, Draft> {
+  var drafts = Map<Text, Draft>(), reader = csv.named_reader(text, ',')
+  reader.rename_columns(name => name.trim())
+  missing = columns.filter(column => not reader.names.has(column))
+  if not missing.is_empty() {
+    problems.push(Problem { line: reader.line, message: "the header lacks {missing.join(", ")}" })
+    return drafts
+  }
+
+  while reader.next() {
+    edit draft = drafts.get_or_insert(cell(reader, "station"), Draft {})
+    segment = read_segment(reader) catch e {
+      problems.push(Problem { line: reader.line, message: e.message })
+      draft.has_bad_row = true
+      continue
+    }
+
+    draft.segments.push(segment)
+    draft.lines.push(reader.line)
+  }
+
+  drafts
+}
+
+fn read_segment(row: csv.Reader) -> Segment {
+  name = cell(row, "station")
+  if name.is_empty() or name.chars.any(c => c.is_unsafe_to_print()) {
+    fail BadRow { message: "station has to be a name, with no control characters" }
+  }
+
+  (from, to) = (read_stage(row, "from_m"), read_stage(row, "to_m"))
+  if from >= to { fail BadRow { message: "to_m has to be above from_m" } }
+  curve = Curve {
+    coefficient: read_positive(row, "coefficient"),
+    offset: parse_offset(cell(row, "offset_m"))
+      else fail BadRow { message: "offset_m has to be a number from -10000 to 10000" },
+    exponent: read_positive(row, "exponent"),
+  }
+
+  Segment { from, to, curve }
+}
+
+fn cell(row: csv.Reader, column: Str) -> Str {
+  (row.get(column) else panic("the header has every column")).trim()
+}
+
+// A breakpoint between two millimetres is refused, since rounding would move it.
+fn read_stage(row: csv.Reader, column: Str) -> Stage {
+  if Metres.read(cell(row, column)) is some(metres) and Stage.of(metres.units) is some(stage) {
+    return stage
+  }
+
+  fail BadRow { message: "{column} has to be a number from -10000 to 10000, in whole millimetres" }
+}
+
+fn read_positive(row: csv.Reader, column: Str) -> Positive {
+  if cell(row, column).to_float() is some(number) and Positive.of(number) is some(positive) {
+    return positive
+  }
+
+  fail BadRow { message: "{column} has to be a number above 0" }
+}
+
+// A fitted offset may have any number of digits, so this rounds it to the nanometre.
+fn parse_offset(text: Str) -> Offset? {
+  metres = try FineMetres.from_float(try text.to_float(), :half_even)
+  Offset.of(metres.units)
+}
+
+fn explain(refusal: Refusal, segments: [Segment]) -> Text {
+  start = Metres.units(segments[refusal.segment].from)
+  match refusal.reason {
+    :not_joined(previous_end) => "this segment starts at {start} m, but the one before it ends at {Metres.units(previous_end)} m"
+    :too_much_flow => "this segment's discharge goes over 4000000 m3/s"
+    :drops(from, to) =>
+      "discharge drops from {from.to_fixed(1)} L/s to {to.to_fixed(1)} L/s at {start} m, "
+        + "which is too far for a table that never decreases"
+  }
+}

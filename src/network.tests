@@ -1,0 +1,72 @@
+const header = "station,from_m,to_m,coefficient,offset_m,exponent\n"
+
+fn problems_in(text: Str) -> List<Text> {
+  _ = read(text) catch e { return e.problems.map(each => "{each.line}: {each.message}") }
+  []
+}
+
+test "metres are read exactly, and each station gathers its own rows" {
+  stations = read(header + "b,-0.1,1.005,2,-0.25,1.5\na,0,1,1,0,1\nb,1.005,2,3,-0.25,1.5\n")
+  expect stations.map(station => station.name) == ["b", "a"]
+
+  curve = Curve { coefficient: 2.0, offset: -250_000_000, exponent: 1.5 }
+  expect stations[0].rating.segments == [
+    Segment { from: -100, to: 1005, curve },
+    Segment { from: 1005, to: 2000, curve: Curve { ..curve, coefficient: 3.0 } },
+  ]
+}
+
+test "a spreadsheet's export is read, whatever its other columns" {
+  text = "\u{feff}exponent, note ,station, to_m,from_m,offset_m,coefficient\r\n"
+    + "2,new,\"Usk, lower\", 1.5000 ,0,0.29999999999999993,1e1\r\n"
+  [station] = read(text) else panic("there's one station")
+  curve = Curve { coefficient: 10.0, offset: 300_000_000, exponent: 2.0 }
+  expect station.name == "Usk, lower"
+  expect station.rating.segments == [Segment { from: 0, to: 1500, curve }]
+}
+
+fn problem_with(row: Str) -> Text { problems_in(header + row).join("; ") }
+
+test problem_with {
+  ""                   => "1: there are no segments"
+  " ,0,1,1,0,1"        => "2: station has to be a name, with no control characters"
+  "\"a\nb\",0,1,1,0,1" => "2: station has to be a name, with no control characters"
+  "a,1,1,1,0,1"        => "2: to_m has to be above from_m"
+  "a,0,1,0,0,1"        => "2: coefficient has to be a number above 0"
+  "a,0,1,nan,0,1"      => "2: coefficient has to be a number above 0"
+  "a,0,1,1,0,-1.5"     => "2: exponent has to be a number above 0"
+  "a,0,1,1,,1"         => "2: offset_m has to be a number from -10000 to 10000"
+  "a,0,1,1,1e5,1"      => "2: offset_m has to be a number from -10000 to 10000"
+  "a,0,10,1,0,7"       => "2: station a: this segment's discharge goes over 4000000 m3/s"
+}
+
+test "a stage has to be a whole number of millimetres, within 10 km" {
+  expect problem_with("a,0,{each("0.0005", "10000.001", "1e300", "x", "")},1,0,1")
+    == "2: to_m has to be a number from -10000 to 10000, in whole millimetres"
+}
+
+test "a file that isn't the right CSV is refused" {
+  expect problems_in("station,from_m,to_m,exponent\n")
+    == ["1: the header lacks coefficient, offset_m"]
+  expect problems_in("").size == 1
+  expect problem_with("a,0,1,1,0\n").starts_with("2: ")
+}
+
+test "every station's problem is reported, in the order of the lines" {
+  rows = [
+    "gap,0,1,1,0,1",
+    "gap,1.1,2,1,0,1",
+    "typo,0,1,1,0,1",
+    "typo,1,2,l,0,1",
+    "typo,2,3,1,0,1",
+    "fine,0,1,1,0,1",
+    "drop,0,1,1,0,1",
+    "drop,1,2,0.9,0,1",
+  ]
+  expect problems_in(header + rows.join("\n")) == [
+    "3: station gap: this segment starts at 1.100 m, but the one before it ends at 1.000 m",
+    "5: coefficient has to be a number above 0",
+    "9: station drop: discharge drops from 999.0 L/s to 900.0 L/s at 1.000 m, "
+      + "which is too far for a table that never decreases",
+  ]
+}
