@@ -1,7 +1,10 @@
 // Compiles a rating into a table.
 import ./curve { Stage }
 import ./direct
+import ./incremental
 import ./rating { Rating, last_stage }
+
+pub type Method = direct | incremental
 
 pub type Table {
   pub readonly bottom: Stage,
@@ -13,7 +16,7 @@ pub type Table {
   // A higher stage never reads a lower discharge.
   claim @entries.is_sorted()
 
-pub fn compile(rating: Rating) -> Table {
+pub fn compile(rating: Rating, method: Method) -> Table {
   // There's one entry for each millimetre of the rated range.
   claim result.bottom == rating.segments[0].from
   claim result.bottom + result.entries.size - 1 == rating.segments[rating.segments.size - 1].to
@@ -37,7 +40,11 @@ pub fn compile(rating: Rating) -> Table {
     start = segment.from - bottom
     end = last_stage(rating.segments, i) - bottom + 1
     floor = if start == 0 { 0 } else { entries[start - 1] }
-    direct.fill(segment.curve, segment.from, edit entries[start..end])
+    match method {
+      :direct => direct.fill(segment.curve, segment.from, edit entries[start..end])
+      :incremental => incremental.fill(segment.curve, segment.from, edit entries[start..end])
+    }
+
     level(edit entries[start..end], floor, rating.ceilings[i])
     starts.push(start)
   }
@@ -46,7 +53,7 @@ pub fn compile(rating: Rating) -> Table {
 }
 
 // Raises each entry to `floor` and to the entries before it, and lowers it to `ceiling`. That keeps
-// the table level where a curve drops at a breakpoint, or where rounding would make it dip.
+// the table level where a curve drops at a breakpoint, or where a correction would make it dip.
 simd fn level(edit entries: [u32], floor: u32, ceiling: u32) {
   require floor <= ceiling
 

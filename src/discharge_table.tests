@@ -2,19 +2,19 @@ import ./fixtures { line, odd_segments }
 import ./model
 
 test "a segment's entries start at its breakpoint, and no sooner" {
-  table = compile(Rating([line(-2, 1, 10.0, 1.0), line(1, 3, 500.0, 100.0)]))
+  table = compile(Rating([line(-2, 1, 10.0, 1.0), line(1, 3, 500.0, 100.0)]), each(Method.all))
   expect table.bottom == -2
   expect table.entries == [10, 11, 12, 500, 600, 700]
   expect table.starts == [0, 3]
 }
 
 test "the table stays level until a segment that starts low has caught up" {
-  table = compile(Rating([line(0, 2, 10_000.0, 10.0), line(2, 6, 9985.0, 10.0)]))
+  table = compile(Rating([line(0, 2, 10_000.0, 10.0), line(2, 6, 9985.0, 10.0)]), each(Method.all))
   expect table.entries == [10_000, 10_010, 10_010, 10_010, 10_010, 10_015, 10_025]
 }
 
 test "a drop of over half a percent is shared with the segment below" {
-  table = compile(Rating([line(0, 4, 10_000.0, 20.0), line(4, 6, 9980.0, 40.0)]))
+  table = compile(Rating([line(0, 4, 10_000.0, 20.0), line(4, 6, 9980.0, 40.0)]), each(Method.all))
   expect table.entries == [10_000, 10_020, 10_029, 10_029, 10_029, 10_029, 10_060]
 }
 
@@ -31,5 +31,17 @@ test "a rating gets a table that keeps the rules, unless there's no such table" 
     return
   }
 
-  model.expect_rules(segments, compile(rating).entries)
+  for method in Method.all {
+    model.expect_rules(segments, compile(rating, method).entries)
+  }
+}
+
+test "a correction doesn't make the table dip" {
+  // So far above the offset, one millimetre adds less than the drift that a correction takes back.
+  law = curve.Curve { coefficient: 1e5, offset: -30_000_000_000, exponent: 0.5 }
+  segments = [rating.Segment { from: 0, to: 9000, curve: law }]
+  var raw = List.filled(9001, u32(0))
+  incremental.fill(law, 0, edit raw)
+  expect not raw.is_sorted()
+  model.expect_rules(segments, compile(Rating(segments), :incremental).entries)
 }

@@ -3,11 +3,10 @@ import ./rating { Rating }
 
 test "a table of many pieces reads back, with a mark at each breakpoint" {
   name = "Usk, \"lower\""
-  table = discharge_table.compile(Rating([
-    line(-5, -4, 0.0, 1.0),
-    line(-4, 3000, 9.0, 7.0),
-    line(3000, 6000, 30_000.0, 9.0),
-  ]))
+  table = discharge_table.compile(
+    Rating([line(-5, -4, 0.0, 1.0), line(-4, 3000, 9.0, 7.0), line(3000, 6000, 30_000.0, 9.0)]),
+    :direct,
+  )
   var written = List<u8>()
   write(name, table, piece => written.extend(piece))
 

@@ -3,7 +3,7 @@
 import cli
 import io
 import system
-import ./discharge_table
+import ./discharge_table { Method }
 import ./listing
 import ./network { Station }
 
@@ -12,11 +12,12 @@ type Command =
   | compile(file: cli.FileOrDash, Compile)  // write a table for each station in a CSV file
 
 data Compile {
-  out: cli.File?,  // save the tables here, and not on standard output
+  out: cli.File?,            // save the tables here, and not on standard output
+  method: Method = :direct,  // how to work out the powers
 }
 
 Command is cli.Cli
-Compile is cli.Cli { out as "-o --out" }
+Compile is cli.Cli { out as "-o --out", method as "--method" }
 
 type Failure = refused(source: Text, List<network.Problem>) | bad_input(Text) | write_failed(Text)
 
@@ -39,7 +40,7 @@ fn compile(file: cli.FileOrDash, options: Compile) {
   io.save_or_print(options.out?.path(), add => {
     add(listing.header)
     for station in stations {
-      listing.write(station.name, discharge_table.compile(station.rating), add)
+      listing.write(station.name, discharge_table.compile(station.rating, options.method), add)
     }
   }) catch e {
     fail Failure.write_failed("the tables couldn't be written: {e}")

@@ -41,6 +41,7 @@ test "a network is compiled from a file or standard input, to a file or standard
     with scenarios {
   with_tool(() => {
     expect run_command("compile in") == CommandResult { stdout: tables }
+    expect run_command("compile in --method incremental") == CommandResult { stdout: tables }
     expect run_command("compile -", input: ratings) == CommandResult { stdout: tables }
     expect run_command("compile in -o out") == CommandResult {}
     expect read_file("out") == tables

@@ -3,8 +3,10 @@
 set -eu
 here=$(dirname "$0")
 
-"$PROGRAM" compile "$here/../examples/ratings.csv" -o tables.csv
-awk -f "$here/check_rules.awk" "$here/../examples/ratings.csv" tables.csv
+for method in direct incremental; do
+  "$PROGRAM" compile "$here/../examples/ratings.csv" --method $method -o tables.csv
+  awk -f "$here/check_rules.awk" "$here/../examples/ratings.csv" tables.csv
+done
 
 # Output that's lost mustn't look like success.
 if [ -w /dev/full ] && "$PROGRAM" compile "$here/../examples/ratings.csv" > /dev/full 2> err; then

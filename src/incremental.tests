@@ -1,0 +1,39 @@
+// Expects the two compilers to differ by no more than the drift and their rounding.
+fn expect_near_direct(curve: Curve, first: Stage, size: Size) {
+  var exact = List.filled(size, u32(0)), advanced = List.filled(size, u32(0))
+  direct.fill(curve, first, edit exact)
+  fill(curve, first, edit advanced)
+  for i in 0..size {
+    expect (F64(advanced[i]) - F64(exact[i])).abs() <= 1.0 + F64(exact[i]) / 10_000.0
+  }
+}
+
+// Scales the curve to the largest flow at `last`, so that rounding can't hide any drift.
+fn largest_curve(offset: curve.Offset, exponent: F64, last: Stage) -> Curve {
+  unit = Curve { coefficient: 1.0, offset, exponent }
+  Curve { ..unit, coefficient: curve.max_flow / unit.flow(last) }
+}
+
+test "the drift stays within its bound, from a dry bed up" {
+  exponent = each(1e-300, 0.01, 0.5, 1.0, 1.5, 2.0, 2.000_001, 2.5, 3.0, 3.5, 4.0, 7.3, 60.0)
+  expect_near_direct(largest_curve(each(0, 123_456), exponent, 2979), -20, 3000)
+}
+
+test "the drift stays within its bound for any exponent, depth and length" (
+  thousandths: u16,
+  depth: u16,
+  size: u8,
+) {
+  exponent = F64(Int(thousandths) % 20_000 + 1) / 1000.0
+  expect_near_direct(largest_curve(-Int(depth) * 100_000 - 1, exponent, size), 0, Int(size) + 1)
+}
+
+test "a whole power comes out exactly" {
+  var entries = List.filled(1001, u32(0))
+  fill(Curve { coefficient: 1e6, offset: 0, exponent: 3.0 }, 0, edit entries)
+  for i, entry in entries { expect entry == i * i * i }
+}
+
+test "an exponent that overflows the series is raised directly" {
+  expect_near_direct(Curve { coefficient: 7.0, offset: 0, exponent: 1e300 }, -10, 1011)
+}
