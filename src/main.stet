@@ -3,13 +3,18 @@
 import cli
 import io
 import system
+import ./bench
 import ./discharge_table { Method }
 import ./listing
 import ./network { Station }
+import ./sample_networks { Kind }
+
+const stations_per_sample = 200
 
 // Compiles segmented power-law ratings into discharge tables for loggers.
 type Command =
   | compile(file: cli.FileOrDash, Compile)  // write a table for each station in a CSV file
+  | bench(file: cli.FileOrDash?)  // time both compilers on these stations, or on made-up networks
 
 data Compile {
   out: cli.File?,            // save the tables here, and not on standard output
@@ -47,9 +52,21 @@ fn compile(file: cli.FileOrDash, options: Compile) {
   }
 }
 
+fn time_compilers(file: cli.FileOrDash?) {
+  if file is some(named) {
+    Console.print(bench.run(named.text(), read_stations(named)))
+    return
+  }
+
+  for kind in Kind.all {
+    Console.print(bench.run(kind.title, sample_networks.stations(kind, stations_per_sample)))
+  }
+}
+
 fn run(command: Command) {
   match command {
     :compile(file, options) => compile(file, options)
+    :bench(file) => time_compilers(file)
   }
 }
 

@@ -58,6 +58,7 @@ test "if any station is refused, no table is written" with scenarios {
 
   with_tool(() => {
     expect run_command("compile bad") == refusal
+    expect run_command("bench bad") == refusal
     expect run_command("compile bad -o out") == refusal
     expect read_file("out") == "old"
   })
@@ -92,5 +93,15 @@ test "a reader that goes away ends the tool with 141" with scenarios {
     process = start_command("compile in")
     process.close_output()
     expect process.wait_for_exit(1m) == 141
+  })
+}
+
+test "bench times the stations in a file, and gives no verdict on a clock that stands still"
+    with scenarios {
+  with_tool(() => {
+    result = run_command("bench in")
+    expect result.exit_code == 0
+    expect result.stdout.starts_with("in: 2 stations, 10 entries\n")
+    expect result.stdout.contains("unclear")
   })
 }
