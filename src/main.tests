@@ -105,3 +105,10 @@ test "bench times the stations in a file, and gives no verdict on a clock that s
     expect result.stdout.contains("unclear")
   })
 }
+
+test "a wrong option exits with 2" with scenarios {
+  with_tool(() => {
+    result = run_command("compile in --method fast")
+    expect result.exit_code == 2 and result.stdout == ""
+  })
+}
