@@ -14,3 +14,20 @@
 3. A table has exactly one entry for each millimetre of the rated range.
 4. Each segment's entries start at its declared breakpoint, and no sooner.
 5. A rating that can't keep these rules is refused, and no logger gets a wrong or partial table.
+
+## Other rules
+- At a drop, the later segment's entries are held up to the level already reached. The earlier
+  segment's last entries are lowered only if that isn't enough, and then as little as possible.
+- A drop that would need the last billionth of the tolerance is refused, to allow for rounding.
+- A jump upward at a breakpoint is accepted, whatever its size.
+- The discharge is 0 at and below a segment's offset, so a rated range may start on a dry bed.
+- Breakpoints have to be whole millimetres. Offsets are rounded to the nanometre.
+- Stages and offsets may be negative, and have to be within 10,000 m of the datum.
+- Coefficients and exponents have to be above 0.
+- A curve may reach 4,000,000 m³/s at most, so that every entry fits in 32 unsigned bits.
+- A station's segments have to be listed from the lowest up, but other stations' rows may come
+  between them. Tables come out in the order that the stations first appear.
+- Columns may be in any order, and other columns are ignored, as are spaces around a cell.
+- A station's name can't be blank or have control characters, and its case matters.
+- Each bad row is reported, and one problem for each station whose rows are all readable.
+- A file with no segments is refused, and so is an `-o` that names the input file.
