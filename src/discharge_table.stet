@@ -35,6 +35,8 @@ pub fn compile(rating: Rating, method: Method) -> Table {
     }
 
     invariant every k in 1..done { entries[k - 1] <= entries[k] }
+
+    // Ceilings only rise, so this keeps the next segment's floor under its ceiling.
     invariant i == 0 or entries[done - 1] <= rating.ceilings[i - 1]
 
     start = segment.from - bottom

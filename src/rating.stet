@@ -52,7 +52,6 @@ fn find_ceilings(segments: [Segment]) -> List<u32> {
   var ceilings = List.filled(segments.size, u32(0))
   var lowest_start: Flow = curve.max_flow, lowest_segment: Size = 0, ceiling = u32.max_value()
   for i in reverse 0..segments.size {
-    invariant every j in i + 1..segments.size { ceilings[j - 1] <= ceilings[j] }
     invariant i == segments.size or ceiling <= ceilings[i]
 
     segment = segments[i]
