@@ -1,7 +1,7 @@
 // Times the two compilers on a network, and says what the faster one gains and costs.
 import extra/timing { Case, Report }
 import ./discharge_table { Method, compile }
-import ./listing
+import ./listing { Page }
 import ./network { Station }
 
 // The incremental compiler has to save this share of the whole job to be worth its drift.
@@ -28,25 +28,26 @@ fn measure(stations: [Station]) -> Report {
   require stations.size >= 1
 
   inputs = timing.inputs(stations)
+  var page = Page()
   timing.run((edit bench) => {
     for method in Method.all {
       bench.time(case_name(:tables, method), inputs, station => compile(station.rating, method))
-      bench.time(case_name(:with_csv, method), inputs, station => last_piece(station, method))
+      bench.time(
+        case_name(:with_csv, method),
+        inputs,
+        station => write_text(station, method, edit page),
+      )
     }
   })
 }
 
 fn case_name(job: Job, method: Method) -> Text { "{job.name} {method.name}" }
 
-// Copying each piece stands in for writing it.
-fn last_piece(station: Station, method: Method) -> List<u8> {
-  var written = List<u8>()
-  listing.write(station.name, compile(station.rating, method), piece => {
-    written.clear()
-    written.extend(piece)
-  })
-
-  written
+// Returns the last byte, so that the text counts as used.
+fn write_text(station: Station, method: Method, edit page: Page) -> u8? {
+  var last: u8? = none
+  page.write_table(station.name, compile(station.rating, method), piece => { last = piece.last() })
+  last
 }
 
 fn compare(stations: [Station]) -> Differences {

@@ -1,49 +1,236 @@
 // Writes tables as CSV.
+//
+// Neighbouring rows differ only in a few digits, so a table is cut into runs, whose rows have the
+// same layout. A run's first row is written cell by cell. The rest are stamped out from it, with
+// their own digits masked in.
 import csv
 import ./discharge_table { Table }
 
 pub const header = "station,stage_mm,discharge_lps,starts_segment\n"
 
-const piece_bytes = 1 << 16
+// About how much text `Page.write_table` passes on at a time.
+const piece_bytes = 1 << 18
+
+// A stamp covers this many bytes. It may run past the end of its row, where the next one goes.
+const stamp_bytes = 32
 
 // The most that a row takes after its first cell, with room for a store that runs past its end.
 const row_bytes = 48
 
-// The four digits of each number below 10,000, in the order that a little-endian store needs.
-const digit_groups: List<u32> = List.filled_by(10_000, n => n.zero_pad(4).bytes.load_le32(0))
+// Within a run, only the last four digits of the stage change, and the last eight of the discharge.
+const stage_period = 10_000
+const flow_period = 100_000_000
 
-// Passes the table's rows to `add`, a piece at a time. The last cell has the segment's number in
-// the row where a segment starts, and is empty elsewhere.
-pub fn write<E>(station: Str, table: Table, add: fn([u8]) fails E) {
+// Rows are stamped this many at a time. A shorter run is written cell by cell.
+const block_rows = 16
+const slot_bytes = 8 * block_rows
+
+// The four digits of each number from -9,999 to 9,999, with padding for a stamp's loads.
+const four_digits: List<u8> = concat([
+  [0; stamp_bytes],
+  List.filled_by(2 * stage_period - 1, i => (i - stage_period + 1).abs().zero_pad(4)).join(""),
+  [0; stamp_bytes],
+])
+
+// Text that's waiting to be written. It keeps its memory when it's cleared.
+pub type Page { bytes: List<u8> = [], size: Size = 0 } where size <= bytes.size
+
+// Where a row's cells end, counted from its start. The numbers' starts leave out any sign.
+data Layout { stage_start: Size, stage_end: Size, flow_end: Size, width: Size }
+
+pub fn Page.new() -> Page { Page {} }
+pub fn Page.text(self) -> [u8] { @bytes[..@size] }
+pub fn Page.clear(edit self) { @size = 0 }
+
+// Adds the table's rows. The last cell has the segment's number in the row where a segment starts,
+// and is empty elsewhere.
+pub fn Page.add_table(edit self, station: Str, table: Table) {
+  @add_rows(first_cell(station), table, 0, table.entries.size)
+}
+
+// Passes the table's rows to `add` a piece at a time, so that the page needn't hold them all.
+pub fn Page.write_table<E>(edit self, station: Str, table: Table, add: fn([u8]) fails E) {
   prefix = first_cell(station)
-  var piece = List.filled(piece_bytes + prefix.size + row_bytes, u8(0)), size = 0, started = 0
-  for i, entry in table.entries {
-    edit row = piece[size..]
-    row[..prefix.size].copy_from(prefix.bytes)
-    var at = put_number(edit row, prefix.size, table.bottom + i)
-    row[at] = ','
-    at = put_number(edit row, at + 1, entry)
-    row[at] = ','
-    at += 1
-    if table.starts.get(started) == i {
+  rows = piece_bytes.ceil_div(typical_row_bytes(station))
+  for from in 0..table.entries.size by rows {
+    @clear()
+    @add_rows(prefix, table, from, min(from + rows, table.entries.size))
+    add(@text())
+  }
+}
+
+// A guess, for sharing out the work.
+pub fn typical_row_bytes(station: Str) -> Int { station.size + 14 }
+
+fn Page.add_rows(edit self, prefix: [u8], table: Table, from: Size, to: Size) {
+  var at = from, started = table.starts.partition_point(start => start < from)
+  while at < to {
+    next_start = table.starts.get(started) else to
+    stage = table.bottom + at
+    if at == next_start {
       started += 1
-      at = put_number(edit row, at, started)
+      _ = @add_row(prefix, stage, table.entries[at], started)
+      at += 1
+      continue
     }
 
-    row[at] = '\n'
-    size += at + 1
-    if size >= piece_bytes {
-      add(piece[..size])
-      size = 0
+    rest = table.entries[at..min(min(next_start, to), at + stages_alike(stage))]
+    run = rest[..flows_alike(rest)]
+    @add_run(prefix, stage, run)
+    at += run.size
+  }
+}
+
+fn Page.add_run(edit self, prefix: [u8], first_stage: Int, entries: [u32]) {
+  if entries.size < block_rows {
+    for i, entry in entries { _ = @add_row(prefix, first_stage + i, entry, none) }
+    return
+  }
+
+  start = @size
+  layout = @add_row(prefix, first_stage, entries[0], none)
+  end = start + entries.size * layout.width
+  @bytes.grow_to(end + stamp_bytes, 0)
+  stamp_rows(edit @bytes[start..], layout, first_stage, entries)
+  @size = end
+}
+
+// Returns how many stages, from this one up, can share a run.
+fn stages_alike(stage: Int) -> Size {
+  if stage >= 0 { return next_layout(stage, stage_period) - stage }
+  below = -stage
+  if below >= stage_period { return below % stage_period + 1 }
+  below - next_layout(below, stage_period) / 10 + 1
+}
+
+// Returns how many of these sorted entries, from the first on, can share a run.
+fn flows_alike(entries: [u32]) -> Size {
+  limit = next_layout(entries[0], flow_period)
+  if entries[entries.size - 1] < limit { return entries.size }
+  entries.partition_point(entry => entry < limit)
+}
+
+// Returns the next number that has more digits than this one, or is a multiple of `period`.
+inline fn next_layout(number: Int, period: Int) -> Int {
+  if number >= period { return number - number % period + period }
+  var limit = 10
+  while limit <= number { limit *= 10 }
+  limit
+}
+
+// Copies the row at the start of `rows` for each entry, with that entry's own digits.
+simd fn stamp_rows(edit rows: [u8], layout: Layout, first_stage: Int, entries: [u32]) {
+  require entries.size >= block_rows
+
+  // A long name doesn't fit in the stamp, which then covers the end of the row.
+  width = layout.width
+  left = max(width - stamp_bytes, 0)
+  if left > 0 {
+    for i in 1..entries.size {
+      for at in 0..left by stamp_bytes { rows.copy32(at, i * width + at) }
     }
   }
 
-  add(piece[..size])
+  (stage_end, flow_end) = (layout.stage_end - left, layout.flow_end - left)
+  stage_mask = mask(max(layout.stage_start - left, stage_end - 4), stage_end)
+  flow_mask = mask(max(stage_end + 1, flow_end - 8), flow_end)
+  first_row = rows[left..left + stamp_bytes]
+  var stamp = [u8(0); stamp_bytes]
+  for k in 0..stamp_bytes { stamp[k] = first_row[k] & ~(stage_mask[k] | flow_mask[k]) }
+
+  run_stages = four_digits[group_start(first_stage % stage_period) + 4 - stage_end..]
+
+  // Discharges are spelled two blocks ahead, in four slots that take turns. That keeps the
+  // processor busy while it stores rows, and a load doesn't have to wait for the digits' stores.
+  var digits = [u8(0); 4 * slot_bytes + 2 * stamp_bytes]
+  for block in 0..2 { spell(entries, block, edit digits) }
+  for block in 0..entries.size.ceil_div(block_rows) {
+    spell(entries, block + 2, edit digits)
+
+    // These are lined up so that the digits of the block's first row come under the masks.
+    at = block_start(block, entries.size)
+    stages = run_stages[4 * at..][..4 * block_rows + stamp_bytes]
+    flows = digits[slot_start(block) + 8 - flow_end..][..8 * (block_rows - 1) + stamp_bytes]
+    edit out = rows[left + at * width..][..(block_rows - 1) * width + stamp_bytes]
+    for i in 0..block_rows {
+      out.prefetch(i * width + 512)
+      var row = [u8(0); stamp_bytes]
+      for k in 0..stamp_bytes {
+        row[k] = stamp[k] | (stages[4 * i + k] & stage_mask[k]) | (flows[8 * i + k] & flow_mask[k])
+      }
+
+      for k in 0..stamp_bytes { out[i * width + k] = row[k] }
+    }
+  }
+}
+
+// A run's last block overlaps the one before it, so that every block is whole.
+inline fn block_start(block: Int, run_size: Size) -> Int {
+  min(block * block_rows, run_size - block_rows)
+}
+
+inline fn slot_start(block: Int) -> Int { stamp_bytes + (block & 3) * slot_bytes }
+
+// Returns a mask of the bytes in `from..to`.
+inline fn mask(from: Int, to: Int) -> [u8; stamp_bytes] {
+  (low, high) = (u8(from), u8(to))
+  var bytes = [u8(0); stamp_bytes]
+  for k in 0..stamp_bytes {
+    bytes[k] = if low <= u8(k) and u8(k) < high { 0xff } else { 0 }
+  }
+
+  bytes
+}
+
+// Writes the last eight digits of each of a block's entries in its slot.
+inline fn spell(entries: [u32], block: Int, edit digits: [u8]) {
+  at = block_start(block, entries.size)
+  var numbers = [u32(0); block_rows]
+  for k in 0..block_rows { numbers[k] = entries[at + k] }
+  if entries[0] >= flow_period {
+    for k in 0..block_rows { numbers[k] %= flow_period }
+  }
+
+  var groups = [u8(0); 4 * block_rows]
+  for k in 0..block_rows {
+    groups.store_le32(4 * k, (numbers[k] / 10_000) | ((numbers[k] % 10_000) << 16))
+  }
+
+  var first = [u16(0); 2 * block_rows], second = [u16(0); 2 * block_rows]
+  for k in 0..2 * block_rows {
+    group = groups.load_le16(2 * k)
+    hundreds = u16((u32(group >> 2) * 5243) >> 16) >> 1  // This divides by 100.
+    first[k] = digit_pair(hundreds)
+    second[k] = digit_pair(group - hundreds * 100)
+  }
+
+  edit slot = digits[slot_start(block)..][..slot_bytes]
+  for k in 0..2 * block_rows {
+    slot.store_le32(4 * k, u32(first[k]) | (u32(second[k]) << 16))
+  }
+}
+
+// Returns the two digits of a number below 100. The product divides by ten in one instruction.
+inline fn digit_pair(n: u16) -> u16 {
+  tens = u16((u32(n) * 6554) >> 16)
+  tens | ((n - tens * 10) << 8) | 0x3030
+}
+
+fn Page.add_row(edit self, prefix: [u8], stage: Int, entry: u32, mark: Size?) -> Layout {
+  @bytes.grow_to(@size + prefix.size + row_bytes, 0)
+  edit row = @bytes[@size..]
+  row[..prefix.size].copy_from(prefix)
+  stage_end = put_number(edit row, prefix.size, stage)
+  row[stage_end] = ','
+  flow_end = put_number(edit row, stage_end + 1, entry)
+  row[flow_end] = ','
+  end = if mark is some(number) { put_number(edit row, flow_end + 1, number) } else { flow_end + 1 }
+  row[end] = '\n'
+  @size += end + 1
+  Layout { stage_start: prefix.size + Int(stage < 0), stage_end, flow_end, width: end + 1 }
 }
 
 // Writes a number at `start`, and returns where it ends. It may overwrite three bytes after that.
-// Neighbouring rows have numbers of the same length, so these branches are well predicted, which
-// makes this over twice as fast as `extend_number`.
 inline fn put_number(edit row: [u8], start: Int, number: Int) -> Int {
   require -1_000_000_000_000 < number < 1_000_000_000_000
 
@@ -55,19 +242,22 @@ inline fn put_number(edit row: [u8], start: Int, number: Int) -> Int {
     put_first_group(edit row, at, n / 10_000)
   } else {
     middle = put_first_group(edit row, at, n / 100_000_000)
-    row.store_le32(middle, digit_groups[n / 10_000 % 10_000])
+    row.store_le32(middle, digit_group(n / 10_000 % 10_000))
     middle + 4
   }
 
-  row.store_le32(end, digit_groups[n % 10_000])
+  row.store_le32(end, digit_group(n % 10_000))
   end + 4
 }
 
 inline fn put_first_group(edit row: [u8], at: Int, n: Int) -> Int {
   zeros = if n >= 1000 { 0 } else if n >= 100 { 1 } else if n >= 10 { 2 } else { 3 }
-  row.store_le32(at, digit_groups[n] >> (8 * zeros))
+  row.store_le32(at, digit_group(n) >> (8 * zeros))
   at + 4 - zeros
 }
+
+inline fn digit_group(n: Int) -> u32 { four_digits.load_le32(group_start(n)) }
+inline fn group_start(n: Int) -> Int { stamp_bytes + 4 * (n + stage_period - 1) }
 
 // Returns the name, quoted if it has to be, and the comma after it.
 fn first_cell(station: Str) -> Text {

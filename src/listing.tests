@@ -1,19 +1,66 @@
 import ./curve
-import ./fixtures { line }
+import ./fixtures { line, odd_segments }
 import ./rating { Rating }
+
+fn written_in_pieces(name: Str, table: Table) -> List<u8> {
+  var page = Page(), written = List<u8>()
+  page.write_table(name, table, piece => written.extend(piece))
+  written
+}
+
+fn plain_rows(name: Str, table: Table) -> Text {
+  var text = ""
+  for i, entry in table.entries {
+    mark = if table.starts.find(i) is some(segment) { "{segment + 1}" } else { "" }
+    text.add("{name},{table.bottom + i},{entry},{mark}\n")
+  }
+
+  text
+}
+
+fn expect_plain_rows(name: Str, rating: Rating) {
+  table = discharge_table.compile(rating, :incremental)
+  rows = plain_rows(name, table)
+  var page = Page()
+  for _ in 0..2 { page.add_table(name, table) }
+  expect page.text().utf8_lossy() == rows + rows
+  expect written_in_pieces(name, table).utf8_lossy() == rows
+}
+
+fn name_of_size(size: Size) -> Text { "abcdefghijklmnopqrstuvwxyz".repeat(size).first_bytes(size) }
+
+test "stamped rows are the same as plain ones" (seed: Int, name_size: u8) {
+  rating = Rating(odd_segments(seed)) catch _ { return }
+  expect_plain_rows(name_of_size(name_size % 80 + 1), rating)
+}
+
+test "a run ends where a stage's sign, length or leading digits change" {
+  stage = each(1, -1) * each(0, 100, 1000, 10_000, 20_000, 100_000, 1_000_000, 9_990_000)
+  rating = Rating([line(stage - 40, stage + 40, 12_345.0, 7.0)])
+  expect_plain_rows(name_of_size(each(1, 12, 40)), rating)
+}
+
+test "a run ends where a discharge's length or leading digits change" {
+  flow = each(1e2, 1e3, 1e4, 1e5, 1e6, 1e7, 1e8, 2e8, 1e9, 3.9e9)
+  slope = max(flow / each(1e6, 100.0), 1.0)
+  rating = Rating([line(5000, 5082, flow - 80.0 * slope - each(0.0, 1.0), slope)])
+  expect_plain_rows(name_of_size(each(1, 12, 40)), rating)
+}
+
+test "rows of any width are stamped, across the end of a block" {
+  expect_plain_rows(name_of_size(each(1..100)), Rating([line(1000, 1300, 1e5, 13.0)]))
+}
 
 test "a table of many pieces reads back, with a mark at each breakpoint" {
   name = "Usk, \"lower\""
   table = discharge_table.compile(
-    Rating([line(-5, -4, 0.0, 1.0), line(-4, 3000, 9.0, 7.0), line(3000, 6000, 30_000.0, 9.0)]),
+    Rating([line(-5, -4, 0.0, 1.0), line(-4, 3000, 9.0, 7.0), line(3000, 24_000, 30_000.0, 9.0)]),
     :direct,
   )
-  var written = List<u8>()
-  write(name, table, piece => written.extend(piece))
-
+  written = written_in_pieces(name, table)
   expect written.size > 2 * piece_bytes
   rows = csv.rows(written.utf8_lossy(), ',')
-  expect rows.size == 6006
+  expect rows.size == 24_006
   for i, row in rows {
     mark = match i - 5 {
       -5 => "1"
@@ -45,8 +92,7 @@ test "any entry or stage is written as usual" (entry: u32, stage: curve.Stage) {
 test "the longest rows fit, whatever the length of the name" {
   name = "n".repeat(each(1, 100, piece_bytes - 23, piece_bytes + 1))
   table = discharge_table.compile(Rating([line(-10_000_000, -9_999_998, 0.0, 1.5e9)]), :direct)
-  var written = List<u8>()
-  write(name, table, piece => written.extend(piece))
+  written = written_in_pieces(name, table)
   expect written.utf8_lossy().replace(name, "n")
     == "n,-10000000,0,1\nn,-9999999,1500000000,\nn,-9999998,3000000000,\n"
 }

@@ -44,8 +44,9 @@ fn compile(file: cli.FileOrDash, options: Compile) {
   stations = read_stations(file)
   io.save_or_print(options.out?.path(), add => {
     add(listing.header)
+    var page = listing.Page()
     for station in stations {
-      listing.write(station.name, discharge_table.compile(station.rating, options.method), add)
+      page.write_table(station.name, discharge_table.compile(station.rating, options.method), add)
     }
   }) catch e {
     fail Failure.write_failed("the tables couldn't be written: {e}")
