@@ -37,7 +37,7 @@ pub simd fn fill(curve: Curve, first: Stage, edit entries: [u32]) {
     end = min(at + max(steps, 1) * lanes, entries.size)
     if steps < 1 {
       // This close to the offset, the curve bends too sharply for even one step.
-      direct.fill(curve, first + at, edit entries[at..end])
+      direct.plain_fill(curve, first + at, edit entries[at..end])
     } else {
       flow = curve.flow(first + at)
       per_mm = 1.0 / depth
