@@ -1,4 +1,5 @@
 // Compiles a rating into a table.
+import masks
 import ./curve { Stage }
 import ./direct
 import ./incremental
@@ -56,23 +57,49 @@ pub fn compile(rating: Rating, method: Method) -> Table {
 
 // Raises each entry to `floor` and to the entries before it, and lowers it to `ceiling`. That keeps
 // the table level where a curve drops at a breakpoint, or where a correction would make it dip.
-simd fn level(edit entries: [u32], floor: u32, ceiling: u32) {
+fn level(edit entries: [u32], floor: u32, ceiling: u32) {
   require floor <= ceiling
 
-  claim entries.is_sorted()
-  claim every entry in entries { floor <= entry <= ceiling }
+  tested claim entries.is_sorted()
+  tested claim every entry in entries { floor <= entry <= ceiling }
 
   // No entry is moved further than it has to be.
-  claim every i, entry in entries {
+  tested claim every i, entry in entries {
     entry == min(max((old entries)[i], if i == 0 { floor } else { entries[i - 1] }), ceiling)
   }
 
-  for edit entry in entries { entry = min(max(entry, floor), ceiling) }
+  if has_dip(entries) {
+    for i in 1..entries.size { entries[i] = max(entries[i], entries[i - 1]) }
+  }
 
-  // Dips are rare, and counting them is vectorized, while mending them isn't.
-  var has_dip = false
-  for i in 1..entries.size { has_dip |= entries[i] < entries[i - 1] }
-  if not has_dip { return }
+  // Now they're sorted, so only the ends can be out of bounds.
+  for i in 0..entries.size {
+    if entries[i] >= floor { break }
+    entries[i] = floor
+  }
 
-  for i in 1..entries.size { entries[i] = max(entries[i], entries[i - 1]) }
+  for i in reverse 0..entries.size {
+    if entries[i] <= ceiling { break }
+    entries[i] = ceiling
+  }
+}
+
+// Dips are rare, and looking for them is vectorized, while mending them isn't.
+simd fn has_dip(entries: [u32]) -> Bool {
+  tested claim result == not entries.is_sorted()
+
+  if entries.size <= 16 { return not entries.is_sorted() }
+
+  // The last sixteen may overlap the ones before them.
+  for next in 1..entries.size by 16 {
+    at = min(next, entries.size - 16)
+    var here = [u32(0); 16], before = [u32(0); 16]
+    for k in 0..16 {
+      (here[k], before[k]) = (entries[at + k], entries[at + k - 1])
+    }
+
+    if masks.bitmask_x16(k => here[k] < before[k]) != 0 { return true }
+  }
+
+  false
 }

@@ -24,6 +24,14 @@ test "a dip inside a segment is filled in" {
   expect entries == [2, 5, 5, 5, 6, 8, 8]
 }
 
+test "a dip is found wherever it is" {
+  size = each(2, 16, 17, 18, 33, 40)
+  var entries = List.filled_by(size, i => u32(10 + i))
+  expect not has_dip(entries)
+  entries[each(1..size)] -= 2
+  expect has_dip(entries)
+}
+
 test "a rating gets a table that keeps the rules, unless there's no such table" (seed: Int) {
   segments = odd_segments(seed)
   rating = Rating(segments) catch _ {
