@@ -2,7 +2,7 @@
 import extra/timing { Case, Report }
 import ./discharge_table { Method, compile }
 import ./listing { Page }
-import ./network { Station }
+import ./packed_network { Station }
 
 // The incremental compiler has to save this share of the whole job to be worth its drift.
 const worthwhile_saving = 0.1

@@ -6,7 +6,9 @@ import system
 import ./bench
 import ./discharge_table { Method }
 import ./listing
-import ./network { Station }
+import ./network
+import ./packed_network { PackedNetwork }
+import ./quick_reader { NotUtf8, QuickReader }
 import ./sample_networks { Kind }
 
 const stations_per_sample = 200
@@ -27,10 +29,18 @@ Compile is cli.Cli { out as "-o --out", method as "--method" }
 type Failure = refused(source: Text, List<network.Problem>) | bad_input(Text) | write_failed(Text)
 
 // This checks the whole network before anything is written, and compiling can't fail.
-fn read_stations(file: cli.FileOrDash) -> List<Station> {
-  bytes = io.reader_or_stdin(file.path()).read_all() catch e { fail Failure.bad_input("{e}") }
-  text = bytes.utf8() else fail Failure.bad_input("{file.text()} isn't UTF-8")
-  network.read(text) catch e { fail Failure.refused(file.text(), e.problems) }
+fn read_network(file: cli.FileOrDash) -> PackedNetwork {
+  var reader = QuickReader()
+  {
+    for chunk in io.reader_or_stdin(file.path()) { reader.add(chunk) }
+    reader.finish()
+  } catch failure {
+    fail match failure {
+      io.Error(e) => Failure.bad_input("{e}")
+      NotUtf8(_) => Failure.bad_input("{file.text()} isn't UTF-8")
+      network.Invalid(e) => Failure.refused(file.text(), e.problems)
+    }
+  }
 }
 
 fn compile(file: cli.FileOrDash, options: Compile) {
@@ -41,12 +51,16 @@ fn compile(file: cli.FileOrDash, options: Compile) {
     }
   }
 
-  stations = read_stations(file)
+  packed = read_network(file)
   io.save_or_print(options.out?.path(), add => {
     add(listing.header)
     var page = listing.Page()
-    for station in stations {
-      page.write_table(station.name, discharge_table.compile(station.rating, options.method), add)
+    for i in 0..packed.station_count() {
+      page.write_table(
+        packed.name(i),
+        discharge_table.compile(packed.rating(i), options.method),
+        add,
+      )
     }
   }) catch e {
     fail Failure.write_failed("the tables couldn't be written: {e}")
@@ -55,7 +69,7 @@ fn compile(file: cli.FileOrDash, options: Compile) {
 
 fn time_compilers(file: cli.FileOrDash?) {
   if file is some(named) {
-    Console.print(bench.run(named.text(), read_stations(named)))
+    Console.print(bench.run(named.text(), read_network(named).stations()))
     return
   }
 

@@ -1,6 +1,7 @@
 // Reads a network's ratings from CSV, which has a row for each segment.
 import csv
 import ./curve { Curve, Offset, Positive, Stage }
+import ./packed_network { PackedNetwork, Station }
 import ./rating { Rating, Refusal, Segment }
 
 const columns = ["station", "from_m", "to_m", "coefficient", "offset_m", "exponent"]
@@ -8,7 +9,6 @@ const columns = ["station", "from_m", "to_m", "coefficient", "offset_m", "expone
 type Metres = Decimal(3)
 type FineMetres = Decimal(9)
 
-pub data Station { name: Text, rating: Rating }
 pub data Problem { line: Int, message: Text }
 pub data Invalid { problems: List<Problem> }
 
@@ -17,9 +17,11 @@ type Draft { segments: List<Segment> = [], lines: List<Int> = [], has_bad_row: B
 type BadRow { message: Text }
 
 // Returns the stations in the order that they first appear, or fails with what's wrong with each.
-pub fn read(text: Str) -> List<Station> {
+// `earlier` has any rows that were already read from the lines right after the header, one to a
+// line. Those lines have to be blank in `text`.
+pub fn read(text: Str, earlier: PackedNetwork = PackedNetwork()) -> List<Station> {
   var problems = List<Problem>(), stations = List<Station>()
-  drafts = read_drafts(text, edit problems) catch csv.ParseError(e) {
+  drafts = read_drafts(text, earlier, edit problems) catch csv.ParseError(e) {
     fail Invalid { problems: problems + [Problem { line: e.line, message: "{e.kind.message()}" }] }
   }
 
@@ -46,8 +48,26 @@ pub fn read(text: Str) -> List<Station> {
   stations
 }
 
-fn read_drafts(text: Str, edit problems: List<Problem>) -> Map<Text, Draft> {
-  var drafts = Map<Text, Draft>(), reader = csv.named_reader(text, ',')
+fn drafts_of(earlier: PackedNetwork) -> Map<Text, Draft> {
+  var drafts = Map<Text, Draft>(), line = 1
+  for station in 0..earlier.station_count() {
+    edit draft = drafts.get_or_insert(earlier.name(station), Draft {})
+    for segment in earlier.segments(station) {
+      line += 1
+      draft.segments.push(segment)
+      draft.lines.push(line)
+    }
+  }
+
+  drafts
+}
+
+fn read_drafts(
+  text: Str,
+  earlier: PackedNetwork,
+  edit problems: List<Problem>,
+) -> Map<Text, Draft> {
+  var drafts = drafts_of(earlier), reader = csv.named_reader(text, ',')
   reader.rename_columns(name => name.trim())
   missing = columns.filter(column => not reader.names.has(column))
   if not missing.is_empty() {
@@ -71,8 +91,7 @@ fn read_drafts(text: Str, edit problems: List<Problem>) -> Map<Text, Draft> {
 }
 
 fn read_segment(row: csv.Reader) -> Segment {
-  name = cell(row, "station")
-  if name.is_empty() or name.chars.any(c => c.is_unsafe_to_print()) {
+  if not is_name(cell(row, "station")) {
     fail BadRow { message: "station has to be a name, with no control characters" }
   }
 
@@ -92,25 +111,27 @@ fn cell(row: csv.Reader, column: Str) -> Str {
   (row.get(column) else panic("the header has every column")).trim()
 }
 
-// A breakpoint between two millimetres is refused, since rounding would move it.
 fn read_stage(row: csv.Reader, column: Str) -> Stage {
-  if Metres.read(cell(row, column)) is some(metres) and Stage.of(metres.units) is some(stage) {
-    return stage
-  }
-
+  if parse_stage(cell(row, column)) is some(stage) { return stage }
   fail BadRow { message: "{column} has to be a number from -10000 to 10000, in whole millimetres" }
 }
 
 fn read_positive(row: csv.Reader, column: Str) -> Positive {
-  if cell(row, column).to_float() is some(number) and Positive.of(number) is some(positive) {
-    return positive
-  }
-
+  if parse_positive(cell(row, column)) is some(positive) { return positive }
   fail BadRow { message: "{column} has to be a number above 0" }
 }
 
+pub fn is_name(text: Str) -> Bool {
+  not text.is_empty() and not text.chars.any(c => c.is_unsafe_to_print())
+}
+
+// A breakpoint between two millimetres is refused, since rounding would move it.
+pub fn parse_stage(text: Str) -> Stage? { Stage.of((try Metres.read(text)).units) }
+
+pub fn parse_positive(text: Str) -> Positive? { Positive.of(try text.to_float()) }
+
 // A fitted offset may have any number of digits, so this rounds it to the nanometre.
-fn parse_offset(text: Str) -> Offset? {
+pub fn parse_offset(text: Str) -> Offset? {
   metres = try FineMetres.from_float(try text.to_float(), :half_even)
   Offset.of(metres.units)
 }

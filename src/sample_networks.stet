@@ -1,7 +1,7 @@
 // Makes up networks of realistic stations. A kind of network is the same on every run.
 import random { Rng }
 import ./curve { Curve, Stage, nanometres_per_millimetre }
-import ./network { Station }
+import ./packed_network { Station }
 import ./rating { Rating, Segment }
 
 // A station's range, in millimetres, and its first coefficient are from half to twice these.

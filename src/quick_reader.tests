@@ -1,0 +1,143 @@
+import random { Rng }
+import ./network { Invalid, Problem }
+
+const header = "station,from_m,to_m,coefficient,offset_m,exponent\n"
+
+type Outcome = stations(List<(Text, List<Segment>)>) | refused(List<Problem>) | not_utf8
+
+fn read_plainly(bytes: [u8]) -> Outcome {
+  text = bytes.utf8() else return :not_utf8
+  stations = network.read(text) catch e { return :refused(e.problems) }
+  :stations(stations.map(station => (station.name, station.rating.segments)))
+}
+
+fn reader_of(bytes: [u8], chunk_size: Size) -> QuickReader {
+  var reader = QuickReader()
+  for chunk in bytes.chunks(chunk_size) { reader.add(chunk) }
+  reader
+}
+
+fn read_quickly(bytes: [u8], chunk_size: Size) -> Outcome {
+  packed = reader_of(bytes, chunk_size).finish() catch failure {
+    return match failure {
+      NotUtf8(_) => :not_utf8
+      Invalid(e) => :refused(e.problems)
+    }
+  }
+
+  :stations(packed.stations().map(station => (station.name, station.rating.segments)))
+}
+
+fn expect_same(bytes: [u8]) {
+  for chunk_size in [1, 37, 100_000] {
+    expect read_quickly(bytes, chunk_size) == read_plainly(bytes)
+  }
+}
+
+// Makes up a good file, whose columns are in any order.
+fn any_file(edit rng: Rng) -> Text {
+  var order = [0, 1, 2, 3, 4, 5, 6]
+  rng.shuffle(edit order)
+  var rows: List<List<Text>> = [
+    ["station", "from_m", "to_m", "coefficient", "offset_m", "exponent", "note"],
+  ]
+  for station in 0..=rng.below(3) {
+    name = ["s{station}", "\"Tâf, {station}\"", " s {station} "][rng.below(3)]
+    for n in 0..=rng.below(3) {
+      coefficient = (F64(n + 1) + rng.float()).to_fixed(u8(rng.below(18)))
+      offset = (-1.0 - F64(n) - rng.float()).to_fixed(u8(rng.below(18)))
+      rows.push([name, "{n - 1}.25", "{n}.250", coefficient, offset, "1.5", "x"])
+    }
+  }
+
+  line_break = if rng.chance(0.5) { "\n" } else { "\r\n" }
+  rows.map(row => order.map(i => row[i]).join(",")).join(line_break)
+    + line_break.repeat(rng.below(3))
+}
+
+test "any file is read as the plain reader reads it, and so is a damaged one" (seed: Int) {
+  var rng = random.new(seed), bytes = any_file(edit rng).into_bytes()
+  expect_same(bytes)
+  damage = concat([",\"\r\n\n -+.e0159s\t", [0, 0xff]])
+  for _ in 0..3 {
+    at = rng.below(bytes.size)
+    if rng.chance(0.5) { _ = bytes.remove(at) }
+    if rng.chance(0.7) { bytes.insert(at, damage[rng.below(damage.size)]) }
+    expect_same(bytes)
+  }
+}
+
+test "a number is read alike however it's spelled" {
+  var cells: List<Text> = ["a", "-20", "20", "1", "0", "1"]
+  cells[each(1..6)] = each(
+    "",
+    "-",
+    ".",
+    "-0",
+    "1.",
+    ".5",
+    "-.5",
+    "+1",
+    "1.2.3",
+    "--1",
+    "1e0",
+    " 1",
+    "1 ",
+    "\"1\"",
+    "1.0005",
+    "1.0000",
+    "0.0000000005",
+    "0.0000000015",
+    "10000",
+    "10000.001",
+    "-10000.000000001",
+    "999999999999999",
+    "1.00000000000001",
+    "1.000000000000001",
+    "0000000000000001",
+    ".000000000000001",
+  )
+  expect_same(header + cells.join(","))
+}
+
+test "the plain reader takes over with the right line numbers" {
+  rest = each(
+    "",
+    "\n\r\n",
+    "\r",
+    "\n\r",
+    "c,0,1,1,0,1\r",
+    "a,2,3,1,0,1\n",
+    "a,2.5,3,1,0,1\n",
+    "b,1,2,0.5,0,1\n",
+    "\nb,1,2,0.5,0,1\n",
+    "\"c\"\"\",0,1,1,0,1\nb,1,2,1,0,1\n",
+    "\"c\nd\",0,1,1,0,1\ne,0,1,1,0,0\n",
+    "\u{feff}c,0,1,1,0,1\n",
+    "c,0,1,1,0,1,1\n",
+    "c,0,1,0,0,1\n\"c",
+  )
+  expect_same(
+    each("", "\u{feff}", "\n") + header + "a,0,1,1,0,1\na,1,2,1,0,1\nb,0,1,1,0,1\n" + rest
+  )
+}
+
+test "a file with no rows, or no good header, is refused alike" {
+  expect_same(each("", "\n", "station", header, header.trim(), "to_m," + header, "to_m ," + header))
+}
+
+test "a refused rating is found among many" {
+  var text: Text = header
+  refused = each(0, ratings_per_check - 1, ratings_per_check)
+  for i in 0..=ratings_per_check {
+    text.add("s{i},0,10,1,0,{if i == refused { 7 } else { 1 }}\n")
+  }
+
+  expect read_quickly(text, 4096) is :refused([Problem { line, .. }]) and line == refused + 2
+}
+
+test "the usual file doesn't need the plain reader" {
+  reader = reader_of(header + "a,0,1,1,0,1\r\n\"Usk, lower\", -1.5 ,1e0,1.25,0.1234567891,2\n", 7)
+  expect reader.unread.is_empty() and reader.packed.station_count() == 2
+  expect is_acceptable(reader.packed)
+}
