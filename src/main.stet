@@ -3,10 +3,11 @@
 import cli
 import io
 import system
+import ./batches { Batches }
 import ./bench
 import ./discharge_table { Method }
-import ./listing
 import ./network
+import ./output
 import ./packed_network { PackedNetwork }
 import ./quick_reader { NotUtf8, QuickReader }
 import ./sample_networks { Kind }
@@ -51,18 +52,8 @@ fn compile(file: cli.FileOrDash, options: Compile) {
     }
   }
 
-  packed = read_network(file)
-  io.save_or_print(options.out?.path(), add => {
-    add(listing.header)
-    var page = listing.Page()
-    for i in 0..packed.station_count() {
-      page.write_table(
-        packed.name(i),
-        discharge_table.compile(packed.rating(i), options.method),
-        add,
-      )
-    }
-  }) catch e {
+  batches = Batches(read_network(file), options.method)
+  output.save(batches, options.out?.path()) catch e {
     fail Failure.write_failed("the tables couldn't be written: {e}")
   }
 }

@@ -112,3 +112,28 @@ test "a wrong option exits with 2" with scenarios {
     expect result.exit_code == 2 and result.stdout == ""
   })
 }
+
+// Names this long make a batch of each station, and one station's text too large to hold.
+fn large_network() -> (Text, Text) {
+  var input: Text = "station,from_m,to_m,coefficient,offset_m,exponent\n"
+  var expected: Text = "station,stage_mm,discharge_lps,starts_segment\n"
+  for i in 1..=20 {
+    name = "{i}".pad_end(50_000, 'n')
+    top = if i == 12 { 99 } else { 4 + i % 3 }
+    input.add("{name},0,0.{top.zero_pad(3)},{i},0,1\n")
+    for stage in 0..=top {
+      expected.add("{name},{stage},{i * stage},{if stage == 0 { "1" } else { "" }}\n")
+    }
+  }
+
+  (input, expected)
+}
+
+test "the tables of many batches come out in order" with scenarios {
+  (input, expected) = large_network()
+  scenarios.run(main, autostart: false, files: [("in", input)], () => {
+    expect run_command("compile in") == CommandResult { stdout: expected }
+    expect run_command("compile in -o out") == CommandResult {}
+    expect read_file("out") == expected
+  })
+}

@@ -56,6 +56,11 @@ pub fn PackedNetwork.rating(self, station: Size) -> Rating {
   Rating(@segments(station)) catch _ { panic("every rating was checked as it was read") }
 }
 
+// This too is only for a network that has been accepted.
+pub fn PackedNetwork.entry_count(self, station: Size) -> Int {
+  @rows[@end_of(station).row - 1].to - @rows[@starts[station].row].from + 1
+}
+
 pub fn PackedNetwork.stations(self) -> List<Station> {
   List.filled_by(@starts.size, i => Station { name: @name(i), rating: @rating(i) })
 }

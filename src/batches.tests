@@ -1,0 +1,37 @@
+import ./fixtures { line }
+import ./packed_network { Station }
+import ./rating { Rating }
+
+test "the batches have every station's table, in order, however they're cut" (
+  ranges: List<u8>,
+  usual: u16,
+  most: u16,
+) {
+  var stations = List<Station>(), expected = Page()
+  for i, range in ranges.first_items(20) {
+    rating = Rating([line(-5, Int(range), 100.0, F64(i + 1))])
+    expected.add_table("s{i}", discharge_table.compile(rating, :direct))
+    stations.push(Station { name: "s{i}", rating })
+  }
+
+  limits = BatchBytes { usual: usual % 10_000, most: most % 5000 }
+  batches = Batches(PackedNetwork.of(stations), :direct, limits)
+  var page = Page(), written = List<u8>()
+  for number in 0..batches.count() {
+    batches.prepare(number, edit page)
+    batches.write(number, edit page, text => written.extend(text))
+  }
+
+  expect written == expected.text()
+}
+
+test "small stations share a batch, and one that's too large has its own" {
+  stations = [10, 10, 10, 60, 10, 500, 10].map(entries => Station {
+    name: "a",
+    rating: Rating([line(1, entries, 1.0, 1.0)]),
+  })
+
+  batches = Batches(PackedNetwork.of(stations), :direct, BatchBytes { usual: 300, most: 1000 })
+  expect batches.list.map(batch => (batch.end - batch.first, batch.is_too_large))
+    == [(2, false), (1, false), (1, false), (1, false), (1, true), (1, false)]
+}
