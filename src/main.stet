@@ -53,7 +53,9 @@ fn compile(file: cli.FileOrDash, options: Compile) {
   }
 
   batches = Batches(read_network(file), options.method)
-  output.save(batches, options.out?.path()) catch e {
+  {
+    if options.out is some(out) { output.save(batches, out.path()) } else { output.print(batches) }
+  } catch e {
     fail Failure.write_failed("the tables couldn't be written: {e}")
   }
 }
