@@ -5,53 +5,53 @@ import ./packed_network { PackedNetwork }
 
 // `usual` is about how much text a batch has, unless its one station has more. A station with over
 // `most` is only compiled when its turn comes to be written, so that its text needn't be held.
-pub data BatchBytes { usual: Size = 384 << 10, most: Size = 4 << 20 }
+pub data BatchBytes { usual: Size = 384 << 10, most: Size = 4 << 20 } where usual <= most
 
-// The stations in `first..end`.
-data Batch { first: Size, end: Size, is_too_large: Bool }
-
-pub type Batches { network: PackedNetwork, method: Method, list: List<Batch> }
+// Batch n has the stations in `bounds[n]..bounds[n + 1]`.
+pub type Batches { network: PackedNetwork, method: Method, limits: BatchBytes, bounds: List<Size> }
 
 pub fn Batches.new(
   take network: PackedNetwork,
   method: Method,
   limits: BatchBytes = BatchBytes {},
 ) -> Batches {
-  var list = List<Batch>(), first: Size = 0
-  while first < network.station_count() {
-    var end = first + 1, bytes = text_bytes(network, first)
-    is_too_large = bytes > limits.most
-    while not is_too_large and end < network.station_count() {
-      bytes += text_bytes(network, end)
-      if bytes > limits.usual { break }
-      end += 1
+  var bounds: List<Size> = [0], bytes = 0
+  for station in 0..network.station_count() {
+    more = text_bytes(network, station)
+    if bytes > 0 and bytes + more > limits.usual {
+      bounds.push(station)
+      bytes = 0
     }
 
-    list.push(Batch { first, end, is_too_large })
-    first = end
+    bytes += more
   }
 
-  Batches { network, method, list }
+  if bytes > 0 { bounds.push(network.station_count()) }
+  Batches { network, method, limits, bounds }
 }
 
-pub fn Batches.count(self) -> Size { @list.size }
+pub fn Batches.count(self) -> Size { @bounds.size - 1 }
 
 // Does as much of a batch's work as can be done before its turn, and leaves that on the page.
 pub fn Batches.prepare(self, number: Size, edit page: Page) {
-  batch = @list[number]
   page.clear()
-  if batch.is_too_large { return }
-  for station in batch.first..batch.end { page.add_table(@network.name(station), @table(station)) }
+  if @is_too_large(number) { return }
+  for station in @bounds[number]..@bounds[number + 1] {
+    page.add_table(@network.name(station), @table(station))
+  }
 }
 
 // Passes a batch's text to `add`, given the page that was prepared for it.
 pub fn Batches.write<E>(self, number: Size, edit page: Page, add: fn([u8]) fails E) {
-  batch = @list[number]
-  if batch.is_too_large {
-    page.write_table(@network.name(batch.first), @table(batch.first), add)
+  if @is_too_large(number) {
+    page.write_table(@network.name(@bounds[number]), @table(@bounds[number]), add)
   } else {
     add(page.text())
   }
+}
+
+fn Batches.is_too_large(self, number: Size) -> Bool {
+  text_bytes(@network, @bounds[number]) > @limits.most
 }
 
 fn Batches.table(self, station: Size) -> Table {

@@ -14,7 +14,7 @@ test "the batches have every station's table, in order, however they're cut" (
     stations.push(Station { name: "s{i}", rating })
   }
 
-  limits = BatchBytes { usual: usual % 10_000, most: most % 5000 }
+  limits = BatchBytes { usual: usual % 5000, most: usual % 5000 + most % 2000 }
   batches = Batches(PackedNetwork.of(stations), :direct, limits)
   var page = Page(), written = List<u8>()
   for number in 0..batches.count() {
@@ -32,6 +32,7 @@ test "small stations share a batch, and one that's too large has its own" {
   })
 
   batches = Batches(PackedNetwork.of(stations), :direct, BatchBytes { usual: 300, most: 1000 })
-  expect batches.list.map(batch => (batch.end - batch.first, batch.is_too_large))
-    == [(2, false), (1, false), (1, false), (1, false), (1, true), (1, false)]
+  expect batches.bounds == [0, 2, 3, 4, 5, 6, 7]
+  expect List.filled_by(6, n => batches.is_too_large(n))
+    == [false, false, false, false, true, false]
 }

@@ -35,6 +35,17 @@ pub fn PackedNetwork.add_segment(edit self, segment: Segment) {
   @rows.push(Row { from: i32(segment.from), to: i32(segment.to), curve: segment.curve })
 }
 
+// Adds the rows that come after these. The station that these end with may go on there.
+pub fn PackedNetwork.append(edit self, later: PackedNetwork) {
+  for i, start in later.starts {
+    if i == 0 and not @starts.is_empty() and later.name(0) == @name(@starts.size - 1) { continue }
+    @starts.push(Start { name: @names.size, row: @rows.size + start.row })
+    @names.add(later.name(i))
+  }
+
+  @rows.extend(later.rows)
+}
+
 pub fn PackedNetwork.station_count(self) -> Size { @starts.size }
 pub fn PackedNetwork.segment_count(self) -> Size { @rows.size }
 

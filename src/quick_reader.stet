@@ -4,6 +4,7 @@
 // together. At anything else it hands over to `network.read`, which alone reports problems.
 import csv
 import parallel
+import sorted/numbers
 import ./curve { Curve, Offset, Positive, Stage }
 import ./network
 import ./packed_network { PackedNetwork }
@@ -17,6 +18,8 @@ const line_breaks = ascii_set("\r\n")
 const cell_ends = ascii_set(",\"\r\n")
 const quoted_cell_ends = ascii_set("\"\r\n")
 
+const parts_per_round = 8
+
 // This many ratings are worth a thread's while to check.
 const ratings_per_check = 512
 
@@ -25,6 +28,7 @@ pub data NotUtf8 {}
 type Column = station | from_m | to_m | coefficient | offset_m | exponent | other
 
 pub type QuickReader {
+  part_bytes: Size,
   // The first line, and what each column holds. Both are empty until that line has been read.
   header: Text = "",
   columns: List<Column> = [],
@@ -34,24 +38,21 @@ pub type QuickReader {
   is_stuck: Bool = false,
 }
 
-pub fn QuickReader.new() -> QuickReader { QuickReader {} }
+// Each thread reads about `part_bytes` of lines at a time.
+pub fn QuickReader.new(part_bytes: Size = 32 << 10) -> QuickReader { QuickReader { part_bytes } }
 
 pub fn QuickReader.add(edit self, chunk: [u8]) {
   @unread.extend(chunk)
-  if @is_stuck { return }
-  last_line_break = chunk.find_last('\n') else return
-  end = @unread.size - chunk.size + last_line_break + 1
-  done = @read_lines(copy @unread[..end])
-  @unread.remove_range(0, done)
-  @is_stuck = done < end
+  if @unread.size >= parts_per_round * @part_bytes and chunk.has('\n') { @read_lines() }
 }
 
 // Returns the stations in the order that they first appear, or fails as `network.read` does.
 pub fn QuickReader.finish(take self) -> PackedNetwork {
   // The last line needn't have a line break, but a CR mustn't be made into one.
-  if not @is_stuck and not @unread.ends_with("\r") and @read_lines(concat([@unread, "\n"])) > 0 {
-    @unread.clear()
-  }
+  lacks_line_break = @unread.last() is some(last) and not line_breaks.has(last)
+  if lacks_line_break { @unread.push('\n') }
+  @read_lines()
+  if lacks_line_break { _ = @unread.pop() }
 
   rest = @unread.utf8() else fail NotUtf8 {}
   if are_blank_lines(rest) and is_acceptable(@packed) { return @packed }
@@ -61,29 +62,61 @@ pub fn QuickReader.finish(take self) -> PackedNetwork {
   PackedNetwork.of(network.read(text, @packed))
 }
 
-// Reads whole lines up to the first that it can't handle, and returns where it stopped.
-fn QuickReader.read_lines(edit self, lines: [u8]) -> Size {
-  var cursor = Cursor { text: lines.utf8() else return 0 }
+// Takes whole lines from `unread`, and is stuck for good at the first that it can't handle.
+fn QuickReader.read_lines(edit self) {
+  if @is_stuck { return }
+  end = (@unread.find_last('\n') else return) + 1
+  var done: Size = 0
   if @columns.is_empty() {
-    header = cursor.text[..cursor.text.find_or_end('\n') + 1]
-    @columns = read_columns(header) else return 0
-    @header = header
-    cursor.at = header.size
+    first_line = @unread[..@unread.find_or_end('\n') + 1]
+    if first_line.utf8() is some(header) and read_columns(header) is some(columns) {
+      (@header, @columns, done) = (header, columns, header.size)
+    } else {
+      @is_stuck = true
+      return
+    }
   }
 
+  parts = split_between_lines(@unread[done..end], @part_bytes)
+  for i, (packed, size) in parallel.map(parts, part => read_rows(part, @columns)) {
+    @packed.append(packed)
+    done += size
+    if size < parts[i].size { break }
+  }
+
+  @unread.remove_range(0, done)
+  @is_stuck = done < end
+}
+
+fn split_between_lines(lines: [u8], part_bytes: Size) -> List<[u8]> {
+  var parts = List<[u8]>(), start: Size = 0
+  while start < lines.size {
+    least = min(start + part_bytes, lines.size - 1)
+    end = least + lines[least..].find_or_end('\n') + 1
+    parts.push(lines[start..end])
+    start = end
+  }
+
+  parts
+}
+
+// Returns the rows up to the first line that it can't handle, and the size of their lines.
+fn read_rows(lines: [u8], columns: [Column]) -> (PackedNetwork, Size) {
+  var packed = PackedNetwork(), latest: Str? = none
+  var cursor = Cursor { text: lines.utf8() else return (packed, 0) }
   while cursor.at < lines.size {
     start = cursor.at
-    (name, segment) = cursor.row(@columns) else return start
-    count = @packed.station_count()
-    if count == 0 or name != @packed.name(count - 1) {
-      if not network.is_name(name) { return start }
-      @packed.add_station(name)
+    (name, segment) = cursor.row(columns) else return (packed, start)
+    if latest != name {
+      if not network.is_name(name) { return (packed, start) }
+      packed.add_station(name)
+      latest = name
     }
 
-    @packed.add_segment(segment)
+    packed.add_segment(segment)
   }
 
-  lines.size
+  (packed, lines.size)
 }
 
 fn read_columns(header: Str) -> List<Column>? {
@@ -97,22 +130,28 @@ fn are_blank_lines(text: Str) -> Bool {
   text.bytes.trim_chars(line_breaks).is_empty() and text.count("\r") == text.count("\r\n")
 }
 
-// Returns true if there are stations, no two have the same name, and no rating is refused.
+// Returns true only if there are stations, no two have the same name, and no rating is refused.
+// If two names only share a hash, the plain reader will find that they differ.
 fn is_acceptable(packed: PackedNetwork) -> Bool {
-  count = packed.station_count()
-  var names = Set<Str>()
-  for i in 0..count {
-    if not names.add(packed.name(i)) { return false }
-  }
-
-  _ = parallel.filled_by(count.ceil_div(ratings_per_check), check => {
-    first = check * ratings_per_check
-    for i in first..min(first + ratings_per_check, count) { _ = Rating(packed.segments(i)) }
+  var hashes = List.filled(packed.station_count(), u64(0))
+  hashes.parallel_chunks(ratings_per_check, (first, edit part) => {
+    for i in 0..part.size {
+      _ = Rating(packed.segments(first + i))
+      part[i] = fnv_hash(packed.name(first + i))
+    }
   }) catch _ {
     return false
   }
 
-  count > 0
+  numbers.sort_u64s(edit hashes)
+  hashes.dedup()
+  hashes.size == packed.station_count() and not hashes.is_empty()
+}
+
+fn fnv_hash(bytes: [u8]) -> u64 {
+  var hash: u64 = 0xcbf2_9ce4_8422_2325
+  for byte in bytes { hash = (hash ^ u64(byte)) *% 0x100_0000_01b3 }
+  hash
 }
 
 // A place in a text that ends with a line break. A method that returns none has met something

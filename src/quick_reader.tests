@@ -12,7 +12,7 @@ fn read_plainly(bytes: [u8]) -> Outcome {
 }
 
 fn reader_of(bytes: [u8], chunk_size: Size) -> QuickReader {
-  var reader = QuickReader()
+  var reader = QuickReader(part_bytes: chunk_size / 4)
   for chunk in bytes.chunks(chunk_size) { reader.add(chunk) }
   reader
 }
