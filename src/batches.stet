@@ -5,7 +5,7 @@ import ./packed_network { PackedNetwork }
 
 // `usual` is about how much text a batch has, unless its one station has more. A station with over
 // `most` is only compiled when its turn comes to be written, so that its text needn't be held.
-pub data BatchBytes { usual: Size = 384 << 10, most: Size = 4 << 20 } where usual <= most
+pub data BatchBytes { usual: Size = 320 << 10, most: Size = 4 << 20 } where usual <= most
 
 // Batch n has the stations in `bounds[n]..bounds[n + 1]`.
 pub type Batches { network: PackedNetwork, method: Method, limits: BatchBytes, bounds: List<Size> }

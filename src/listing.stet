@@ -38,7 +38,13 @@ pub type Page { bytes: List<u8> = [], size: Size = 0 } where size <= bytes.size
 // Where a row's cells end, counted from its start. The numbers' starts leave out any sign.
 data Layout { stage_start: Size, stage_end: Size, flow_end: Size, width: Size }
 
-pub fn Page.new() -> Page { Page {} }
+// Room that isn't used costs nothing, whereas growing leaves old copies behind.
+pub fn Page.new() -> Page {
+  var bytes = List<u8>()
+  bytes.reserve(2 * piece_bytes)
+  Page { bytes }
+}
+
 pub fn Page.text(self) -> [u8] { @bytes[..@size] }
 pub fn Page.clear(edit self) { @size = 0 }
 

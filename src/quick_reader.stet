@@ -39,7 +39,7 @@ pub type QuickReader {
 }
 
 // Each thread reads about `part_bytes` of lines at a time.
-pub fn QuickReader.new(part_bytes: Size = 32 << 10) -> QuickReader { QuickReader { part_bytes } }
+pub fn QuickReader.new(part_bytes: Size = 16 << 10) -> QuickReader { QuickReader { part_bytes } }
 
 pub fn QuickReader.add(edit self, chunk: [u8]) {
   @unread.extend(chunk)
