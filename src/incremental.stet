@@ -30,17 +30,28 @@ pub simd fn fill(curve: Curve, first: Stage, edit entries: [u32]) {
   // The largest u in a run. The cubic is exact if b is 1, 2 or 3, and then the 1 keeps this finite.
   reach = min((max_drift / choose_4.abs()).sqrt().sqrt(), 1.0)
 
+  // Close to the offset, the curve bends too sharply for even one step.
   var at: Size = 0
+  while at < entries.size and steps_from(depth_at(curve, first + at), reach) < 1 {
+    at = min(at + lanes, entries.size)
+  }
+
+  direct.fill(curve, first, edit entries[..at])
   while at < entries.size {
-    depth = curve.depth(first + at) / F64(nanometres_per_millimetre)
-    steps = (depth * reach / F64(lanes)).to_int() else panic("a depth is at most 20 km")
-    end = min(at + max(steps, 1) * lanes, entries.size)
-    if steps < 1 {
-      // This close to the offset, the curve bends too sharply for even one step.
-      direct.plain_fill(curve, first + at, edit entries[at..end])
-    } else {
-      flow = curve.flow(first + at)
-      per_mm = 1.0 / depth
+    // The next few runs are laid out first, so that their anchors' powers are raised side by side.
+    var bounds = [at; lanes + 1], anchors = [first + at; lanes], depths = [0.0; lanes], runs = 0
+    while runs < lanes and at < entries.size {
+      anchors[runs] = first + at
+      depths[runs] = depth_at(curve, first + at)
+      at = min(at + steps_from(depths[runs], reach) * lanes, entries.size)
+      runs += 1
+      bounds[runs] = at
+    }
+
+    var flows = [0.0; lanes]
+    for k in 0..lanes { flows[k] = curve.flow(anchors[k]) }
+    for run in 0..runs {
+      (flow, per_mm) = (flows[run], 1.0 / depths[run])
       cubic = Cubic {
         constant: flow,
         linear: flow * (b * per_mm),
@@ -48,11 +59,19 @@ pub simd fn fill(curve: Curve, first: Stage, edit entries: [u32]) {
         cube: flow * (choose_3 * per_mm * per_mm * per_mm),
       }
 
-      advance(cubic, edit entries[at..end])
+      advance(cubic, edit entries[bounds[run]..bounds[run + 1]])
     }
-
-    at = end
   }
+}
+
+// In millimetres.
+inline fn depth_at(curve: Curve, stage: Stage) -> F64 {
+  curve.depth(stage) / F64(nanometres_per_millimetre)
+}
+
+// Returns how many steps a run can take from an anchor at this depth.
+inline fn steps_from(depth: F64, reach: F64) -> Int {
+  (depth * reach / F64(lanes)).to_int() else panic("a depth is at most 20 km")
 }
 
 // Steps along the cubic by forward differences.

@@ -37,3 +37,50 @@ test "a whole power comes out exactly" {
 test "an exponent that overflows the series is raised directly" {
   expect_near_direct(Curve { coefficient: 7.0, offset: 0, exponent: 1e300 }, -10, 1011)
 }
+
+// Takes one run at a time.
+fn plain_fill(curve: Curve, first: Stage, edit entries: [u32]) {
+  b = curve.exponent
+  choose_2 = b * (b - 1.0) / 2.0
+  choose_3 = choose_2 * (b - 2.0) / 3.0
+  choose_4 = choose_3 * (b - 3.0) / 4.0
+
+  reach = min((max_drift / choose_4.abs()).sqrt().sqrt(), 1.0)
+
+  var at: Size = 0
+  while at < entries.size {
+    depth = curve.depth(first + at) / F64(nanometres_per_millimetre)
+    steps = (depth * reach / F64(lanes)).to_int() else panic("a depth is at most 20 km")
+    end = min(at + max(steps, 1) * lanes, entries.size)
+    if steps < 1 {
+      direct.plain_fill(curve, first + at, edit entries[at..end])
+    } else {
+      flow = curve.flow(first + at)
+      per_mm = 1.0 / depth
+      cubic = Cubic {
+        constant: flow,
+        linear: flow * (b * per_mm),
+        square: flow * (choose_2 * per_mm * per_mm),
+        cube: flow * (choose_3 * per_mm * per_mm * per_mm),
+      }
+
+      advance(cubic, edit entries[at..end])
+    }
+
+    at = end
+  }
+}
+
+test "the entries are the same as when runs are taken one at a time" (
+  thousandths: u16,
+  depth: i16,
+  size: u16,
+) {
+  exponent = F64(Int(thousandths) % 8000 + 1) / 1000.0
+  count = Int(size) % 2000
+  law = largest_curve(-Int(depth) * each(1000, 100_000), exponent, 4000)
+  var entries = List.filled(count, u32(0)), expected = List.filled(count, u32(0))
+  fill(law, 0, edit entries)
+  plain_fill(law, 0, edit expected)
+  expect entries == expected
+}
