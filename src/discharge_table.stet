@@ -60,33 +60,52 @@ pub fn compile(rating: Rating, method: Method) -> Table {
 fn level(edit entries: [u32], floor: u32, ceiling: u32) {
   require floor <= ceiling
 
-  tested claim entries.is_sorted()
-  tested claim every entry in entries { floor <= entry <= ceiling }
+  claim entries.is_sorted()
+  claim every entry in entries { floor <= entry <= ceiling }
 
   // No entry is moved further than it has to be.
-  tested claim every i, entry in entries {
+  claim every i, entry in entries {
     entry == min(max((old entries)[i], if i == 0 { floor } else { entries[i - 1] }), ceiling)
   }
 
+  spec raw = entries
   if has_dip(entries) {
-    for i in 1..entries.size { entries[i] = max(entries[i], entries[i - 1]) }
+    for i in 1..entries.size {
+      invariant every k in 0..entries.size {
+        entries[k] == if 0 < k < i { max(raw[k], entries[k - 1]) } else { raw[k] }
+      }
+
+      entries[i] = max(entries[i], entries[i - 1])
+    }
   }
 
   // Now they're sorted, so only the ends can be out of bounds.
+  spec sorted = entries
+  prove every k in 0..sorted.size { sorted[k] == if k > 0 { max(raw[k], sorted[k - 1]) } else { raw[k] } }
+  prove sorted.is_sorted()
   for i in 0..entries.size {
+    invariant every k in 0..entries.size { entries[k] == if k < i { max(sorted[k], floor) } else { sorted[k] } }
+
     if entries[i] >= floor { break }
     entries[i] = floor
   }
 
+  spec raised = entries
+  prove every k in 0..raised.size { raised[k] == max(sorted[k], floor) }
+  prove raised.is_sorted()
   for i in reverse 0..entries.size {
+    invariant every k in 0..entries.size { entries[k] == if k >= i { min(raised[k], ceiling) } else { raised[k] } }
+
     if entries[i] <= ceiling { break }
     entries[i] = ceiling
   }
+
+  prove every k in 0..entries.size { entries[k] == min(raised[k], ceiling) }
 }
 
 // Dips are rare, and looking for them is vectorized, while mending them isn't.
 simd fn has_dip(entries: [u32]) -> Bool {
-  tested claim result == not entries.is_sorted()
+  claim result == not entries.is_sorted()
 
   if entries.size <= 16 { return not entries.is_sorted() }
 
