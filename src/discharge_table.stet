@@ -81,10 +81,15 @@ fn level(edit entries: [u32], floor: u32, ceiling: u32) {
 
   // Now they're sorted, so only the ends can be out of bounds.
   spec sorted = entries
-  prove every k in 0..sorted.size { sorted[k] == if k > 0 { max(raw[k], sorted[k - 1]) } else { raw[k] } }
+  prove every k in 0..sorted.size {
+    sorted[k] == if k > 0 { max(raw[k], sorted[k - 1]) } else { raw[k] }
+  }
+
   prove sorted.is_sorted()
   for i in 0..entries.size {
-    invariant every k in 0..entries.size { entries[k] == if k < i { max(sorted[k], floor) } else { sorted[k] } }
+    invariant every k in 0..entries.size {
+      entries[k] == if k < i { max(sorted[k], floor) } else { sorted[k] }
+    }
 
     if entries[i] >= floor { break }
     entries[i] = floor
@@ -94,7 +99,9 @@ fn level(edit entries: [u32], floor: u32, ceiling: u32) {
   prove every k in 0..raised.size { raised[k] == max(sorted[k], floor) }
   prove raised.is_sorted()
   for i in reverse 0..entries.size {
-    invariant every k in 0..entries.size { entries[k] == if k >= i { min(raised[k], ceiling) } else { raised[k] } }
+    invariant every k in 0..entries.size {
+      entries[k] == if k >= i { min(raised[k], ceiling) } else { raised[k] }
+    }
 
     if entries[i] <= ceiling { break }
     entries[i] = ceiling

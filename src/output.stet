@@ -33,8 +33,9 @@ pub fn save(batches: Batches, out: Path) {
 //
 // Saving can't work this way, because the runtime only starts the disk on a file before its sync
 // while no other cores are running.
-pub fn print(batches: Batches) {
-  count = core_count(batches)
+pub fn print(batches: Batches) { print_on_cores(batches, core_count(batches)) }
+
+fn print_on_cores(batches: Batches, count: Int) {
   with Work = Board.new(batches.count(), count) {
     cores.each(count, core => {
       if core == writer { write_all(batches) } else { prepare_all(batches, core) }

@@ -2,8 +2,20 @@
 # Compiles a national network, of 140 million entries, by both methods. The checksums are of the
 # tables that the plain program wrote before it was tuned.
 set -eu
+direct="1240390283 3644604329"
+incremental="883052020 3644604356"
 
 awk -f "$(dirname "$0")/national.awk" > national.csv
 [ "$(cksum < national.csv)" = "5933065 3017744" ]
-[ "$("$PROGRAM" compile national.csv --method direct | cksum)" = "1240390283 3644604329" ]
-[ "$("$PROGRAM" compile national.csv --method incremental | cksum)" = "883052020 3644604356" ]
+[ "$("$PROGRAM" compile national.csv --method direct | cksum)" = "$direct" ]
+[ "$("$PROGRAM" compile national.csv --method incremental | cksum)" = "$incremental" ]
+[ "$(STET_CORES=1 "$PROGRAM" compile national.csv | cksum)" = "$direct" ]
+[ "$(STET_CORES=7 "$PROGRAM" compile - < national.csv | cksum)" = "$direct" ]
+[ "$("$PROGRAM" compile national.csv -o /dev/stdout | cksum)" = "$direct" ]
+
+# When the core that writes fails, the others have to stop too.
+if [ -w /dev/full ]; then
+  code=0
+  "$PROGRAM" compile national.csv > /dev/full 2> err || code=$?
+  [ $code -eq 3 ]
+fi
