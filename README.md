@@ -38,14 +38,27 @@ tables can't be written.
 ## The two compilers
 
 - `--method direct`, the default, raises the power for every entry, and rounds to the nearest litre.
+  It works to twelve digits, and goes to full precision only if those leave the litre in doubt.
 - `--method incremental` advances it by additions, eight entries side by side, and raises it afresh
   before it has drifted by 0.01%. So its entries can differ slightly from the direct one's.
 
 `bench` times both on three made-up networks of 200 stations, or on your file. It times the tables
 alone and with their CSV text, leaving out reading the ratings and the disk, and calls the speedup
-worth it if it saves a tenth of the second figure. On one x86-64 server, the incremental compiler
-made tables 7 to 15 times as fast, and tables with their text twice as fast. For a network of a
-million entries, that's about 12 ms against 23 ms.
+worth it if it saves a tenth of the second figure. On one core of an x86-64 server with AVX-512, the
+incremental compiler saved about 13% on large rivers and 5% on lowland ones, and was about 15%
+slower on upland streams. For a network of a million entries, both take about 2.5 ms.
+
+## Speed
+
+`compile` uses up to eight cores, and `STET_CORES` can lower that. These times are for the national
+network that test/national.awk makes, of 20,000 stations and 140 million entries, on four cores of
+that server. They're about the same by either method, and it takes 11 MB of memory.
+
+| The 3.6 GB of tables go to | Time | Most of which is |
+|-|-|-|
+| /dev/null | 0.14 s | compiling and listing |
+| a pipe, or a file by `>` | 1.3 to 1.7 s | the system's copying |
+| a file by `-o`, which syncs it | 2.0 s | the disk |
 
 ## What's proved, and what's tested
 
@@ -59,5 +72,7 @@ Only tested:
   that no segment's entries start early. Tests compare both compilers with a slow model on generated
   ratings, and the built program with awk's powers on millions of entries.
 - A rating's joins and flows are refused only if no table could keep the rules.
-- Reading the ratings, writing the CSV, and the bench.
+- The direct compiler's entries are the same as if every power were raised in full.
+- Reading the ratings, writing the CSV in order from several cores, and the bench. Tests compare the
+  quick reader and writer with plain ones, and the national network's tables with their checksums.
 - `-o` leaves the old file or the whole new one, despite a kill, a power loss or a failing disk.
