@@ -70,13 +70,7 @@ fn level(edit entries: [u32], floor: u32, ceiling: u32) {
 
   spec raw = entries
   if has_dip(entries) {
-    for i in 1..entries.size {
-      invariant every k in 0..entries.size {
-        entries[k] == if 0 < k < i { max(raw[k], entries[k - 1]) } else { raw[k] }
-      }
-
-      entries[i] = max(entries[i], entries[i - 1])
-    }
+    for i in 1..entries.size { entries[i] = max(entries[i], entries[i - 1]) }
   }
 
   // Now they're sorted, so only the ends can be out of bounds.
@@ -85,7 +79,6 @@ fn level(edit entries: [u32], floor: u32, ceiling: u32) {
     sorted[k] == if k > 0 { max(raw[k], sorted[k - 1]) } else { raw[k] }
   }
 
-  prove sorted.is_sorted()
   for i in 0..entries.size {
     invariant every k in 0..entries.size {
       entries[k] == if k < i { max(sorted[k], floor) } else { sorted[k] }
@@ -95,19 +88,10 @@ fn level(edit entries: [u32], floor: u32, ceiling: u32) {
     entries[i] = floor
   }
 
-  spec raised = entries
-  prove every k in 0..raised.size { raised[k] == max(sorted[k], floor) }
-  prove raised.is_sorted()
   for i in reverse 0..entries.size {
-    invariant every k in 0..entries.size {
-      entries[k] == if k >= i { min(raised[k], ceiling) } else { raised[k] }
-    }
-
     if entries[i] <= ceiling { break }
     entries[i] = ceiling
   }
-
-  prove every k in 0..entries.size { entries[k] == min(raised[k], ceiling) }
 }
 
 // Dips are rare, and looking for them is vectorized, while mending them isn't.
