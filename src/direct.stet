@@ -3,8 +3,6 @@
 // An entry is `Curve.flow` rounded to the nearest litre, but that seldom takes all of a float's
 // digits. So each power is first raised to about twelve digits, as 2 ^ (exponent × log2(depth)).
 // Only if that leaves the nearest litre in doubt is it raised again in full.
-import arrays
-import hint
 import masks
 import ./curve { Curve, Flow, Stage, max_stage, nanometres_per_millimetre, nearest_entry }
 
@@ -66,7 +64,8 @@ simd fn quick_fill(curve: Curve, first: Stage, highest: Flow, edit entries: [u32
   require entries.size >= lanes, first + entries.size - 1 <= max_stage
 
   log2_scale = curve.exponent * log2_e
-  terms = arrays.map(exp2_terms, term => term * curve.coefficient * 1000.0)
+  var terms = exp2_terms
+  for edit term in terms { term = term * curve.coefficient * 1000.0 }
 
   // A flow is rounded as if it were too low by the whole error. So the litre is only in doubt if
   // the flow then lands just past it, by up to twice the error.
@@ -93,7 +92,6 @@ simd fn quick_fill(curve: Curve, first: Stage, highest: Flow, edit entries: [u32
 
     var doubts = u64(masks.bitmask_x16(k => fractions[k] <= doubtful))
     while doubts != 0 {
-      hint.cold_path()
       i = at + masks.first_set_bit(doubts)
       entries[i] = nearest_entry(curve.flow(first + i))
       doubts = masks.clear_first_set_bit(doubts)
