@@ -32,15 +32,43 @@ pub inline fn Curve.flow(self, stage: Stage) -> F64 {
   metres.pow(@exponent) * @coefficient * 1000.0
 }
 
+// The spec's tolerance: half a percent of the flow, or one litre per second if that's more.
+pub spec fn tolerance(flow: F64) -> F64 { max(flow / 200.0, 1.0) }
+
+// Says that an entry is off by no more than this share of the tolerance.
+pub spec fn is_within(entry: u32, flow: F64, share: F64) -> Bool {
+  (F64(entry) - flow).abs() <= tolerance(flow) * share
+}
+
+// The code keeps a billionth of the tolerance back. These shares are just either side of that.
+pub const used_share = 0.999_999_999_01
+pub const usable_share = 0.999_999_998_99
+
 // Returns how far an entry may be from this flow. It's a billionth short of the full tolerance, so
 // that the rounding in the flow itself can't take an entry over the line.
 fn allowance(flow: Flow) -> F64 { max(flow * 0.005, 1.0) * 0.999_999_999 }
 
 // Returns the lowest entry that can stand for this flow.
-pub fn lowest_entry(flow: Flow) -> u32 { whole_litres(max(flow - allowance(flow), 0.0).ceil()) }
+pub fn lowest_entry(flow: Flow) -> u32 {
+  claim never panics
+  claim flow - F64(result) <= tolerance(flow) * used_share
+  claim every entry: u32 {
+    if is_within(entry, flow, usable_share) { result <= entry }
+  }
+
+  whole_litres(max(flow - allowance(flow), 0.0).ceil())
+}
 
 // Returns the highest entry that can stand for this flow.
-pub fn highest_entry(flow: Flow) -> u32 { whole_litres((flow + allowance(flow)).floor()) }
+pub fn highest_entry(flow: Flow) -> u32 {
+  claim never panics
+  claim F64(result) - flow <= tolerance(flow) * used_share
+  claim every entry: u32 {
+    if is_within(entry, flow, usable_share) { entry <= result }
+  }
+
+  whole_litres((flow + allowance(flow)).floor())
+}
 
 fn whole_litres(flow: F64) -> u32 {
   u32(flow.to_int(0, u32.max_value()) else panic("a flow and its tolerance fit in a u32"))

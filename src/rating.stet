@@ -1,5 +1,7 @@
 // A station's segments, checked so that a table which keeps every rule exists for them.
-import ./curve { Curve, Flow, Stage, highest_entry, lowest_entry }
+import ./curve {
+  Curve, Flow, Stage, highest_entry, is_within, lowest_entry, max_flow, usable_share,
+}
 
 // The curve applies from `from` up to, but not including, `to`. The last segment includes its `to`.
 pub data Segment { from: Stage, to: Stage, curve: Curve } where from < to
@@ -11,6 +13,7 @@ pub type Rating {
   pub readonly ceilings: List<u32>,
 }
   claim @segments.size >= 1 and @ceilings.size == @segments.size
+  claim is_acceptable(@segments)
   claim every i in 1..@segments.size { @segments[i].from == @segments[i - 1].to }
   claim every i in 1..@ceilings.size { @ceilings[i - 1] <= @ceilings[i] }
 
@@ -23,6 +26,20 @@ pub fn Rating.new(segments: [Segment]) -> Rating {
   require segments.size >= 1
 
   claim if succeeds { identical(result.segments, segments) }
+  claim succeeds == is_acceptable(segments)
+
+  // If the segments join and no flow is too large, they're only refused when every table would
+  // decrease, or would need the last billionth of the tolerance.
+  claim every entries: List<u32> {
+    if are_joined(segments)
+        and flows_fit(segments)
+        and entries.is_sorted()
+        and follows_curves(segments, entries, usable_share) {
+      succeeds
+    }
+  } by {
+    a_table_shows_it_can_be_levelled(segments, entries)
+  }
 
   for i in 1..segments.size {
     previous_end = segments[i - 1].to
@@ -37,6 +54,85 @@ pub fn Rating.new(segments: [Segment]) -> Rating {
 pub fn Rating.bottom(self) -> Stage { @segments[0].from }
 pub fn Rating.top(self) -> Stage { @segments[@segments.size - 1].to }
 
+// Says that a stage takes its entry from this segment.
+pub spec fn covers(segments: [Segment], index: Int, stage: Int) -> Bool {
+  0 <= index < segments.size
+    and segments[index].from <= stage
+    and (stage < segments[index].to or (index == segments.size - 1 and stage == segments[index].to))
+}
+
+// Says that each rated stage has an entry within this share of the tolerance of its own segment.
+pub spec fn follows_curves(segments: [Segment], entries: [u32], share: F64) -> Bool {
+  every i, segment in segments {
+    every stage in segment.from..=segment.to {
+      if covers(segments, i, stage) {
+        entries.get(stage - segments[0].from) is some(entry)
+          and is_within(entry, segment.curve.flow(stage), share)
+      }
+    }
+  }
+}
+
+spec fn are_joined(segments: [Segment]) -> Bool {
+  every i in 1..segments.size { segments[i].from == segments[i - 1].to }
+}
+
+spec fn flows_fit(segments: [Segment]) -> Bool {
+  every i in 0..segments.size {
+    0.0 <= start_flow(segments, i) <= max_flow and 0.0 <= end_flow(segments, i) <= max_flow
+  }
+}
+
+// Says that no segment has to end above the highest entry that a later one can start with.
+spec fn can_be_levelled(segments: [Segment]) -> Bool {
+  require flows_fit(segments)
+
+  every later in 0..segments.size {
+    every i in 0..later {
+      lowest_entry(end_flow(segments, i)) <= highest_entry(start_flow(segments, later))
+    }
+  }
+}
+
+pub spec fn is_acceptable(segments: [Segment]) -> Bool {
+  segments.size >= 1 and are_joined(segments) and flows_fit(segments) and can_be_levelled(segments)
+}
+
+// The table's own entries lie between the two limits.
+proof fn a_table_shows_it_can_be_levelled(segments: [Segment], entries: [u32]) {
+  claim if are_joined(segments)
+      and flows_fit(segments)
+      and entries.is_sorted()
+      and follows_curves(segments, entries, usable_share) {
+    can_be_levelled(segments)
+  } by {
+    prove every later in 0..segments.size {
+      every i in 0..later {
+        lowest_entry(end_flow(segments, i)) <= highest_entry(start_flow(segments, later))
+      }
+    } by {
+      (end, start) = (segments[i].to - 1, segments[later].from)
+      prove every k in i + 1..segments.size { end < segments[k].from }
+      prove covers(segments, i, end) and covers(segments, later, start)
+      prove lowest_entry(end_flow(segments, i)) <= entries[end - segments[0].from]
+      prove entries[start - segments[0].from] <= highest_entry(start_flow(segments, later))
+      prove entries[end - segments[0].from] <= entries[start - segments[0].from]
+    }
+  }
+}
+
+spec fn start_flow(segments: [Segment], index: Int) -> F64 {
+  require 0 <= index < segments.size
+
+  segments[index].curve.flow(segments[index].from)
+}
+
+spec fn end_flow(segments: [Segment], index: Int) -> F64 {
+  require 0 <= index < segments.size
+
+  segments[index].curve.flow(segments[index].to - Int(index < segments.size - 1))
+}
+
 // Returns the highest stage that takes its entry from this segment.
 pub fn last_stage(segments: [Segment], index: Size) -> Stage {
   require index < segments.size
@@ -48,11 +144,25 @@ pub fn last_stage(segments: [Segment], index: Size) -> Stage {
 // every later start and not just the next, because drops across short segments add up.
 fn find_ceilings(segments: [Segment]) -> List<u32> {
   claim if succeeds { result.size == segments.size and result.is_sorted() }
+  claim succeeds == (flows_fit(segments) and can_be_levelled(segments))
 
   var ceilings = List.filled(segments.size, u32(0))
   var lowest_start: Flow = curve.max_flow, lowest_segment: Size = 0, ceiling = u32.max_value()
   for i in reverse 0..segments.size {
     invariant i == segments.size or ceiling <= ceilings[i]
+    invariant every k in i..segments.size {
+      0.0 <= start_flow(segments, k) <= max_flow and 0.0 <= end_flow(segments, k) <= max_flow
+    }
+
+    invariant every k in i..segments.size { ceiling <= highest_entry(start_flow(segments, k)) }
+    invariant ceiling == u32.max_value()
+      or (i <= lowest_segment < segments.size
+        and ceiling == highest_entry(start_flow(segments, lowest_segment)))
+    invariant every later in i..segments.size {
+      every k in i..later {
+        lowest_entry(end_flow(segments, k)) <= highest_entry(start_flow(segments, later))
+      }
+    }
 
     segment = segments[i]
     end = checked_flow(segment.curve, last_stage(segments, i), i)
