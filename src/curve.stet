@@ -37,12 +37,24 @@ pub spec fn tolerance(flow: F64) -> F64 { max(flow / 200.0, 1.0) }
 
 // Says that an entry is off by no more than this share of the tolerance.
 pub spec fn is_within(entry: u32, flow: F64, share: F64) -> Bool {
-  (F64(entry) - flow).abs() <= tolerance(flow) * share
+  flow - F64(entry) <= tolerance(flow) * share and F64(entry) - flow <= tolerance(flow) * share
 }
 
 // The code keeps a billionth of the tolerance back. These shares are just either side of that.
 pub const used_share = 0.999_999_999_01
 pub const usable_share = 0.999_999_998_99
+
+// Says that from `first` to `last`, the flow never falls by more than rounding could explain.
+// That's true of any power law, but the prover knows too little about `pow` to show it.
+pub spec fn Curve.rises(self, first: Stage, last: Stage) -> Bool {
+  every high in first..=last {
+    every low in first..=high { is_no_more(@flow(low), @flow(high)) }
+  }
+}
+
+pub spec fn is_no_more(flow: F64, other: F64) -> Bool {
+  0.0 <= flow <= other + tolerance(other) * 1e-10
+}
 
 // Returns how far an entry may be from this flow. It's a billionth short of the full tolerance, so
 // that the rounding in the flow itself can't take an entry over the line.

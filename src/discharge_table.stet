@@ -1,9 +1,13 @@
 // Compiles a rating into a table.
+part proofs/tolerance
+
 import masks
-import ./curve { Stage }
+import ./curve {
+  Flow, Stage, highest_entry, is_no_more, is_within, lowest_entry, max_flow, tolerance, used_share,
+}
 import ./direct
 import ./incremental
-import ./rating { Rating, last_stage }
+import ./rating { Rating, Segment, covers, end_flow, follows_curves, last_stage, start_flow }
 
 pub type Method = direct | incremental
 
@@ -26,6 +30,16 @@ pub fn compile(rating: Rating, method: Method) -> Table {
   claim result.starts.size == rating.segments.size
   claim every i, segment in rating.segments { result.bottom + result.starts[i] == segment.from }
 
+  // From its breakpoint on, and no sooner, a segment's entries come from its own curve. They're
+  // only moved to stay level with the entry before, or under the ceiling.
+  claim every i in 0..rating.segments.size { has_segment(result.entries, rating, method, i) }
+
+  // If the powers are accurate, every entry is within the tolerance of its own segment's curve,
+  // even where the table is levelled across a drop.
+  claim if has_accurate_powers(rating, method) {
+    follows_curves(rating.segments, result.entries, 1.0)
+  }
+
   bottom = rating.bottom()
   var entries = List.filled(rating.top() - bottom + 1, u32(0)), starts = List<Size>()
   for i, segment in rating.segments {
@@ -39,20 +53,78 @@ pub fn compile(rating: Rating, method: Method) -> Table {
 
     // Ceilings only rise, so this keeps the next segment's floor under its ceiling.
     invariant i == 0 or entries[done - 1] <= rating.ceilings[i - 1]
+    invariant every k in done..entries.size { entries[k] == 0 }
+    invariant every k in 0..i { last_stage(rating.segments, k) - bottom < done }
+    invariant every k in 0..i { has_segment(entries, rating, method, k) }
+    invariant every k in 0..i { starts_under_ceiling(entries, rating, k) }
 
     start = segment.from - bottom
     end = last_stage(rating.segments, i) - bottom + 1
     floor = if start == 0 { 0 } else { entries[start - 1] }
-    match method {
-      :direct => direct.fill(segment.curve, segment.from, edit entries[start..end])
-      :incremental => incremental.fill(segment.curve, segment.from, edit entries[start..end])
-    }
-
+    spec before = entries
+    prove entries[start..end] == List.filled(end - start, u32(0))
+    fill(segment, method, edit entries[start..end])
+    prove entries[start..end] == unlevelled(rating, method, i)
     level(edit entries[start..end], floor, rating.ceilings[i])
+    prove has_segment(entries, rating, method, i)
+    prove every k in 0..start { entries[k] == before[k] }
     starts.push(start)
   }
 
+  proof if has_accurate_powers(rating, method) {
+    levelling_keeps_tolerance(entries, rating, method)
+  }
+
   Table { bottom, entries, starts }
+}
+
+inline fn fill(segment: Segment, method: Method, edit entries: [u32]) {
+  match method {
+    :direct => direct.fill(segment.curve, segment.from, edit entries)
+    :incremental => incremental.fill(segment.curve, segment.from, edit entries)
+  }
+}
+
+// Returns what a compiler makes of one segment by itself. Only claims and tests need this.
+fn unlevelled(rating: Rating, method: Method, index: Size) -> List<u32> {
+  require index < rating.segments.size
+
+  claim result.size == last_stage(rating.segments, index) - rating.segments[index].from + 1
+
+  segment = rating.segments[index]
+  var entries = List.filled(last_stage(rating.segments, index) - segment.from + 1, u32(0))
+  fill(segment, method, edit entries)
+  entries
+}
+
+spec fn has_segment(entries: [u32], rating: Rating, method: Method, index: Int) -> Bool {
+  require 0 <= index < rating.segments.size
+
+  start = rating.segments[index].from - rating.segments[0].from
+  own = unlevelled(rating, method, index)
+  0 <= start and start + own.size <= entries.size and every at in start..start + own.size {
+    entries[at] == min(
+      max(own[at - start], if at == 0 { 0 } else { entries[at - 1] }),
+      rating.ceilings[index],
+    )
+  }
+}
+
+// What the proofs take on trust, since it turns on the accuracy of `pow`. Each curve rises, and
+// before a segment is levelled its entries are within the tolerance.
+spec fn has_accurate_powers(rating: Rating, method: Method) -> Bool {
+  every i in 0..rating.segments.size {
+    is_accurate(rating.segments[i], unlevelled(rating, method, i))
+  }
+}
+
+spec fn is_accurate(segment: Segment, entries: [u32]) -> Bool {
+  last = segment.from + entries.size - 1
+  segment.from <= last <= segment.to
+    and segment.curve.rises(segment.from, last)
+    and every stage in segment.from..=last {
+      is_within(entries[stage - segment.from], segment.curve.flow(stage), used_share)
+    }
 }
 
 // Raises each entry to `floor` and to the entries before it, and lowers it to `ceiling`. That keeps

@@ -1,4 +1,4 @@
-import ./fixtures { line, odd_segments }
+import ./fixtures { extreme_segment, line, odd_segments }
 import ./model
 
 test "a segment's entries start at its breakpoint, and no sooner" {
@@ -52,4 +52,25 @@ test "a correction doesn't make the table dip" {
   incremental.fill(law, 0, edit raw)
   expect not raw.is_sorted()
   model.expect_rules(segments, compile(Rating(segments), :incremental).entries)
+}
+
+// This is `has_accurate_powers`, which the proof of the tolerance rests on, with less leeway.
+test "a curve rises, and its powers are accurate before any levelling" (seed: Int) {
+  segment = extreme_segment(seed)
+  if not model.has_table([segment]) { return }
+  rating = Rating([segment])
+  true_flows = model.true_flows([segment])
+  var highest = 0.0
+  for i, true_flow in true_flows {
+    flow = segment.curve.flow(segment.from + i)
+    expect (flow - true_flow).abs() <= 1e-12 * max(true_flow, 1.0)
+    highest = max(highest, flow)
+    expect highest - flow <= 1e-15 * max(flow, 1.0)
+  }
+
+  for (method, drift) in [(Method.direct, 1e-12), (:incremental, 1.001e-4)] {
+    for i, entry in unlevelled(rating, method, 0) {
+      expect (F64(entry) - true_flows[i]).abs() <= 0.5 + drift * true_flows[i]
+    }
+  }
 }

@@ -1,6 +1,6 @@
 // Segments for the tests to share.
 import random
-import ./curve { Curve, Stage }
+import ./curve { Curve, Stage, max_stage }
 import ./rating { Segment }
 
 // A straight line that gives `flow` litres per second at `from`, and gains `slope` a millimetre.
@@ -34,6 +34,27 @@ pub fn odd_segments(seed: Int) -> List<Segment> {
   }
 
   segments
+}
+
+// Makes up one segment from anywhere in the accepted ranges, and not just where rivers are.
+pub fn extreme_segment(seed: Int) -> Segment {
+  var rng = random.new(seed)
+  size = rng.between(1, pick(edit rng, [20, 300, 3000]))
+  offset = rng.between(-max_stage, max_stage - size) * 1_000_000
+    + pick(edit rng, [0, 1, rng.below(1_000_000)])
+  depth = pick(edit rng, [-size / 2, 0, 1000 - size, rng.below((10).pow(rng.between(1, 8)))])
+  from = (offset / 1_000_000 + depth).clamp(-max_stage, max_stage - size)
+  exponent = pick(edit rng, [
+    (10.0).pow(rng.float() * 18.0 - 15.0),
+    F64(rng.between(1, 4)) + (rng.float() - 0.5) * (0.1).pow(rng.float() * 12.0),
+    0.1 + 20.0 * rng.float(),
+  ])
+
+  unit = Curve { coefficient: 1.0, offset, exponent }
+  flow =
+    pick(edit rng, [3.99e9, 200.0 + 100.0 * rng.float(), 3.99e9 * (0.1).pow(rng.float() * 10.0)])
+  coefficient = (flow / unit.flow(from + size)).clamp(1e-300, 1e300)
+  Segment { from, to: from + size, curve: Curve { ..unit, coefficient } }
 }
 
 fn pick<T: Copy>(edit rng: random.Rng, choices: [T]) -> T { choices[rng.below(choices.size)] }

@@ -16,6 +16,7 @@ pub type Rating {
   claim is_acceptable(@segments)
   claim every i in 1..@segments.size { @segments[i].from == @segments[i - 1].to }
   claim every i in 1..@ceilings.size { @ceilings[i - 1] <= @ceilings[i] }
+  claim are_ceilings(@segments, @ceilings)
 
 // `segment` is the position of the segment that's at fault.
 pub data Refusal { segment: Size, reason: Reason }
@@ -98,6 +99,20 @@ pub spec fn is_acceptable(segments: [Segment]) -> Bool {
   segments.size >= 1 and are_joined(segments) and flows_fit(segments) and can_be_levelled(segments)
 }
 
+// Says that each ceiling is as high as the later segments' starts allow, and that its own segment
+// can end under it.
+pub spec fn are_ceilings(segments: [Segment], ceilings: [u32]) -> Bool {
+  ceilings.size == segments.size and flows_fit(segments) and every i, ceiling in ceilings {
+    lowest_entry(end_flow(segments, i)) <= ceiling
+      and ceiling
+        == if i + 1 < segments.size {
+          min(ceilings[i + 1], highest_entry(start_flow(segments, i + 1)))
+        } else {
+          u32.max_value()
+        }
+  }
+}
+
 // The table's own entries lie between the two limits.
 proof fn a_table_shows_it_can_be_levelled(segments: [Segment], entries: [u32]) {
   claim if are_joined(segments)
@@ -121,13 +136,13 @@ proof fn a_table_shows_it_can_be_levelled(segments: [Segment], entries: [u32]) {
   }
 }
 
-spec fn start_flow(segments: [Segment], index: Int) -> F64 {
+pub spec fn start_flow(segments: [Segment], index: Int) -> F64 {
   require 0 <= index < segments.size
 
   segments[index].curve.flow(segments[index].from)
 }
 
-spec fn end_flow(segments: [Segment], index: Int) -> F64 {
+pub spec fn end_flow(segments: [Segment], index: Int) -> F64 {
   require 0 <= index < segments.size
 
   segments[index].curve.flow(segments[index].to - Int(index < segments.size - 1))
@@ -144,6 +159,7 @@ pub fn last_stage(segments: [Segment], index: Size) -> Stage {
 // every later start and not just the next, because drops across short segments add up.
 fn find_ceilings(segments: [Segment]) -> List<u32> {
   claim if succeeds { result.size == segments.size and result.is_sorted() }
+  claim if succeeds { are_ceilings(segments, result) }
   claim succeeds == (flows_fit(segments) and can_be_levelled(segments))
 
   var ceilings = List.filled(segments.size, u32(0))
@@ -162,6 +178,23 @@ fn find_ceilings(segments: [Segment]) -> List<u32> {
       every k in i..later {
         lowest_entry(end_flow(segments, k)) <= highest_entry(start_flow(segments, later))
       }
+    }
+
+    invariant ceiling
+      == if i < segments.size {
+        min(ceilings[i], highest_entry(start_flow(segments, i)))
+      } else {
+        u32.max_value()
+      }
+
+    invariant every k in i..segments.size {
+      lowest_entry(end_flow(segments, k)) <= ceilings[k]
+        and ceilings[k]
+          == if k + 1 < segments.size {
+            min(ceilings[k + 1], highest_entry(start_flow(segments, k + 1)))
+          } else {
+            u32.max_value()
+          }
     }
 
     segment = segments[i]
