@@ -1,3 +1,4 @@
+import ./checked_network { CheckedNetwork }
 import ./fixtures { line }
 import ./packed_network { Station }
 import ./rating { Rating }
@@ -15,7 +16,7 @@ test "the batches have every station's table, in order, however they're cut" (
   }
 
   limits = BatchBytes { usual: usual % 5000, most: usual % 5000 + most % 2000 }
-  batches = Batches(PackedNetwork.of(stations), :direct, limits)
+  batches = Batches(CheckedNetwork.of(stations), :direct, limits)
   var page = Page(), written = List<u8>()
   for number in 0..batches.count() {
     batches.prepare(number, edit page)
@@ -31,7 +32,7 @@ test "small stations share a batch, and one that's too large has its own" {
     rating: Rating([line(1, entries, 1.0, 1.0)]),
   })
 
-  batches = Batches(PackedNetwork.of(stations), :direct, BatchBytes { usual: 300, most: 1000 })
+  batches = Batches(CheckedNetwork.of(stations), :direct, BatchBytes { usual: 300, most: 1000 })
   expect batches.bounds == [0, 2, 3, 4, 5, 6, 7]
   expect List.filled_by(6, n => batches.is_too_large(n))
     == [false, false, false, false, true, false]

@@ -5,10 +5,10 @@ import io
 import system
 import ./batches { Batches }
 import ./bench
+import ./checked_network { CheckedNetwork }
 import ./discharge_table { Method }
 import ./network
 import ./output
-import ./packed_network { PackedNetwork }
 import ./quick_reader { NotUtf8, QuickReader }
 import ./sample_networks { Kind }
 
@@ -30,7 +30,7 @@ Compile is cli.Cli { out as "-o --out", method as "--method" }
 type Failure = refused(source: Text, List<network.Problem>) | bad_input(Text) | write_failed(Text)
 
 // This checks the whole network before anything is written, and compiling can't fail.
-fn read_network(file: cli.FileOrDash) -> PackedNetwork {
+fn read_network(file: cli.FileOrDash) -> CheckedNetwork {
   var reader = QuickReader()
   {
     for chunk in io.reader_or_stdin(file.path()) { reader.add(chunk) }

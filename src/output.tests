@@ -1,7 +1,8 @@
 import system { FakeStdout }
 import ./batches { BatchBytes }
+import ./checked_network { CheckedNetwork }
 import ./fixtures { line }
-import ./packed_network { PackedNetwork, Station }
+import ./packed_network { Station }
 import ./rating { Rating }
 
 test "the batches are printed in order, however the cores take turns" {
@@ -14,7 +15,7 @@ test "the batches are printed in order, however the cores take turns" {
     }
   }
 
-  batches = Batches(PackedNetwork.of(stations), :direct, BatchBytes { usual: 1, most: 100 })
+  batches = Batches(CheckedNetwork.of(stations), :direct, BatchBytes { usual: 1, most: 100 })
   simulate(() => {
     with Stdout = FakeStdout.new() {
       print_on_cores(batches, 3) catch io.Error(_) {

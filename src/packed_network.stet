@@ -1,13 +1,19 @@
 // Keeps a network's names and segments in three flat lists, with nothing allocated per station.
-import ./curve { Curve }
+import ./curve { Curve, max_stage }
 import ./rating { Rating, Segment }
 
 pub data Station { name: Text, rating: Rating }
 
 pub type PackedNetwork { names: Text = "", rows: List<Row> = [], starts: List<Start> = [] }
+  claim every start in @starts { start.row <= @rows.size and start.name <= @names.size }
+  claim every j in 0..@starts.size {
+    every i in 0..j {
+      @starts[i].row <= @starts[j].row and @starts[i].name <= @starts[j].name
+    }
+  }
 
 // A Segment with narrower stages.
-data Row { from: i32, to: i32, curve: Curve }
+data Row { from: i32, to: i32, curve: Curve } where -max_stage <= from < to <= max_stage
 
 // Where a station's name and rows start. They end where the next station's start.
 data Start { name: Size, row: Size }
@@ -15,10 +21,29 @@ data Start { name: Size, row: Size }
 pub fn PackedNetwork.new() -> PackedNetwork { PackedNetwork {} }
 
 pub fn PackedNetwork.of(stations: [Station]) -> PackedNetwork {
+  claim result.station_count() == stations.size
+  claim every i, station in stations {
+    result.has_station(i, station.name, station.rating.segments)
+  }
+
   var network = PackedNetwork()
-  for station in stations {
+  for done, station in stations {
+    invariant network.station_count() == done
+    invariant every i in 0..done {
+      network.has_station(i, stations[i].name, stations[i].rating.segments)
+    }
+
     network.add_station(station.name)
-    for segment in station.rating.segments { network.add_segment(segment) }
+    for added, segment in station.rating.segments {
+      invariant network.station_count() == done + 1
+      invariant every i in 0..done {
+        network.has_station(i, stations[i].name, stations[i].rating.segments)
+      }
+
+      invariant network.has_station(done, station.name, station.rating.segments[..added])
+
+      network.add_segment(segment)
+    }
   }
 
   network
@@ -26,12 +51,32 @@ pub fn PackedNetwork.of(stations: [Station]) -> PackedNetwork {
 
 // Each station has to be given a segment before the network is read.
 pub fn PackedNetwork.add_station(edit self, name: Str) {
+  spec count = (old self).station_count()
+  claim @station_count() == count + 1 and @has_station(count, name, [])
+  claim every i in 0..count {
+    @has_station(i, (old self).name_of(i), (old self).segments_of(i))
+  }
+
   @starts.push(Start { name: @names.size, row: @rows.size })
   @names.add(name)
 }
 
 // Adds a segment to the latest station.
 pub fn PackedNetwork.add_segment(edit self, segment: Segment) {
+  spec count = (old self).station_count()
+  claim @station_count() == count
+  claim every i in 0..count - 1 {
+    @has_station(i, (old self).name_of(i), (old self).segments_of(i))
+  }
+
+  claim if count > 0 {
+    @has_station(
+      count - 1,
+      (old self).name_of(count - 1),
+      (old self).segments_of(count - 1) + [segment],
+    )
+  }
+
   @rows.push(Row { from: i32(segment.from), to: i32(segment.to), curve: segment.curve })
 }
 
@@ -50,32 +95,47 @@ pub fn PackedNetwork.station_count(self) -> Size { @starts.size }
 pub fn PackedNetwork.segment_count(self) -> Size { @rows.size }
 
 pub fn PackedNetwork.name(self, station: Size) -> Str {
+  require station < @station_count()
+
+  claim result == @name_of(station)
+
   @names[@starts[station].name..@end_of(station).name]
 }
 
 pub fn PackedNetwork.segments(self, station: Size) -> List<Segment> {
-  @rows[@starts[station].row..@end_of(station).row].map(row => Segment {
-    from: Int(row.from),
-    to: Int(row.to),
-    curve: row.curve,
-  })
+  require station < @station_count()
+
+  claim never panics
+  claim identical(result, @segments_of(station))
+
+  @rows[@starts[station].row..@end_of(station).row].map(row => row.segment())
 }
 
-// This is only for a network that a reader has accepted. Checking a rating again costs less than
-// keeping it.
-pub fn PackedNetwork.rating(self, station: Size) -> Rating {
-  Rating(@segments(station)) catch _ { panic("every rating was checked as it was read") }
-}
-
-// This too is only for a network that has been accepted.
+// Returns how many millimetres lie between a station's first breakpoint and its top, inclusive.
 pub fn PackedNetwork.entry_count(self, station: Size) -> Int {
   @rows[@end_of(station).row - 1].to - @rows[@starts[station].row].from + 1
 }
 
-pub fn PackedNetwork.stations(self) -> List<Station> {
-  List.filled_by(@starts.size, i => Station { name: @name(i), rating: @rating(i) })
-}
-
 fn PackedNetwork.end_of(self, station: Size) -> Start {
   @starts.get(station + 1) else Start { name: @names.size, row: @rows.size }
+}
+
+fn Row.segment(self) -> Segment { Segment { from: Int(@from), to: Int(@to), curve: @curve } }
+
+pub spec fn PackedNetwork.name_of(self, station: Int) -> [u8] {
+  require 0 <= station < @station_count()
+
+  @names.bytes[@starts[station].name..@end_of(station).name]
+}
+
+pub spec fn PackedNetwork.segments_of(self, station: Int) -> [Segment] {
+  require 0 <= station < @station_count()
+
+  @rows[@starts[station].row..@end_of(station).row].map(row => row.segment())
+}
+
+pub spec fn PackedNetwork.has_station(self, station: Int, name: [u8], segments: [Segment]) -> Bool {
+  0 <= station < @station_count()
+    and @name_of(station) == name
+    and identical(@segments_of(station), segments)
 }

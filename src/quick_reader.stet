@@ -5,10 +5,11 @@
 import csv
 import parallel
 import sorted/numbers
+import ./checked_network { CheckedNetwork, check_ratings }
 import ./curve { Curve, Offset, Positive, Stage }
 import ./network
 import ./packed_network { PackedNetwork }
-import ./rating { Rating, Segment }
+import ./rating { Segment }
 
 // A float holds a number of this many digits exactly, and each of these powers.
 const max_digits = 15
@@ -19,9 +20,6 @@ const cell_ends = ascii_set(",\"\r\n")
 const quoted_cell_ends = ascii_set("\"\r\n")
 
 const parts_per_round = 8
-
-// This many ratings are worth a thread's while to check.
-const ratings_per_check = 512
 
 pub data NotUtf8 {}
 
@@ -47,7 +45,7 @@ pub fn QuickReader.add(edit self, chunk: [u8]) {
 }
 
 // Returns the stations in the order that they first appear, or fails as `network.read` does.
-pub fn QuickReader.finish(take self) -> PackedNetwork {
+pub fn QuickReader.finish(take self) -> CheckedNetwork {
   // The last line needn't have a line break, but a CR mustn't be made into one.
   lacks_line_break = @unread.last() is some(last) and not line_breaks.has(last)
   if lacks_line_break { @unread.push('\n') }
@@ -55,11 +53,13 @@ pub fn QuickReader.finish(take self) -> PackedNetwork {
   if lacks_line_break { _ = @unread.pop() }
 
   rest = @unread.utf8() else fail NotUtf8 {}
-  if are_blank_lines(rest) and is_acceptable(@packed) { return @packed }
+  if are_blank_lines(rest) and has_distinct_names(@packed) and check_ratings(@packed) {
+    return CheckedNetwork(take @packed)
+  }
 
   // Blank lines stand in for the rows that were read, so that the rest keep their line numbers.
   text = @header + "\n".repeat(@packed.segment_count()) + rest
-  PackedNetwork.of(network.read(text, @packed))
+  CheckedNetwork.of(network.read(text, @packed))
 }
 
 // Takes whole lines from `unread`, and is stuck for good at the first that it can't handle.
@@ -130,19 +130,10 @@ fn are_blank_lines(text: Str) -> Bool {
   text.bytes.trim_chars(line_breaks).is_empty() and text.count("\r") == text.count("\r\n")
 }
 
-// Returns true only if there are stations, no two have the same name, and no rating is refused.
-// If two names only share a hash, the plain reader will find that they differ.
-fn is_acceptable(packed: PackedNetwork) -> Bool {
-  var hashes = List.filled(packed.station_count(), u64(0))
-  hashes.parallel_chunks(ratings_per_check, (first, edit part) => {
-    for i in 0..part.size {
-      _ = Rating(packed.segments(first + i))
-      part[i] = fnv_hash(packed.name(first + i))
-    }
-  }) catch _ {
-    return false
-  }
-
+// Returns true only if there are stations, and no two have the same name. If two names only share a
+// hash, the plain reader will find that they differ.
+fn has_distinct_names(packed: PackedNetwork) -> Bool {
+  var hashes = List.filled_by(packed.station_count(), station => fnv_hash(packed.name(station)))
   numbers.sort_u64s(edit hashes)
   hashes.dedup()
   hashes.size == packed.station_count() and not hashes.is_empty()

@@ -1,4 +1,5 @@
 import random { Rng }
+import ./checked_network { ratings_per_check }
 import ./network { Invalid, Problem }
 
 const header = "station,from_m,to_m,coefficient,offset_m,exponent\n"
@@ -139,5 +140,5 @@ test "a refused rating is found among many" {
 test "the usual file doesn't need the plain reader" {
   reader = reader_of(header + "a,0,1,1,0,1\r\n\"Usk, lower\", -1.5 ,1e0,1.25,0.1234567891,2\n", 7)
   expect reader.unread.is_empty() and reader.packed.station_count() == 2
-  expect is_acceptable(reader.packed)
+  expect has_distinct_names(reader.packed) and check_ratings(reader.packed)
 }

@@ -1,0 +1,83 @@
+// A network whose ratings have all been accepted. Only this can be compiled, so that no rating is
+// found to be bad after part of the tables has been written.
+import parallel
+import ./packed_network { PackedNetwork, Station }
+import ./rating { Rating, is_acceptable }
+
+// This many ratings are worth a thread's while to check.
+pub const ratings_per_check = 512
+
+pub type CheckedNetwork { pub readonly packed: PackedNetwork }
+  claim are_acceptable(@packed)
+
+pub spec fn are_acceptable(packed: PackedNetwork) -> Bool {
+  every station in 0..packed.station_count() { is_acceptable(packed.segments_of(station)) }
+}
+
+pub fn CheckedNetwork.new(take packed: PackedNetwork) -> CheckedNetwork {
+  proved require are_acceptable(packed)
+
+  claim identical(result.packed, packed)
+
+  CheckedNetwork { packed }
+}
+
+pub fn CheckedNetwork.of(stations: [Station]) -> CheckedNetwork {
+  claim result.packed.station_count() == stations.size
+  claim every i, station in stations {
+    result.packed.has_station(i, station.name, station.rating.segments)
+  }
+
+  CheckedNetwork(PackedNetwork.of(stations))
+}
+
+// Returns true if no station's rating is refused.
+pub fn check_ratings(packed: PackedNetwork) -> Bool {
+  claim result == are_acceptable(packed)
+
+  count = packed.station_count()
+  verdicts = parallel.filled_by(count.ceil_div(ratings_per_check), part => {
+    check_part(packed, part * ratings_per_check, min((part + 1) * ratings_per_check, count))
+  })
+
+  prove if verdicts.all(is_good => is_good) {
+    every station in 0..count { is_acceptable(packed.segments_of(station)) }
+  } by {
+    prove every station in 0..count {
+      verdicts[station / ratings_per_check] and is_acceptable(packed.segments_of(station))
+    }
+  }
+
+  verdicts.all(is_good => is_good)
+}
+
+fn check_part(packed: PackedNetwork, from: Size, to: Size) -> Bool {
+  require to <= packed.station_count()
+
+  claim result == every station in from..to { is_acceptable(packed.segments_of(station)) }
+
+  for station in from..to {
+    segments = packed.segments(station)
+    if segments.is_empty() { return false }
+    _ = Rating(segments) catch _ { return false }
+  }
+
+  true
+}
+
+// Checking a rating again costs less than keeping it.
+pub fn CheckedNetwork.rating(self, station: Size) -> Rating {
+  require station < @packed.station_count()
+
+  claim never panics
+  claim identical(result.segments, @packed.segments_of(station))
+
+  Rating(@packed.segments(station)) catch _ { never }
+}
+
+pub fn CheckedNetwork.stations(self) -> List<Station> {
+  List.filled_by(@packed.station_count(), i => Station {
+    name: @packed.name(i),
+    rating: @rating(i),
+  })
+}
