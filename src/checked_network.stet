@@ -8,14 +8,21 @@ import ./rating { Rating, is_acceptable }
 pub const ratings_per_check = 512
 
 pub type CheckedNetwork { pub readonly packed: PackedNetwork }
-  claim are_acceptable(@packed)
+  claim are_acceptable(@packed) and are_distinct(@packed)
 
 pub spec fn are_acceptable(packed: PackedNetwork) -> Bool {
   every station in 0..packed.station_count() { is_acceptable(packed.segments_of(station)) }
 }
 
+// Says that no two stations have the same name.
+pub spec fn are_distinct(packed: PackedNetwork) -> Bool {
+  every j in 0..packed.station_count() {
+    every i in 0..j { packed.name_of(i) != packed.name_of(j) }
+  }
+}
+
 pub fn CheckedNetwork.new(take packed: PackedNetwork) -> CheckedNetwork {
-  proved require are_acceptable(packed)
+  proved require are_acceptable(packed) and are_distinct(packed)
 
   claim identical(result.packed, packed)
 
@@ -23,6 +30,10 @@ pub fn CheckedNetwork.new(take packed: PackedNetwork) -> CheckedNetwork {
 }
 
 pub fn CheckedNetwork.of(stations: [Station]) -> CheckedNetwork {
+  proved require every j in 0..stations.size {
+    every i in 0..j { stations[i].name != stations[j].name }
+  }
+
   claim result.packed.station_count() == stations.size
   claim every i, station in stations {
     result.packed.has_station(i, station.name, station.rating.segments)

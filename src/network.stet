@@ -20,12 +20,20 @@ type BadRow { message: Text }
 // `earlier` has any rows that were already read from the lines right after the header, one to a
 // line. Those lines have to be blank in `text`.
 pub fn read(text: Str, earlier: PackedNetwork = PackedNetwork()) -> List<Station> {
+  claim if succeeds {
+    every j in 0..result.size {
+      every i in 0..j { result[i].name != result[j].name }
+    }
+  }
+
   var problems = List<Problem>(), stations = List<Station>()
   drafts = read_drafts(text, earlier, edit problems) catch csv.ParseError(e) {
     fail Invalid { problems: problems + [Problem { line: e.line, message: "{e.kind.message()}" }] }
   }
 
   for name, draft in drafts {
+    invariant every station in stations { not _rest.has(station.name) }
+
     // Without one of its rows, a station would seem to have a gap too.
     if draft.has_bad_row { continue }
     rating = Rating(draft.segments) catch refusal {

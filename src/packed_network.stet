@@ -5,6 +5,7 @@ import ./rating { Rating, Segment }
 pub data Station { name: Text, rating: Rating }
 
 pub type PackedNetwork { names: Text = "", rows: List<Row> = [], starts: List<Start> = [] }
+  claim if @starts.first() is some(start) { start.row == 0 } else { @rows.is_empty() }
   claim every start in @starts { start.row <= @rows.size and start.name <= @names.size }
   claim every j in 0..@starts.size {
     every i in 0..j {
@@ -49,10 +50,10 @@ pub fn PackedNetwork.of(stations: [Station]) -> PackedNetwork {
   network
 }
 
-// Each station has to be given a segment before the network is read.
 pub fn PackedNetwork.add_station(edit self, name: Str) {
   spec count = (old self).station_count()
   claim @station_count() == count + 1 and @has_station(count, name, [])
+  claim @segment_count() == (old self).segment_count()
   claim every i in 0..count {
     @has_station(i, (old self).name_of(i), (old self).segments_of(i))
   }
@@ -63,32 +64,71 @@ pub fn PackedNetwork.add_station(edit self, name: Str) {
 
 // Adds a segment to the latest station.
 pub fn PackedNetwork.add_segment(edit self, segment: Segment) {
+  proved require @station_count() > 0
+
   spec count = (old self).station_count()
-  claim @station_count() == count
+  claim @station_count() == count and @segment_count() == (old self).segment_count() + 1
   claim every i in 0..count - 1 {
     @has_station(i, (old self).name_of(i), (old self).segments_of(i))
   }
 
-  claim if count > 0 {
-    @has_station(
-      count - 1,
-      (old self).name_of(count - 1),
-      (old self).segments_of(count - 1) + [segment],
-    )
-  }
+  claim @has_station(
+    count - 1,
+    (old self).name_of(count - 1),
+    (old self).segments_of(count - 1) + [segment],
+  )
 
   @rows.push(Row { from: i32(segment.from), to: i32(segment.to), curve: segment.curve })
 }
 
 // Adds the rows that come after these. The station that these end with may go on there.
 pub fn PackedNetwork.append(edit self, later: PackedNetwork) {
-  for i, start in later.starts {
-    if i == 0 and not @starts.is_empty() and later.name(0) == @name(@starts.size - 1) { continue }
-    @starts.push(Start { name: @names.size, row: @rows.size + start.row })
-    @names.add(later.name(i))
+  spec count = (old self).station_count()
+  spec shared = Int((old self).goes_on_in(later))
+  claim @station_count() == count + later.station_count() - shared
+  claim @segment_count() == (old self).segment_count() + later.segment_count()
+  claim every i in 0..count - shared {
+    @has_station(i, (old self).name_of(i), (old self).segments_of(i))
   }
 
+  claim if shared == 1 {
+    @has_station(
+      count - 1,
+      later.name_of(0),
+      (old self).segments_of(count - 1) + later.segments_of(0),
+    )
+  }
+
+  claim every i in shared..later.station_count() {
+    @has_station(count - shared + i, later.name_of(i), later.segments_of(i))
+  }
+
+  first = Int(@goes_on_in(later))
+  skipped = if later.starts.get(first) is some(start) { start.name } else { later.names.size }
+  (names_before, rows_before) = (@names.size, @rows.size)
+  @names.add(later.names[skipped..])
   @rows.extend(later.rows)
+  for i in first..later.starts.size {
+    invariant @starts.size == count + i - first and @starts[..count] == old @starts
+    invariant every k in first..i {
+      @starts[count + k - first].name == names_before + later.starts[k].name - skipped
+        and @starts[count + k - first].row == rows_before + later.starts[k].row
+    }
+
+    start = later.starts[i]
+    @starts.push(Start { name: names_before + start.name - skipped, row: rows_before + start.row })
+  }
+}
+
+fn PackedNetwork.goes_on_in(self, later: PackedNetwork) -> Bool {
+  claim result
+    == (@station_count() > 0
+      and later.station_count() > 0
+      and later.name_of(0) == @name_of(@station_count() - 1))
+
+  not @starts.is_empty()
+    and not later.starts.is_empty()
+    and later.name(0) == @name(@starts.size - 1)
 }
 
 pub fn PackedNetwork.station_count(self) -> Size { @starts.size }

@@ -5,7 +5,7 @@
 import csv
 import parallel
 import sorted/numbers
-import ./checked_network { CheckedNetwork, check_ratings }
+import ./checked_network { CheckedNetwork, are_distinct, check_ratings }
 import ./curve { Curve, Offset, Positive, Stage }
 import ./network
 import ./packed_network { PackedNetwork }
@@ -133,10 +133,27 @@ fn are_blank_lines(text: Str) -> Bool {
 // Returns true only if there are stations, and no two have the same name. If two names only share a
 // hash, the plain reader will find that they differ.
 fn has_distinct_names(packed: PackedNetwork) -> Bool {
+  claim if result { are_distinct(packed) }
+
   var hashes = List.filled_by(packed.station_count(), station => fnv_hash(packed.name(station)))
+  spec unsorted = hashes
   numbers.sort_u64s(edit hashes)
-  hashes.dedup()
-  hashes.size == packed.station_count() and not hashes.is_empty()
+  are_rising = every i in 1..hashes.size { hashes[i - 1] < hashes[i] }
+  proof if are_rising {
+    prove every j in 0..hashes.size {
+      every i in 0..j { hashes[i] < hashes[j] }
+    }
+
+    prove hashes.all_distinct(hash => hash)
+    permutation_distinct(hashes, unsorted, hash => hash)
+    prove every j in 0..hashes.size {
+      every i in 0..j { unsorted[i] != unsorted[j] }
+    }
+
+    prove every i in 0..hashes.size { unsorted[i] == fnv_hash(packed.name_of(i)) }
+  }
+
+  are_rising and not hashes.is_empty()
 }
 
 fn fnv_hash(bytes: [u8]) -> u64 {
