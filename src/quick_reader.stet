@@ -34,12 +34,21 @@ pub type QuickReader {
   packed: PackedNetwork = PackedNetwork(),
   unread: List<u8> = [],
   is_stuck: Bool = false,
+  // All that has been added, less what's still unread.
+  passed: ProofOnly<List<u8>> = proof_only([]),
 }
+  // No line is skipped or read twice, so the plain reader can carry on with the right line numbers.
+  claim line_count(@passed) == if @columns.is_empty() { 0 } else { 1 + @packed.segment_count() }
+  claim if @columns.is_empty() { @packed.segment_count() == 0 }
+
+spec fn line_count(bytes: [u8]) -> Int { bytes.count(byte => byte == '\n') }
 
 // Each thread reads about `part_bytes` of lines at a time.
 pub fn QuickReader.new(part_bytes: Size = 16 << 10) -> QuickReader { QuickReader { part_bytes } }
 
 pub fn QuickReader.add(edit self, chunk: [u8]) {
+  claim @passed + @unread == old @passed + old @unread + chunk
+
   @unread.extend(chunk)
   if @unread.size >= parts_per_round * @part_bytes and chunk.has('\n') { @read_lines() }
 }
@@ -64,6 +73,8 @@ pub fn QuickReader.finish(take self) -> CheckedNetwork {
 
 // Takes whole lines from `unread`, and is stuck for good at the first that it can't handle.
 fn QuickReader.read_lines(edit self) {
+  claim @passed + @unread == old @passed + old @unread
+
   if @is_stuck { return }
   end = (@unread.find_last('\n') else return) + 1
   var done: Size = 0
@@ -77,34 +88,67 @@ fn QuickReader.read_lines(edit self) {
     }
   }
 
-  parts = split_between_lines(@unread[done..end], @part_bytes)
-  for i, (packed, size) in parallel.map(parts, part => read_rows(part, @columns)) {
-    @packed.append(packed)
-    done += size
-    if size < parts[i].size { break }
-  }
-
+  spec header_size = done
+  done += read_parts(@unread[done..end], @columns, @part_bytes, edit @packed)
+  prove line_count(@unread[..done])
+    == line_count(@unread[..header_size]) + line_count(@unread[header_size..done])
+  @passed = proof_only(@passed + @unread[..done])
   @unread.remove_range(0, done)
   @is_stuck = done < end
 }
 
-fn split_between_lines(lines: [u8], part_bytes: Size) -> List<[u8]> {
-  var parts = List<[u8]>(), start: Size = 0
-  while start < lines.size {
-    least = min(start + part_bytes, lines.size - 1)
-    end = least + lines[least..].find_or_end('\n') + 1
-    parts.push(lines[start..end])
-    start = end
+// Does what `read_rows` does on several threads, and adds the rows to `packed`.
+fn read_parts(
+  lines: [u8],
+  columns: [Column],
+  part_bytes: Size,
+  edit packed: PackedNetwork,
+) -> Size {
+  claim result <= lines.size
+  claim packed.segment_count() == (old packed).segment_count() + line_count(lines[..result])
+
+  bounds = cut_between_lines(lines, part_bytes)
+  parts =
+    parallel.filled_by(bounds.size - 1, i => read_rows(lines[bounds[i]..bounds[i + 1]], columns))
+  for i, (rows, size) in parts {
+    invariant packed.segment_count()
+      == (old packed).segment_count() + line_count(lines[..bounds[i]])
+
+    prove size <= bounds[i + 1] - bounds[i]
+    prove rows.segment_count() == line_count(lines[bounds[i]..bounds[i] + size])
+    packed.append(rows)
+    if bounds[i] + size < bounds[i + 1] { return bounds[i] + size }
   }
 
-  parts
+  lines.size
+}
+
+// Returns where each part starts, and then where the last one ends.
+fn cut_between_lines(lines: [u8], part_bytes: Size) -> List<Size> {
+  claim result.first() == 0 and result.last() == lines.size
+  claim every i in 1..result.size { result[i - 1] < result[i] <= lines.size }
+
+  var bounds: List<Size> = [0], start: Size = 0
+  while start < lines.size {
+    least = min(start + part_bytes, lines.size - 1)
+    start = least + (lines[least..].find('\n') else panic("the lines are whole")) + 1
+    bounds.push(start)
+  }
+
+  bounds
 }
 
 // Returns the rows up to the first line that it can't handle, and the size of their lines.
 fn read_rows(lines: [u8], columns: [Column]) -> (PackedNetwork, Size) {
+  claim result.1 <= lines.size and result.0.segment_count() == line_count(lines[..result.1])
+
   var packed = PackedNetwork(), latest: Str? = none
   var cursor = Cursor { text: lines.utf8() else return (packed, 0) }
   while cursor.at < lines.size {
+    invariant cursor.text == lines and cursor.at <= lines.size
+    invariant packed.segment_count() == line_count(lines[..cursor.at])
+    invariant latest is none or packed.station_count() > 0
+
     start = cursor.at
     (name, segment) = cursor.row(columns) else return (packed, start)
     if latest != name {
@@ -120,6 +164,8 @@ fn read_rows(lines: [u8], columns: [Column]) -> (PackedNetwork, Size) {
 }
 
 fn read_columns(header: Str) -> List<Column>? {
+  claim if result is some(found) { not found.is_empty() }
+
   var reader = csv.named_reader(header, ',') catch _ { return none }
   reader.rename_columns(name => name.trim()) catch _ { return none }
   columns = reader.names.map(name => Column.from_name(name) else :other)
@@ -167,9 +213,16 @@ fn fnv_hash(bytes: [u8]) -> u64 {
 type Cursor { text: Str, at: Size = 0 }
 
 fn Cursor.row(edit self, columns: [Column]) -> (Str, Segment)? {
+  claim @text == old @text
+  claim if result is not none {
+    old @at < @at <= @text.size and line_count(@text.bytes[old @at..@at]) == 1
+  }
+
   var name: Str = "", from: Stage = 0, to: Stage = 0
   var curve = Curve { coefficient: 1.0, offset: 0, exponent: 1.0 }
   for i, column in columns {
+    invariant @is_on_line_of(old self)
+
     if i > 0 and not @skip(',') { return none }
     match column {
       :station => name = try @cell()
@@ -186,6 +239,13 @@ fn Cursor.row(edit self, columns: [Column]) -> (Str, Segment)? {
   if @skip('\n') and from < to { (name, Segment { from, to, curve }) } else { none }
 }
 
+// Says that the cursor has moved on without passing a line break.
+spec fn Cursor.is_on_line_of(self, earlier: Cursor) -> Bool {
+  @text == earlier.text
+    and earlier.at <= @at
+    and every at in earlier.at..@at { @text.bytes.get(at) is some(byte) and byte != '\n' }
+}
+
 inline fn Cursor.skip(edit self, byte: u8) -> Bool {
   if @text[@at] != byte { return false }
   @at += 1
@@ -193,6 +253,8 @@ inline fn Cursor.skip(edit self, byte: u8) -> Bool {
 }
 
 fn Cursor.cell(edit self) -> Str? {
+  claim @is_on_line_of(old self)
+
   is_quoted = @skip('"')
   start = @at
   rest = @text.bytes[start..]
@@ -207,17 +269,23 @@ fn Cursor.cell(edit self) -> Str? {
 }
 
 inline fn Cursor.stage(edit self) -> Stage? {
+  claim @is_on_line_of(old self)
+
   (digits, places) = @decimal(3) else return network.parse_stage(try @cell())
   Stage.of(digits * powers_of_ten[3 - places])
 }
 
 inline fn Cursor.offset(edit self) -> Offset? {
+  claim @is_on_line_of(old self)
+
   (digits, places) = @decimal(9) else return network.parse_offset(try @cell())
   Offset.of(try digits.checked_mul(powers_of_ten[9 - places]))
 }
 
 // Both sides of the division are exact, so it gives the nearest float.
 inline fn Cursor.positive(edit self) -> Positive? {
+  claim @is_on_line_of(old self)
+
   (digits, places) = @decimal(max_digits) else return network.parse_positive(try @cell())
   Positive.of(F64(digits) / F64(powers_of_ten[places]))
 }
@@ -225,6 +293,8 @@ inline fn Cursor.positive(edit self) -> Positive? {
 // Reads a cell such as -1.25 as its digits, -125, and how many of them follow the point. For any
 // other cell, it returns none and doesn't move.
 inline fn Cursor.decimal(edit self, max_places: Int) -> (Int, Int)? {
+  claim @is_on_line_of(old self)
+
   bytes = @text.bytes
   is_negative = bytes[@at] == '-'
   var at = @at + Int(is_negative), digits = 0, count = 0, point = -1
