@@ -101,6 +101,44 @@ test "a number is read alike however it's spelled" {
   expect_same(header + cells.join(","))
 }
 
+fn expect_same_number(cell: Str) {
+  line = "{cell},\n"
+  var cursor = Cursor { text: line }
+  expect cursor.stage() == network.parse_stage(cell.trim()) and cursor.at == cell.size
+  cursor.at = 0
+  expect cursor.offset() == network.parse_offset(cell.trim()) and cursor.at == cell.size
+  cursor.at = 0
+  expect cursor.positive() == network.parse_positive(cell.trim()) and cursor.at == cell.size
+}
+
+test "every short cell is read as the same number, or refused alike" {
+  var cells: List<Text> = [""]
+  for _ in 0..5 {
+    cells = cells.flat_map(cell => "019.-+e ".chars.map(c => "{cell}{c}"))
+    for cell in cells { expect_same_number(cell) }
+  }
+}
+
+test "any digits are read as the same number, wherever the point is" (seed: Int) {
+  var rng = random.new(seed)
+  for size in 1..=max_digits + 2 {
+    // Leading zeros keep a long number within range.
+    zeros = if rng.chance(0.5) { rng.below(size) } else { 0 }
+    digits = "0".repeat(zeros) + List.filled_by(size - zeros, _ => "{rng.below(10)}").join("")
+    sign = if rng.chance(0.3) { "-" } else { "" }
+    expect_same_number(sign + digits)
+    for point in 0..=size {
+      expect_same_number("{sign}{digits[..point]}.{digits[point..]}")
+    }
+  }
+}
+
+test "two names that share a hash are still two stations" {
+  (first, second) = ("8yn0iYCKYHlIj4-BwPqk", "GReLUrM4wMqfg9yzV3KQ")
+  expect fnv_hash(first) == fnv_hash(second)
+  expect read_quickly(header + "{first},0,1,1,0,1\n{second},1,2,1,0,1\n", 37) is :stations([_, _])
+}
+
 test "the plain reader takes over with the right line numbers" {
   rest = each(
     "",

@@ -13,6 +13,10 @@ awk -f "$(dirname "$0")/national.awk" > national.csv
 [ "$(STET_CORES=7 "$PROGRAM" compile - < national.csv | cksum)" = "$direct" ]
 [ "$("$PROGRAM" compile national.csv -o /dev/stdout | cksum)" = "$direct" ]
 
+# A blank line hands the rest of the file to the plain reader, which has to read the same ratings.
+awk 'NR == 3 { print "" } { print }' national.csv > plain.csv
+[ "$("$PROGRAM" compile plain.csv | cksum)" = "$direct" ]
+
 # When the core that writes fails, the others have to stop too.
 if [ -w /dev/full ]; then
   code=0
