@@ -3,6 +3,8 @@
 // Neighbouring rows differ only in a few digits, so a table is cut into runs, whose rows have the
 // same layout. A run's first row is written cell by cell. The rest are stamped out from it, with
 // their own digits masked in.
+part proofs/digits
+
 import csv
 import ./discharge_table { Table }
 
@@ -63,6 +65,15 @@ pub fn Page.write_table<E>(edit self, station: Str, table: Table, add: fn([u8]) 
     @add_rows(prefix, table, from, min(from + rows, table.entries.size))
     add(@text())
   }
+}
+
+// What a row has to be. `prefix` is the station's cell and its comma.
+spec fn row_text(prefix: [u8], stage: Int, entry: Int, mark: Int?) -> [u8] {
+  prefix + signed_decimal(stage) + "," + signed_decimal(entry) + "," + mark_text(mark) + "\n"
+}
+
+spec fn mark_text(mark: Int?) -> [u8] {
+  if mark is some(number) { signed_decimal(number) } else { [] }
 }
 
 // A guess, for sharing out the work.
@@ -223,6 +234,12 @@ inline fn digit_pair(n: u16) -> u16 {
 }
 
 fn Page.add_row(edit self, prefix: [u8], stage: Int, entry: u32, mark: Size?) -> Layout {
+  claim @text() == (old self).text() + row_text(prefix, stage, entry, mark)
+  claim result.stage_start == prefix.size + Int(stage < 0)
+  claim result.stage_end == result.stage_start + decimal(stage.abs()).size
+  claim result.flow_end == result.stage_end + 1 + decimal(entry).size
+  claim result.width == row_text(prefix, stage, entry, mark).size
+
   @bytes.grow_to(@size + prefix.size + row_bytes, 0)
   edit row = @bytes[@size..]
   row[..prefix.size].copy_from(prefix)
@@ -240,29 +257,56 @@ fn Page.add_row(edit self, prefix: [u8], stage: Int, entry: u32, mark: Size?) ->
 inline fn put_number(edit row: [u8], start: Int, number: Int) -> Int {
   require -1_000_000_000_000 < number < 1_000_000_000_000
 
+  claim 0 <= start <= result <= row.size
+  claim row[..result] == (old row)[..start] + signed_decimal(number)
+
   if number < 0 { row[start] = '-' }
   at = start + Int(number < 0)
   n = number.abs()
   if n < 10_000 { return put_first_group(edit row, at, n) }
+  proof last_group(n)
   end = if n < 100_000_000 {
     put_first_group(edit row, at, n / 10_000)
   } else {
+    proof last_group(n / 10_000)
     middle = put_first_group(edit row, at, n / 100_000_000)
-    row.store_le32(middle, digit_group(n / 10_000 % 10_000))
-    middle + 4
+    put_group(edit row, middle, n / 10_000 % 10_000)
   }
 
-  row.store_le32(end, digit_group(n % 10_000))
-  end + 4
+  put_group(edit row, end, n % 10_000)
+}
+
+inline fn put_group(edit row: [u8], at: Int, n: Int) -> Int {
+  proved require 0 <= n < 10_000
+
+  claim 0 <= at and result == at + 4 <= row.size
+  claim row[..result] == (old row)[..at] + group_text(n)
+
+  row.store_le32(at, digit_group(n))
+  at + 4
 }
 
 inline fn put_first_group(edit row: [u8], at: Int, n: Int) -> Int {
+  proved require 0 <= n < 10_000
+
+  claim 0 <= at < result <= row.size
+  claim row[..result] == (old row)[..at] + decimal(n)
+
+  proof first_group(n)
   zeros = if n >= 1000 { 0 } else if n >= 100 { 1 } else if n >= 10 { 2 } else { 3 }
   row.store_le32(at, digit_group(n) >> (8 * zeros))
   at + 4 - zeros
 }
 
-inline fn digit_group(n: Int) -> u32 { four_digits.load_le32(group_start(n)) }
+inline fn digit_group(n: Int) -> u32 {
+  proved require 0 <= n < 10_000
+
+  claim result == digit(n, 3) + (digit(n, 2) << 8) + (digit(n, 1) << 16) + (digit(n, 0) << 24)
+
+  proof group_in_table(n)
+  four_digits.load_le32(group_start(n))
+}
+
 inline fn group_start(n: Int) -> Int { stamp_bytes + 4 * (n + stage_period - 1) }
 
 // Returns the name, quoted if it has to be, and the comma after it.
