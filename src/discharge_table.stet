@@ -20,6 +20,9 @@ pub type Table {
 }
   // A higher stage never reads a lower discharge.
   claim @entries.is_sorted()
+  claim every j in 0..@starts.size {
+    every i in 0..j { @starts[i] < @starts[j] }
+  }
 
 pub fn compile(rating: Rating, method: Method) -> Table {
   // There's one entry for each millimetre of the rated range.

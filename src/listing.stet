@@ -3,7 +3,7 @@
 // Neighbouring rows differ only in a few digits, so a table is cut into runs, whose rows have the
 // same layout. A run's first row is written cell by cell. The rest are stamped out from it, with
 // their own digits masked in.
-part proofs/digits
+part proofs/digits, proofs/stamps
 
 import csv
 import ./discharge_table { Table }
@@ -39,6 +39,9 @@ pub type Page { bytes: List<u8> = [], size: Size = 0 } where size <= bytes.size
 
 // Where a row's cells end, counted from its start. The numbers' starts leave out any sign.
 data Layout { stage_start: Size, stage_end: Size, flow_end: Size, width: Size }
+
+// The end of a row without the digits that change in its run, and masks of where those go.
+data Stamp { fixed: [u8; stamp_bytes], stage_mask: [u8; stamp_bytes], flow_mask: [u8; stamp_bytes] }
 
 // Room that isn't used costs nothing, whereas growing leaves old copies behind.
 pub fn Page.new() -> Page {
@@ -80,8 +83,13 @@ spec fn mark_text(mark: Int?) -> [u8] {
 pub fn typical_row_bytes(station: Str) -> Int { station.size + 14 }
 
 fn Page.add_rows(edit self, prefix: [u8], table: Table, from: Size, to: Size) {
+  proved require from <= to <= table.entries.size
+
   var at = from, started = table.starts.partition_point(start => start < from)
   while at < to {
+    invariant from <= at <= to and started <= table.starts.size
+    invariant every k, start in table.starts { (k < started) == (start < at) }
+
     next_start = table.starts.get(started) else to
     stage = table.bottom + at
     if at == next_start {
@@ -99,6 +107,9 @@ fn Page.add_rows(edit self, prefix: [u8], table: Table, from: Size, to: Size) {
 }
 
 fn Page.add_run(edit self, prefix: [u8], first_stage: Int, entries: [u32]) {
+  proved require every i in 0..entries.size { are_stages_alike(first_stage, first_stage + i) }
+  proved require every entry in entries { are_alike(entries[0], entry, flow_period) }
+
   if entries.size < block_rows {
     for i, entry in entries { _ = @add_row(prefix, first_stage + i, entry, none) }
     return
@@ -106,6 +117,8 @@ fn Page.add_run(edit self, prefix: [u8], first_stage: Int, entries: [u32]) {
 
   start = @size
   layout = @add_row(prefix, first_stage, entries[0], none)
+  proof few_digits(entries[0])
+  prove are_stages_alike(first_stage, first_stage + (entries.size - 1))
   end = start + entries.size * layout.width
   @bytes.grow_to(end + stamp_bytes, 0)
   stamp_rows(edit @bytes[start..], layout, first_stage, entries)
@@ -114,6 +127,8 @@ fn Page.add_run(edit self, prefix: [u8], first_stage: Int, entries: [u32]) {
 
 // Returns how many stages, from this one up, can share a run.
 fn stages_alike(stage: Int) -> Size {
+  claim result >= 1 and every i in 0..result { are_stages_alike(stage, stage + i) }
+
   if stage >= 0 { return next_layout(stage, stage_period) - stage }
   below = -stage
   if below >= stage_period { return below % stage_period + 1 }
@@ -122,6 +137,11 @@ fn stages_alike(stage: Int) -> Size {
 
 // Returns how many of these sorted entries, from the first on, can share a run.
 fn flows_alike(entries: [u32]) -> Size {
+  proved require entries.size >= 1 and entries.is_sorted()
+
+  claim 1 <= result <= entries.size
+  claim every i in 0..result { are_alike(entries[0], entries[i], flow_period) }
+
   limit = next_layout(entries[0], flow_period)
   if entries[entries.size - 1] < limit { return entries.size }
   entries.partition_point(entry => entry < limit)
@@ -129,54 +149,196 @@ fn flows_alike(entries: [u32]) -> Size {
 
 // Returns the next number that has more digits than this one, or is a multiple of `period`.
 inline fn next_layout(number: Int, period: Int) -> Int {
+  proved require number >= 0 and (period == stage_period or period == flow_period)
+
+  claim result
+    == if number >= period { (number / period + 1) * period } else { power_of_ten_above(number) }
+
   if number >= period { return number - number % period + period }
   var limit = 10
-  while limit <= number { limit *= 10 }
+  while limit <= number {
+    invariant limit == power_of_ten_above(limit / 10)
+      and limit % 10 == 0
+      and (limit == 10 or limit / 10 <= number)
+
+    limit *= 10
+  }
+
   limit
 }
 
 // Copies the row at the start of `rows` for each entry, with that entry's own digits.
 simd fn stamp_rows(edit rows: [u8], layout: Layout, first_stage: Int, entries: [u32]) {
   require entries.size >= block_rows
+  proved require layout.is_valid() and entries.size * layout.width + stamp_bytes <= rows.size
+  proved require first_stage % stage_period + entries.size <= stage_period
+  proved require entries[0] >= flow_period or every entry in entries { entry < flow_period }
+
+  spec model = (old rows)[..layout.width]
+  spec first_group = first_stage % stage_period
+  claim are_stamped(rows, model, layout, first_group, entries, 0)
 
   // A long name doesn't fit in the stamp, which then covers the end of the row.
   width = layout.width
   left = max(width - stamp_bytes, 0)
-  if left > 0 {
-    for i in 1..entries.size {
-      for at in 0..left by stamp_bytes { rows.copy32(at, i * width + at) }
-    }
-  }
+  if left > 0 { copy_heads(edit rows, width, entries.size) }
+  stamp = Stamp(rows[left..left + stamp_bytes], layout, left)
+  prove stamp.suits(model, layout, left)
 
   (stage_end, flow_end) = (layout.stage_end - left, layout.flow_end - left)
-  stage_mask = mask(max(layout.stage_start - left, stage_end - 4), stage_end)
-  flow_mask = mask(max(stage_end + 1, flow_end - 8), flow_end)
-  first_row = rows[left..left + stamp_bytes]
-  var stamp = [u8(0); stamp_bytes]
-  for k in 0..stamp_bytes { stamp[k] = first_row[k] & ~(stage_mask[k] | flow_mask[k]) }
-
   run_stages = four_digits[group_start(first_stage % stage_period) + 4 - stage_end..]
 
   // Discharges are spelled two blocks ahead, in four slots that take turns. That keeps the
   // processor busy while it stores rows, and a load doesn't have to wait for the digits' stores.
   var digits = [u8(0); 4 * slot_bytes + 2 * stamp_bytes]
-  for block in 0..2 { spell(entries, block, edit digits) }
+  spell(entries, 0, edit digits)
+  spell(entries, 1, edit digits)
   for block in 0..entries.size.ceil_div(block_rows) {
+    invariant is_spelled(digits, entries, block) and is_spelled(digits, entries, block + 1)
+    invariant have_heads(rows, model, entries.size)
+    invariant are_stamped(
+      rows,
+      model,
+      layout,
+      first_group,
+      entries[..min(block * block_rows, entries.size)],
+      left,
+    )
+
     spell(entries, block + 2, edit digits)
+    prove is_spelled(digits, entries, block) and is_spelled(digits, entries, block + 1)
 
     // These are lined up so that the digits of the block's first row come under the masks.
     at = block_start(block, entries.size)
     stages = run_stages[4 * at..][..4 * block_rows + stamp_bytes]
     flows = digits[slot_start(block) + 8 - flow_end..][..8 * (block_rows - 1) + stamp_bytes]
+    spec before = rows
     edit out = rows[left + at * width..][..(block_rows - 1) * width + stamp_bytes]
-    for i in 0..block_rows {
-      out.prefetch(i * width + 512)
-      var row = [u8(0); stamp_bytes]
-      for k in 0..stamp_bytes {
-        row[k] = stamp[k] | (stages[4 * i + k] & stage_mask[k]) | (flows[8 * i + k] & flow_mask[k])
+    stamp_block(edit out, width, stamp, stages, flows)
+    prove is_block_at(rows, before, left + at * width, width, stamp, stages, flows)
+    proof block_keeps_heads(rows, before, model, entries.size, at, stamp, stages, flows)
+    prove every i in 0..at + block_rows {
+      has_bytes(rows, i * width, stamped(model, layout, first_group + i, entries[i]), left, width)
+    } by {
+      if i < at {
+        prove i * width + width <= at * width
+        prove has_bytes(
+          before,
+          i * width,
+          stamped(model, layout, first_group + i, entries[i]),
+          left,
+          width,
+        )
+      } else {
+        prove stamp.is_at(rows, left + i * width, width - left, stages, flows, i - at)
+        prove has_digits(digits, slot_start(block) + 8 * (i - at), entries[i])
+        prove has_last_digits(flows, 8 * (i - at), flow_end, entries[i], 8)
+        stage_digits_line_up(stages, first_group + at, stage_end, i - at)
+        row_is_stamped(
+          rows,
+          i * width,
+          model,
+          layout,
+          first_group + i,
+          entries[i],
+          stamp,
+          stages,
+          flows,
+          i - at,
+        )
       }
+    }
+  }
+}
 
-      for k in 0..stamp_bytes { out[i * width + k] = row[k] }
+// Copies what's left of the stamp from the first row to each of the others.
+inline fn copy_heads(edit rows: [u8], width: Size, count: Size) {
+  proved require width > stamp_bytes and count >= 1 and count * width <= rows.size
+
+  spec model = (old rows)[..width]
+  claim rows[..width] == model
+  claim have_heads(rows, model, count)
+
+  for i in 1..count {
+    invariant rows[..width] == model
+    invariant every k in 0..i { has_bytes(rows, k * width, model, 0, width - stamp_bytes) }
+
+    spec before = rows
+    for at in 0..width - stamp_bytes by stamp_bytes {
+      invariant i * width <= rows.size and rows[..i * width] == before[..i * width]
+      invariant has_bytes(rows, i * width, model, 0, at)
+
+      rows.copy32(at, i * width + at)
+    }
+
+    prove every k in 0..i { has_bytes(rows, k * width, model, 0, width - stamp_bytes) } by {
+      prove k * width + width <= i * width
+    }
+  }
+}
+
+// `cells` is a row from `left` on.
+inline fn Stamp.new(cells: [u8], layout: Layout, left: Size) -> Stamp {
+  proved require layout.is_valid() and cells.size == stamp_bytes
+
+  claim every k in 0..stamp_bytes {
+    result.stage_mask[k] == (if layout.is_stage_digit(left + k) { 0xff } else { 0 })
+      and result.flow_mask[k] == (if layout.is_flow_digit(left + k) { 0xff } else { 0 })
+      and result.fixed[k]
+        == if layout.is_stage_digit(left + k) or layout.is_flow_digit(left + k) {
+          0
+        } else {
+          cells[k]
+        }
+  }
+
+  (stage_end, flow_end) = (layout.stage_end - left, layout.flow_end - left)
+  stage_mask = mask(max(layout.stage_start - left, stage_end - 4), stage_end)
+  flow_mask = mask(max(stage_end + 1, flow_end - 8), flow_end)
+  var fixed = [u8(0); stamp_bytes]
+  for k in 0..stamp_bytes { fixed[k] = cells[k] & ~(stage_mask[k] | flow_mask[k]) }
+  Stamp { fixed, stage_mask, flow_mask }
+}
+
+// Stamps a block's rows, which are `width` bytes apart.
+inline fn stamp_block(edit out: [u8], width: Size, stamp: Stamp, stages: [u8], flows: [u8]) {
+  proved require width > 0 and out.size == (block_rows - 1) * width + stamp_bytes
+  proved require stages.size == 4 * block_rows + stamp_bytes
+    and flows.size == 8 * (block_rows - 1) + stamp_bytes
+
+  claim is_block_at(out, old out, 0, width, stamp, stages, flows)
+
+  for i in 0..block_rows {
+    invariant every j in 0..i {
+      stamp.is_at(out, j * width, min(width, stamp_bytes), stages, flows, j)
+    }
+
+    invariant every j in 1..block_rows {
+      is_kept(out, old out, (j - 1) * width + stamp_bytes, j * width)
+    }
+
+    out.prefetch(i * width + 512)
+    var row = [u8(0); stamp_bytes]
+    for k in 0..stamp_bytes {
+      row[k] = stamp.fixed[k]
+        | (stages[4 * i + k] & stamp.stage_mask[k])
+        | (flows[8 * i + k] & stamp.flow_mask[k])
+    }
+
+    spec before = out
+    for k in 0..stamp_bytes { out[i * width + k] = row[k] }
+    prove is_kept(out, before, 0, i * width)
+      and is_kept(out, before, i * width + stamp_bytes, out.size)
+    prove every j in 0..i {
+      stamp.is_at(out, j * width, min(width, stamp_bytes), stages, flows, j)
+    } by {
+      prove j * width + width <= i * width
+    }
+
+    prove every j in 1..block_rows {
+      is_kept(out, old out, (j - 1) * width + stamp_bytes, j * width)
+    } by {
+      prove j * width <= i * width or (j - 1) * width >= i * width
     }
   }
 }
@@ -190,6 +352,10 @@ inline fn slot_start(block: Int) -> Int { stamp_bytes + (block & 3) * slot_bytes
 
 // Returns a mask of the bytes in `from..to`.
 inline fn mask(from: Int, to: Int) -> [u8; stamp_bytes] {
+  claim every k in 0..stamp_bytes {
+    result[k] == if from <= k < to { 0xff } else { 0 }
+  }
+
   (low, high) = (u8(from), u8(to))
   var bytes = [u8(0); stamp_bytes]
   for k in 0..stamp_bytes {
@@ -201,6 +367,13 @@ inline fn mask(from: Int, to: Int) -> [u8; stamp_bytes] {
 
 // Writes the last eight digits of each of a block's entries in its slot.
 inline fn spell(entries: [u32], block: Int, edit digits: [u8]) {
+  proved require entries.size >= block_rows and block >= 0
+  proved require entries[0] >= flow_period or every entry in entries { entry < flow_period }
+
+  claim is_spelled(digits, entries, block)
+  claim is_kept(digits, old digits, 0, slot_start(block))
+  claim is_kept(digits, old digits, slot_start(block) + slot_bytes, digits.size)
+
   at = block_start(block, entries.size)
   var numbers = [u32(0); block_rows]
   for k in 0..block_rows { numbers[k] = entries[at + k] }
@@ -208,27 +381,75 @@ inline fn spell(entries: [u32], block: Int, edit digits: [u8]) {
     for k in 0..block_rows { numbers[k] %= flow_period }
   }
 
+  prove every k in 0..block_rows { numbers[k] == entries[at + k] % flow_period }
+  groups = split_in_groups(numbers)
+  spell_groups(groups, edit digits[slot_start(block)..][..slot_bytes])
+  prove every k in 0..block_rows {
+    has_digits(digits, slot_start(block) + 8 * k, entries[at + k])
+  } by {
+    prove has_group(digits, slot_start(block) + 4 * (2 * k), group_at(groups, 2 * k))
+    prove has_group(digits, slot_start(block) + 4 * (2 * k + 1), group_at(groups, 2 * k + 1))
+    two_groups(digits, slot_start(block) + 8 * k, entries[at + k])
+  }
+}
+
+// Returns the first and the last four digits of each number, as two u16s.
+inline fn split_in_groups(numbers: [u32; block_rows]) -> [u8; 4 * block_rows] {
+  proved require every number in numbers { number < flow_period }
+
+  claim every k in 0..block_rows {
+    group_at(result, 2 * k) == numbers[k] / 10_000
+      and group_at(result, 2 * k + 1) == numbers[k] % 10_000
+  }
+
   var groups = [u8(0); 4 * block_rows]
   for k in 0..block_rows {
+    invariant every j in 0..k {
+      group_at(groups, 2 * j) == numbers[j] / 10_000
+        and group_at(groups, 2 * j + 1) == numbers[j] % 10_000
+    }
+
     groups.store_le32(4 * k, (numbers[k] / 10_000) | ((numbers[k] % 10_000) << 16))
+  }
+
+  groups
+}
+
+inline fn spell_groups(groups: [u8; 4 * block_rows], edit slot: [u8]) {
+  claim every k in 0..2 * block_rows {
+    if group_at(groups, k) < 10_000 { has_group(slot, 4 * k, group_at(groups, k)) }
   }
 
   var first = [u16(0); 2 * block_rows], second = [u16(0); 2 * block_rows]
   for k in 0..2 * block_rows {
+    invariant every j in 0..k {
+      if group_at(groups, j) < 10_000 {
+        first[j] == pair_of(group_at(groups, j) / 100)
+          and second[j] == pair_of(group_at(groups, j) % 100)
+      }
+    }
+
     group = groups.load_le16(2 * k)
     hundreds = u16((u32(group >> 2) * 5243) >> 16) >> 1  // This divides by 100.
+    prove group == group_at(groups, k) and (group >= 10_000 or hundreds == group / 100)
     first[k] = digit_pair(hundreds)
     second[k] = digit_pair(group - hundreds * 100)
   }
 
-  edit slot = digits[slot_start(block)..][..slot_bytes]
   for k in 0..2 * block_rows {
+    invariant every j in 0..k {
+      if group_at(groups, j) < 10_000 { has_group(slot, 4 * j, group_at(groups, j)) }
+    }
+
     slot.store_le32(4 * k, u32(first[k]) | (u32(second[k]) << 16))
+    proof if group_at(groups, k) < 10_000 { two_pairs(slot, 4 * k, group_at(groups, k)) }
   }
 }
 
 // Returns the two digits of a number below 100. The product divides by ten in one instruction.
 inline fn digit_pair(n: u16) -> u16 {
+  claim if n < 100 { result == pair_of(n) }
+
   tens = u16((u32(n) * 6554) >> 16)
   tens | ((n - tens * 10) << 8) | 0x3030
 }

@@ -46,6 +46,35 @@ proof fn last_group(n: Int) {
   prove decimal(n / 1000) == decimal(n / 10_000) + [u8('0' + n / 1000 % 10)]
 }
 
+// Says that two numbers have as many digits, and differ only in their remainders by `period`.
+spec fn are_alike(a: Int, b: Int, period: Int) -> Bool {
+  require period > 0
+
+  a >= 0
+    and b >= 0
+    and a / period == b / period
+    and (a >= period or power_of_ten_above(a) == power_of_ten_above(b))
+}
+
+spec fn are_stages_alike(a: Int, b: Int) -> Bool {
+  (a < 0) == (b < 0) and are_alike(a.abs(), b.abs(), stage_period)
+}
+
+// This is only for a number of up to eight digits.
+spec fn power_of_ten_above(n: Int) -> Int {
+  if n < 10 { return 10 }
+  if n < 100 { return 100 }
+  if n < 1000 { return 1000 }
+  if n < 10_000 { return 10_000 }
+  if n < 100_000 { return 100_000 }
+  if n < 1_000_000 { return 1_000_000 }
+  if n < 10_000_000 { 10_000_000 } else { 100_000_000 }
+}
+
+proof fn few_digits(n: u32) {
+  claim 1 <= decimal(n).size <= 10 by { unfold decimal(n) 10 }
+}
+
 // The build works this out, since a proof can't follow how the table is made.
 const has_right_groups: Bool = are_right_groups(four_digits)
 
