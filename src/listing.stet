@@ -3,7 +3,7 @@
 // Neighbouring rows differ only in a few digits, so a table is cut into runs, whose rows have the
 // same layout. A run's first row is written cell by cell. The rest are stamped out from it, with
 // their own digits masked in.
-part proofs/digits, proofs/stamps
+part proofs/digits, proofs/runs, proofs/stamps
 
 import csv
 import ./discharge_table { Table }
@@ -56,6 +56,8 @@ pub fn Page.clear(edit self) { @size = 0 }
 // Adds the table's rows. The last cell has the segment's number in the row where a segment starts,
 // and is empty elsewhere.
 pub fn Page.add_table(edit self, station: Str, table: Table) {
+  claim @text() == (old self).text() + table_text(station, table)
+
   @add_rows(first_cell(station), table, 0, table.entries.size)
 }
 
@@ -70,9 +72,29 @@ pub fn Page.write_table<E>(edit self, station: Str, table: Table, add: fn([u8]) 
   }
 }
 
-// What a row has to be. `prefix` is the station's cell and its comma.
-spec fn row_text(prefix: [u8], stage: Int, entry: Int, mark: Int?) -> [u8] {
-  prefix + signed_decimal(stage) + "," + signed_decimal(entry) + "," + mark_text(mark) + "\n"
+// What a table's text has to be: a row for each of its entries, in order, and nothing else.
+pub spec fn table_text(station: Str, table: Table) -> [u8] {
+  rows_text(first_cell(station), table, 0, table.entries.size)
+}
+
+spec fn rows_text(prefix: [u8], table: Table, from: Int, to: Int) -> [u8] {
+  range_list(from, to).flat_map(at => entry_text(prefix, table, at))
+}
+
+spec fn entry_text(prefix: [u8], table: Table, at: Int) -> [u8] {
+  entry = table.entries.get(at) else return []
+  mark = if table.starts.find_where(start => start == at) is some(segment) {
+    signed_decimal(segment + 1)
+  } else {
+    []
+  }
+
+  row_text(prefix, table.bottom + at, entry, mark)
+}
+
+// `prefix` is the station's cell and its comma.
+spec fn row_text(prefix: [u8], stage: Int, entry: Int, mark: [u8]) -> [u8] {
+  prefix + signed_decimal(stage) + "," + signed_decimal(entry) + "," + mark + "\n"
 }
 
 spec fn mark_text(mark: Int?) -> [u8] {
@@ -85,14 +107,20 @@ pub fn typical_row_bytes(station: Str) -> Int { station.size + 14 }
 fn Page.add_rows(edit self, prefix: [u8], table: Table, from: Size, to: Size) {
   proved require from <= to <= table.entries.size
 
+  claim @text() == (old self).text() + rows_text(prefix, table, from, to)
+
   var at = from, started = table.starts.partition_point(start => start < from)
   while at < to {
     invariant from <= at <= to and started <= table.starts.size
     invariant every k, start in table.starts { (k < started) == (start < at) }
+    invariant @text() == (old self).text() + rows_text(prefix, table, from, at)
 
     next_start = table.starts.get(started) else to
     stage = table.bottom + at
     if at == next_start {
+      prove table.starts.find_where(start => start == at) == started
+      proof join_rows(prefix, table, from, at, at + 1)
+      prove rows_text(prefix, table, at, at + 1) == entry_text(prefix, table, at)
       started += 1
       _ = @add_row(prefix, stage, table.entries[at], started)
       at += 1
@@ -101,6 +129,8 @@ fn Page.add_rows(edit self, prefix: [u8], table: Table, from: Size, to: Size) {
 
     rest = table.entries[at..min(min(next_start, to), at + stages_alike(stage))]
     run = rest[..flows_alike(rest)]
+    proof run_has_no_marks(prefix, table, at, run)
+    proof join_rows(prefix, table, from, at, at + run.size)
     @add_run(prefix, stage, run)
     at += run.size
   }
@@ -110,8 +140,15 @@ fn Page.add_run(edit self, prefix: [u8], first_stage: Int, entries: [u32]) {
   proved require every i in 0..entries.size { are_stages_alike(first_stage, first_stage + i) }
   proved require every entry in entries { are_alike(entries[0], entry, flow_period) }
 
+  claim @text() == (old self).text() + run_text(prefix, first_stage, entries, entries.size)
+
   if entries.size < block_rows {
-    for i, entry in entries { _ = @add_row(prefix, first_stage + i, entry, none) }
+    for i, entry in entries {
+      invariant @text() == (old self).text() + run_text(prefix, first_stage, entries, i)
+
+      _ = @add_row(prefix, first_stage + i, entry, none)
+    }
+
     return
   }
 
@@ -121,7 +158,18 @@ fn Page.add_run(edit self, prefix: [u8], first_stage: Int, entries: [u32]) {
   prove are_stages_alike(first_stage, first_stage + (entries.size - 1))
   end = start + entries.size * layout.width
   @bytes.grow_to(end + stamp_bytes, 0)
+  spec model = row_text(prefix, first_stage, entries[0], [])
+  prove @bytes[..start] == (old self).text() and @bytes[start..][..layout.width] == model
   stamp_rows(edit @bytes[start..], layout, first_stage, entries)
+  proof stamped_rows_are_the_run(
+    @bytes[start..],
+    prefix,
+    layout,
+    first_stage,
+    entries,
+    entries.size,
+  )
+  prove @bytes[..end] == @bytes[..start] + @bytes[start..][..entries.size * layout.width]
   @size = end
 }
 
@@ -455,11 +503,8 @@ inline fn digit_pair(n: u16) -> u16 {
 }
 
 fn Page.add_row(edit self, prefix: [u8], stage: Int, entry: u32, mark: Size?) -> Layout {
-  claim @text() == (old self).text() + row_text(prefix, stage, entry, mark)
-  claim result.stage_start == prefix.size + Int(stage < 0)
-  claim result.stage_end == result.stage_start + decimal(stage.abs()).size
-  claim result.flow_end == result.stage_end + 1 + decimal(entry).size
-  claim result.width == row_text(prefix, stage, entry, mark).size
+  claim @text() == (old self).text() + row_text(prefix, stage, entry, mark_text(mark))
+  claim if mark is none { result.is_of(prefix, stage, entry) }
 
   @bytes.grow_to(@size + prefix.size + row_bytes, 0)
   edit row = @bytes[@size..]
