@@ -17,10 +17,10 @@ test "the batches have every station's table, in order, however they're cut" (
 
   limits = BatchBytes { usual: usual % 5000, most: usual % 5000 + most % 2000 }
   batches = Batches(CheckedNetwork.of(stations), :direct, limits)
-  var page = Page(), written = List<u8>()
+  var page = Page(), written = List<u8>(), sent = Sent()
   for number in 0..batches.count() {
     batches.prepare(number, edit page)
-    batches.write(number, edit page, text => written.extend(text))
+    batches.write(number, edit page, edit sent, text => written.extend(text))
   }
 
   expect written == expected.text()

@@ -1,7 +1,7 @@
 // Times the two compilers on a network, and says what the faster one gains and costs.
 import extra/timing { Case, Report }
 import ./discharge_table { Method, compile }
-import ./listing { Page }
+import ./listing { Page, Sent }
 import ./packed_network { Station }
 
 // The incremental compiler has to save this share of the whole job to be worth its drift.
@@ -45,8 +45,11 @@ fn case_name(job: Job, method: Method) -> Text { "{job.name} {method.name}" }
 
 // Returns the last byte, so that the text counts as used.
 fn write_text(station: Station, method: Method, edit page: Page) -> u8? {
-  var last: u8? = none
-  page.write_table(station.name, compile(station.rating, method), piece => { last = piece.last() })
+  var last: u8? = none, sent = Sent()
+  page.write_table(station.name, compile(station.rating, method), edit sent, piece => {
+    last = piece.last()
+  })
+
   last
 }
 

@@ -1,6 +1,7 @@
 // A network whose ratings have all been accepted. Only this can be compiled, so that no rating is
 // found to be bad after part of the tables has been written.
 import parallel
+import ./curve
 import ./packed_network { PackedNetwork, Station }
 import ./rating { Rating, is_acceptable }
 
@@ -84,6 +85,18 @@ pub fn CheckedNetwork.rating(self, station: Size) -> Rating {
   claim identical(result.segments, @packed.segments_of(station))
 
   Rating(@packed.segments(station)) catch _ { never }
+}
+
+pub fn CheckedNetwork.entry_count(self, station: Size) -> Int {
+  require station < @packed.station_count()
+
+  claim never panics
+  claim 1 < result <= 2 * curve.max_stage + 1
+
+  spec segments = @packed.segments_of(station)
+  prove is_acceptable(segments)
+  prove every i in 0..segments.size { segments[0].from < segments[i].to }
+  @packed.entry_count(station)
 }
 
 pub fn CheckedNetwork.stations(self) -> List<Station> {

@@ -37,6 +37,10 @@ const four_digits: List<u8> = concat([
 // Text that's waiting to be written. It keeps its memory when it's cleared.
 pub type Page { bytes: List<u8> = [], size: Size = 0 } where size <= bytes.size
 
+// A record, for proofs, of the text that has been passed on. It costs nothing at run time, and is
+// only complete if every piece goes through `pass`.
+pub type Sent { pub readonly text: ProofOnly<List<u8>> }
+
 // Where a row's cells end, counted from its start. The numbers' starts leave out any sign.
 data Layout { stage_start: Size, stage_end: Size, flow_end: Size, width: Size }
 
@@ -48,6 +52,19 @@ pub fn Page.new() -> Page {
   var bytes = List<u8>()
   bytes.reserve(2 * piece_bytes)
   Page { bytes }
+}
+
+pub fn Sent.new() -> Sent {
+  claim result.text.is_empty()
+
+  Sent { text: proof_only([]) }
+}
+
+pub fn Sent.pass<E>(edit self, piece: [u8], add: fn([u8]) fails E) {
+  claim if succeeds { @text == old @text + piece }
+
+  add(piece)
+  @text = proof_only(@text + piece)
 }
 
 pub fn Page.text(self) -> [u8] { @bytes[..@size] }
@@ -62,13 +79,26 @@ pub fn Page.add_table(edit self, station: Str, table: Table) {
 }
 
 // Passes the table's rows to `add` a piece at a time, so that the page needn't hold them all.
-pub fn Page.write_table<E>(edit self, station: Str, table: Table, add: fn([u8]) fails E) {
+pub fn Page.write_table<E>(
+  edit self,
+  station: Str,
+  table: Table,
+  edit sent: Sent,
+  add: fn([u8]) fails E,
+) {
+  claim if succeeds { sent.text == old sent.text + table_text(station, table) }
+
   prefix = first_cell(station)
   rows = piece_bytes.ceil_div(typical_row_bytes(station))
   for from in 0..table.entries.size by rows {
+    invariant sent.text
+      == old sent.text + rows_text(prefix, table, 0, min(from, table.entries.size))
+
+    to = min(from + rows, table.entries.size)
+    proof join_rows(prefix, table, 0, from, to)
     @clear()
-    @add_rows(prefix, table, from, min(from + rows, table.entries.size))
-    add(@text())
+    @add_rows(prefix, table, from, to)
+    sent.pass(@text(), add)
   }
 }
 

@@ -3,8 +3,8 @@ import ./fixtures { line, odd_segments }
 import ./rating { Rating }
 
 fn written_in_pieces(name: Str, table: Table) -> List<u8> {
-  var page = Page(), written = List<u8>()
-  page.write_table(name, table, piece => written.extend(piece))
+  var page = Page(), written = List<u8>(), sent = Sent()
+  page.write_table(name, table, edit sent, piece => written.extend(piece))
   written
 }
 

@@ -3,7 +3,7 @@ import cores
 import io
 import tasks
 import ./batches { Batches }
-import ./listing { Page }
+import ./listing { Page, Sent }
 
 // One core does all the writing, and it can't keep up with more than this.
 const max_cores = 8
@@ -19,11 +19,12 @@ const slow_write = 10us
 pub fn save(batches: Batches, out: Path) {
   var pages = List.filled_by(core_count(batches) * pages_per_core, _ => Page())
   io.save_or_print(out, add => {
+    var sent = Sent()
     add(listing.header)
     for first in 0..batches.count() by pages.size {
       edit round = pages.first_items(batches.count() - first)
       round.parallel_each((i, edit page) => batches.prepare(first + i, edit page))
-      for i in 0..round.size { batches.write(first + i, edit round[i], add) }
+      for i in 0..round.size { batches.write(first + i, edit round[i], edit sent, add) }
     }
   })
 }
@@ -48,12 +49,12 @@ fn core_count(batches: Batches) -> Int { min(min(cores.count(), max_cores), batc
 fn write_all(batches: Batches) {
   io.with_stdout(add => {
     add(listing.header)
-    var is_output_slow = false
+    var is_output_slow = false, sent = Sent()
     for _ in 0..batches.count() {
       var job = next_to_write(batches)
       if is_output_slow { fetch(job.page.text()) }
       start = Clock.monotonic()
-      batches.write(job.batch, edit job.page, add)
+      batches.write(job.batch, edit job.page, edit sent, add)
       is_output_slow = Clock.monotonic() - start > slow_write
       Work.give_back(job)
     }

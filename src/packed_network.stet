@@ -153,6 +153,13 @@ pub fn PackedNetwork.segments(self, station: Size) -> List<Segment> {
 
 // Returns how many millimetres lie between a station's first breakpoint and its top, inclusive.
 pub fn PackedNetwork.entry_count(self, station: Size) -> Int {
+  require station < @station_count()
+
+  spec segments = @segments_of(station)
+  proved require not segments.is_empty()
+  claim never panics
+  claim result == segments[segments.size - 1].to - segments[0].from + 1
+
   @rows[@end_of(station).row - 1].to - @rows[@starts[station].row].from + 1
 }
 
