@@ -2,7 +2,7 @@
 import cores
 import io
 import tasks
-import ./batches { Batches }
+import ./batches { Batches, batches_have_every_table, tables_text }
 import ./listing { Page, Sent }
 
 // One core does all the writing, and it can't keep up with more than this.
@@ -17,16 +17,40 @@ const slow_write = 10us
 // Saves the tables as `io.save_or_print` does. The cores prepare a round of batches, and then this
 // one writes them. Meanwhile the disk works on earlier rounds, and it's slower than either step.
 pub fn save(batches: Batches, out: Path) {
-  var pages = List.filled_by(core_count(batches) * pages_per_core, _ => Page())
-  io.save_or_print(out, add => {
-    var sent = Sent()
-    add(listing.header)
-    for first in 0..batches.count() by pages.size {
-      edit round = pages.first_items(batches.count() - first)
-      round.parallel_each((i, edit page) => batches.prepare(first + i, edit page))
-      for i in 0..round.size { batches.write(first + i, edit round[i], edit sent, add) }
+  var sent = Sent()
+  io.save_or_print(
+    out,
+    add => write_in_rounds(batches, core_count(batches) * pages_per_core, edit sent, add),
+  )
+}
+
+fn write_in_rounds<E>(batches: Batches, round_size: Size, edit sent: Sent, add: fn([u8]) fails E) {
+  claim if succeeds { sent.text == old sent.text + whole_text(batches) }
+
+  var pages = List.filled_by(round_size, _ => Page())
+  sent.pass(listing.header, add)
+  for first in 0..batches.count() by round_size {
+    invariant pages.size == round_size
+    invariant sent.text
+      == old sent.text + listing.header + batches.text_before(min(first, batches.count()))
+
+    edit round = pages.first_items(batches.count() - first)
+    round.parallel_each((i, edit page) => batches.prepare(first + i, edit page))
+    for i in 0..round.size {
+      invariant every k in i..round.size { batches.is_prepared(first + k, round[k]) }
+      invariant sent.text == old sent.text + listing.header + batches.text_before(first + i)
+
+      batches.write(first + i, edit round[i], edit sent, add)
     }
-  })
+  }
+
+  proof batches_have_every_table(batches)
+}
+
+// What a logger has to get: the header, and then each station's table once, in order.
+spec fn whole_text(batches: Batches) -> [u8] {
+  listing.header
+    + tables_text(batches.network, batches.method, 0, batches.network.packed.station_count())
 }
 
 // Prints the tables. The first core writes each batch as soon as its turn comes, and prepares
@@ -47,18 +71,37 @@ fn print_on_cores(batches: Batches, count: Int) {
 fn core_count(batches: Batches) -> Int { min(min(cores.count(), max_cores), batches.count()) }
 
 fn write_all(batches: Batches) {
-  io.with_stdout(add => {
-    add(listing.header)
-    var is_output_slow = false, sent = Sent()
-    for _ in 0..batches.count() {
-      var job = next_to_write(batches)
-      if is_output_slow { fetch(job.page.text()) }
-      start = Clock.monotonic()
-      batches.write(job.batch, edit job.page, edit sent, add)
-      is_output_slow = Clock.monotonic() - start > slow_write
-      Work.give_back(job)
+  var sent = Sent()
+  io.with_stdout(add => write_in_turn(batches, edit sent, add))
+}
+
+fn write_in_turn<E>(batches: Batches, edit sent: Sent, add: fn([u8]) fails E) {
+  // `prepare_one` and the Board each prove their part of this condition.
+  claim if succeeds and gets_prepared_jobs(batches) {
+    sent.text == old sent.text + whole_text(batches)
+  }
+
+  sent.pass(listing.header, add)
+  var is_output_slow = false
+  for batch in 0..batches.count() {
+    invariant if gets_prepared_jobs(batches) {
+      sent.text == old sent.text + listing.header + batches.text_before(batch)
     }
-  })
+
+    var job = next_to_write(batches)
+    if job.batch != batch { panic("the Board hands over the batches in order") }
+    if is_output_slow { fetch(job.page.text()) }
+    start = Clock.monotonic()
+    batches.write(batch, edit job.page, edit sent, add)
+    is_output_slow = Clock.monotonic() - start > slow_write
+    Work.give_back(job)
+  }
+
+  proof batches_have_every_table(batches)
+}
+
+spec fn gets_prepared_jobs(batches: Batches) -> Bool {
+  every next_to_write(_) returned job { batches.is_prepared(job.batch, job.page) }
 }
 
 // Brings another core's text into this one's cache. A pipe shuts its reader out while it copies
@@ -68,6 +111,8 @@ fn fetch(text: [u8]) {
 }
 
 fn next_to_write(batches: Batches) -> Job {
+  claim last Work.take_next returned some(job) and identical(job, result)
+
   loop {
     if Work.take_next() is some(job) { return job }
     if not prepare_one(batches, writer)
@@ -85,6 +130,8 @@ fn prepare_all(batches: Batches, core: Size) {
 
 // Returns false if this core has no free page, or every batch has been started.
 fn prepare_one(batches: Batches, core: Size) -> Bool {
+  claim before Work.finish(job) { batches.is_prepared(job.batch, job.page) }
+
   var job = Work.start(core) else return false
   batches.prepare(job.batch, edit job.page)
   Work.finish(job)
@@ -108,6 +155,12 @@ type Board {
   free_pages: List<List<Page>>,
   finished: List<Job> = [],
 }
+  // Only `finish` adds a job, and none is changed while it waits.
+  claim every method except [finish] {
+    every job in @finished {
+      any kept in old @finished { identical(kept, job) }
+    }
+  }
 
 locked port Work = Board { need_not_wait, start, finish, is_next_ready, take_next, give_back }
 
@@ -123,6 +176,12 @@ fn Board.need_not_wait(self, core: Size) -> Bool {
 }
 
 fn Board.start(edit self, core: Size) -> Job? {
+  claim if result is some(job) {
+    job.batch == old @started and @started == job.batch + 1
+  } else {
+    @started == old @started
+  }
+
   if @started == @batch_count { return none }
   page = try @free_pages[core].pop()
   @started += 1
@@ -130,6 +189,8 @@ fn Board.start(edit self, core: Size) -> Job? {
 }
 
 fn Board.finish(edit self, take job: Job) {
+  claim identical(@finished, old @finished + [job])
+
   if job.batch == @taken { bell(writer).wake_all() }
   @finished.push(job)
 }
@@ -137,6 +198,16 @@ fn Board.finish(edit self, take job: Job) {
 fn Board.is_next_ready(self) -> Bool { @finished.any(job => job.batch == @taken) }
 
 fn Board.take_next(edit self) -> Job? {
+  claim if result is some(job) {
+    job.batch == old @taken and @taken == job.batch + 1
+  } else {
+    @taken == old @taken
+  }
+
+  claim if result is some(job) {
+    any kept in old @finished { identical(kept, job) }
+  }
+
   at = try @finished.find_where(job => job.batch == @taken)
   @taken += 1
   @finished.swap_remove(at)
