@@ -56,6 +56,9 @@ type Margin = Int where 0 <= it <= 1 << 15
 pub fn fill(curve: Curve, first: Stage, edit entries: [u32]) {
   require first + entries.size - 1 <= max_stage
 
+  claim never panics
+  claim terminates
+
   // The prover can't show how accurate `pow`, `ln` and the polynomial are, so that's tested. It's
   // proved that nothing else can make an entry differ from `plain_fill`'s.
   tested claim has_close_estimates(curve, first, entries.size)

@@ -25,6 +25,10 @@ pub type Table {
   }
 
 pub fn compile(rating: Rating, method: Method) -> Table {
+  // An accepted rating always gets a table, so the output never stops partway.
+  claim never panics
+  claim terminates
+
   // There's one entry for each millimetre of the rated range.
   claim result.bottom == rating.segments[0].from
   claim result.bottom + result.entries.size - 1 == rating.segments[rating.segments.size - 1].to

@@ -22,6 +22,9 @@ data Cubic { constant: F64, linear: F64, square: F64, cube: F64 }
 pub simd fn fill(curve: Curve, first: Stage, edit entries: [u32]) {
   require first + entries.size - 1 <= max_stage
 
+  claim never panics
+  claim terminates
+
   b = curve.exponent
   choose_2 = b * (b - 1.0) / 2.0
   choose_3 = choose_2 * (b - 2.0) / 3.0
@@ -29,6 +32,8 @@ pub simd fn fill(curve: Curve, first: Stage, edit entries: [u32]) {
 
   // The largest u in a run. The cubic is exact if b is 1, 2 or 3, and then the 1 keeps this finite.
   reach = min((max_drift / choose_4.abs()).sqrt().sqrt(), 1.0)
+  prove not choose_4.is_nan() by { cases b < 4.0 }
+  prove 0.0 <= reach <= 1.0
 
   // Close to the offset, the curve bends too sharply for even one step.
   var at: Size = 0
@@ -37,10 +42,20 @@ pub simd fn fill(curve: Curve, first: Stage, edit entries: [u32]) {
   }
 
   direct.fill(curve, first, edit entries[..at])
+  spec start = at
   while at < entries.size {
+    invariant start <= at <= entries.size
+    decreases entries.size - at
+
+    spec before = at
+
     // The next few runs are laid out first, so that their anchors' powers are raised side by side.
     var bounds = [at; lanes + 1], anchors = [first + at; lanes], depths = [0.0; lanes], runs = 0
     while runs < lanes and at < entries.size {
+      invariant 0 <= runs <= lanes and before + runs <= at <= entries.size and bounds[runs] == at
+      invariant every k in 0..runs { 0 <= bounds[k] <= bounds[k + 1] <= at }
+
+      proof steps_lengthen(curve, first + start, first + at, reach)
       anchors[runs] = first + at
       depths[runs] = depth_at(curve, first + at)
       at = min(at + steps_from(depths[runs], reach) * lanes, entries.size)
@@ -71,7 +86,24 @@ inline fn depth_at(curve: Curve, stage: Stage) -> F64 {
 
 // Returns how many steps a run can take from an anchor at this depth.
 inline fn steps_from(depth: F64, reach: F64) -> Int {
+  proved require depth.abs() <= 3e7 and 0.0 <= reach <= 1.0
+
+  claim never panics
+  claim result.abs() <= 4_000_000
+  claim (result >= 1) == (depth * reach / F64(lanes) >= 1.0)
+
   (depth * reach / F64(lanes)).to_int() else panic("a depth is at most 20 km")
+}
+
+// Once a run can take a step, so can every later one, and so the compiler always gets further.
+proof fn steps_lengthen(curve: Curve, low: Stage, high: Stage, reach: F64) {
+  require low <= high, 0.0 <= reach <= 1.0
+  require depth_at(curve, low) * reach / F64(lanes) >= 1.0
+
+  claim depth_at(curve, high) * reach / F64(lanes) >= 1.0
+
+  prove 0.0 < depth_at(curve, low) <= depth_at(curve, high) <= 3e7
+  prove depth_at(curve, low) * reach <= depth_at(curve, high) * reach
 }
 
 // Steps along the cubic by forward differences.
