@@ -25,7 +25,7 @@ pub type Table {
   }
 
 pub fn compile(rating: Rating, method: Method) -> Table {
-  // An accepted rating always gets a table, so the output never stops partway.
+  // An accepted rating always gets a table.
   claim never panics
   claim terminates
 
@@ -97,6 +97,9 @@ fn unlevelled(rating: Rating, method: Method, index: Size) -> List<u32> {
   require index < rating.segments.size
 
   claim result.size == last_stage(rating.segments, index) - rating.segments[index].from + 1
+
+  // Testing that a curve rises takes the square of its length, so a plain test has the longer ones.
+  tested claim result.size > 40 or is_accurate(rating.segments[index], result)
 
   segment = rating.segments[index]
   var entries = List.filled(last_stage(rating.segments, index) - segment.from + 1, u32(0))

@@ -1,7 +1,13 @@
 // These tests run the real main on a simulated machine.
+import csv
+import decimal
+import random
 import server/scenarios {
   CommandResult, check_all_or_nothing, check_concurrent, read_file, run_command, start_command,
 }
+import ./fixtures { odd_segments }
+import ./model
+import ./rating { Segment }
 
 const ratings = """
   station,from_m,to_m,coefficient,offset_m,exponent
@@ -135,5 +141,58 @@ test "the tables of many batches come out in order" with scenarios {
     expect run_command("compile in") == CommandResult { stdout: expected }
     expect run_command("compile in -o out") == CommandResult {}
     expect read_file("out") == expected
+  })
+}
+
+// Lists the stations' rows one station after another, or else the first row of each, and so on.
+fn ratings_file(stations: [List<Segment>], is_interleaved: Bool) -> Text {
+  var rows = List<(Int, Text)>()
+  for station, segments in stations {
+    for i, Segment { from, to, curve } in segments {
+      (bottom, top, offset) =
+        (decimal.text(from, 3), decimal.text(to, 3), decimal.text(curve.offset, 9))
+      row = "s{station},{bottom},{top},{curve.coefficient},{offset},{curve.exponent}\n"
+      rows.push((if is_interleaved { i } else { station }, row))
+    }
+  }
+
+  "station,from_m,to_m,coefficient,offset_m,exponent\n"
+    + rows.sorted_by(row => row.0).map(row => row.1).join("")
+}
+
+fn expect_tables(stations: [List<Segment>], text: Str) {
+  rows = csv.rows(text, ',')
+  var at = 1
+  for station, segments in stations {
+    var entries = List<u32>()
+    for stage in segments[0].from..=segments[segments.size - 1].to {
+      mark = if segments.find_where(each => each.from == stage) is some(i) { "{i + 1}" } else { "" }
+      entry = rows[at][2].to_int() else panic("a discharge is a number")
+      expect rows[at].join(",") == "s{station},{stage},{entry},{mark}"
+      entries.push(u32(entry))
+      at += 1
+    }
+
+    model.expect_rules(segments, entries)
+  }
+
+  expect at == rows.size
+}
+
+test "any network gets tables that keep the rules, or none at all if a station can't have one" (
+  seed: Int,
+) with scenarios {
+  var rng = random.new(seed)
+  stations = List.filled_by(rng.between(1, 3), _ => odd_segments(rng.below(1 << 40)))
+  input = ratings_file(stations, rng.chance(0.5))
+  method = if rng.chance(0.5) { "direct" } else { "incremental" }
+  scenarios.run(main, autostart: false, files: [("in", input)], () => {
+    result = run_command("compile in --method {method}")
+    if result.exit_code == 0 {
+      expect_tables(stations, result.stdout)
+    } else {
+      expect result.exit_code == 1 and result.stdout == ""
+      expect stations.any(segments => not model.has_table(segments))
+    }
   })
 }

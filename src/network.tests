@@ -16,6 +16,12 @@ test "metres are read exactly, and each station gathers its own rows" {
   ]
 }
 
+test "a name's case matters, but the spaces around it don't" {
+  stations = read(header + "usk,0,1,1,0,1\nUsk,0,1,1,0,1\n usk ,1,2,1,0,1\n")
+  expect stations.map(station => "{station.name} {station.rating.top()}")
+    == ["usk 2000", "Usk 1000"]
+}
+
 test "a spreadsheet's export is read, whatever its other columns" {
   text = "\u{feff}exponent, note ,station, to_m,from_m,offset_m,coefficient\r\n"
     + "2,new,\"Usk, lower\", 1.5000 ,0,0.29999999999999993,1e1\r\n"
