@@ -35,16 +35,13 @@ pub fn Batches.new(
   for station in 0..network.packed.station_count() {
     spec latest = bounds[bounds.size - 1]
 
-    invariant bounds.size >= 1 and bounds[0] == 0
     invariant if station == 0 {
       bytes == 0 and bounds.size == 1
     } else {
       latest < station and bytes >= text_bytes(network, latest) and bytes > 0
     }
 
-    invariant station > latest + 1 or station == 0 or bytes == text_bytes(network, latest)
     invariant station <= latest + 1 or bytes <= limits.usual
-    invariant every i in 1..bounds.size { bounds[i - 1] < bounds[i] < station }
     invariant every i in 1..bounds.size {
       if text_bytes(network, bounds[i - 1]) > limits.most { bounds[i] == bounds[i - 1] + 1 }
     }

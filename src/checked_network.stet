@@ -93,9 +93,6 @@ pub fn CheckedNetwork.entry_count(self, station: Size) -> Int {
   claim never panics
   claim 1 < result <= 2 * curve.max_stage + 1
 
-  spec segments = @packed.segments_of(station)
-  prove is_acceptable(segments)
-  prove every i in 0..segments.size { segments[0].from < segments[i].to }
   @packed.entry_count(station)
 }
 

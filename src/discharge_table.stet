@@ -63,18 +63,14 @@ pub fn compile(rating: Rating, method: Method) -> Table {
     invariant every k in done..entries.size { entries[k] == 0 }
     invariant every k in 0..i { last_stage(rating.segments, k) - bottom < done }
     invariant every k in 0..i { has_segment(entries, rating, method, k) }
-    invariant every k in 0..i { starts_under_ceiling(entries, rating, k) }
 
     start = segment.from - bottom
     end = last_stage(rating.segments, i) - bottom + 1
     floor = if start == 0 { 0 } else { entries[start - 1] }
-    spec before = entries
     prove entries[start..end] == List.filled(end - start, u32(0))
     fill(segment, method, edit entries[start..end])
     prove entries[start..end] == unlevelled(rating, method, i)
     level(edit entries[start..end], floor, rating.ceilings[i])
-    prove has_segment(entries, rating, method, i)
-    prove every k in 0..start { entries[k] == before[k] }
     starts.push(start)
   }
 

@@ -101,9 +101,6 @@ proof fn steps_lengthen(curve: Curve, low: Stage, high: Stage, reach: F64) {
   require depth_at(curve, low) * reach / F64(lanes) >= 1.0
 
   claim depth_at(curve, high) * reach / F64(lanes) >= 1.0
-
-  prove 0.0 < depth_at(curve, low) <= depth_at(curve, high) <= 3e7
-  prove depth_at(curve, low) * reach <= depth_at(curve, high) * reach
 }
 
 // Steps along the cubic by forward differences.

@@ -141,16 +141,12 @@ fn Page.add_rows(edit self, prefix: [u8], table: Table, from: Size, to: Size) {
 
   var at = from, started = table.starts.partition_point(start => start < from)
   while at < to {
-    invariant from <= at <= to and started <= table.starts.size
     invariant every k, start in table.starts { (k < started) == (start < at) }
     invariant @text() == (old self).text() + rows_text(prefix, table, from, at)
 
     next_start = table.starts.get(started) else to
     stage = table.bottom + at
     if at == next_start {
-      prove table.starts.find_where(start => start == at) == started
-      proof join_rows(prefix, table, from, at, at + 1)
-      prove rows_text(prefix, table, at, at + 1) == entry_text(prefix, table, at)
       started += 1
       _ = @add_row(prefix, stage, table.entries[at], started)
       at += 1
@@ -173,23 +169,15 @@ fn Page.add_run(edit self, prefix: [u8], first_stage: Int, entries: [u32]) {
   claim @text() == (old self).text() + run_text(prefix, first_stage, entries, entries.size)
 
   if entries.size < block_rows {
-    for i, entry in entries {
-      invariant @text() == (old self).text() + run_text(prefix, first_stage, entries, i)
-
-      _ = @add_row(prefix, first_stage + i, entry, none)
-    }
-
+    for i, entry in entries { _ = @add_row(prefix, first_stage + i, entry, none) }
     return
   }
 
   start = @size
   layout = @add_row(prefix, first_stage, entries[0], none)
-  proof few_digits(entries[0])
   prove are_stages_alike(first_stage, first_stage + (entries.size - 1))
   end = start + entries.size * layout.width
   @bytes.grow_to(end + stamp_bytes, 0)
-  spec model = row_text(prefix, first_stage, entries[0], [])
-  prove @bytes[..start] == (old self).text() and @bytes[start..][..layout.width] == model
   stamp_rows(edit @bytes[start..], layout, first_stage, entries)
   proof stamped_rows_are_the_run(
     @bytes[start..],
@@ -199,7 +187,6 @@ fn Page.add_run(edit self, prefix: [u8], first_stage: Int, entries: [u32]) {
     entries,
     entries.size,
   )
-  prove @bytes[..end] == @bytes[..start] + @bytes[start..][..entries.size * layout.width]
   @size = end
 }
 
@@ -234,14 +221,7 @@ inline fn next_layout(number: Int, period: Int) -> Int {
 
   if number >= period { return number - number % period + period }
   var limit = 10
-  while limit <= number {
-    invariant limit == power_of_ten_above(limit / 10)
-      and limit % 10 == 0
-      and (limit == 10 or limit / 10 <= number)
-
-    limit *= 10
-  }
-
+  while limit <= number { limit *= 10 }
   limit
 }
 
@@ -261,7 +241,6 @@ simd fn stamp_rows(edit rows: [u8], layout: Layout, first_stage: Int, entries: [
   left = max(width - stamp_bytes, 0)
   if left > 0 { copy_heads(edit rows, width, entries.size) }
   stamp = Stamp(rows[left..left + stamp_bytes], layout, left)
-  prove stamp.suits(model, layout, left)
 
   (stage_end, flow_end) = (layout.stage_end - left, layout.flow_end - left)
   run_stages = four_digits[group_start(first_stage % stage_period) + 4 - stage_end..]
@@ -272,6 +251,7 @@ simd fn stamp_rows(edit rows: [u8], layout: Layout, first_stage: Int, entries: [
   spell(entries, 0, edit digits)
   spell(entries, 1, edit digits)
   for block in 0..entries.size.ceil_div(block_rows) {
+    // Spelling ahead doesn't disturb a slot that's still needed, nor stamping a long name's start.
     invariant is_spelled(digits, entries, block) and is_spelled(digits, entries, block + 1)
     invariant have_heads(rows, model, entries.size)
     invariant are_stamped(
@@ -293,24 +273,13 @@ simd fn stamp_rows(edit rows: [u8], layout: Layout, first_stage: Int, entries: [
     spec before = rows
     edit out = rows[left + at * width..][..(block_rows - 1) * width + stamp_bytes]
     stamp_block(edit out, width, stamp, stages, flows)
-    prove is_block_at(rows, before, left + at * width, width, stamp, stages, flows)
     proof block_keeps_heads(rows, before, model, entries.size, at, stamp, stages, flows)
     prove every i in 0..at + block_rows {
       has_bytes(rows, i * width, stamped(model, layout, first_group + i, entries[i]), left, width)
     } by {
-      if i < at {
-        prove i * width + width <= at * width
-        prove has_bytes(
-          before,
-          i * width,
-          stamped(model, layout, first_group + i, entries[i]),
-          left,
-          width,
-        )
-      } else {
+      if i >= at {
         prove stamp.is_at(rows, left + i * width, width - left, stages, flows, i - at)
         prove has_digits(digits, slot_start(block) + 8 * (i - at), entries[i])
-        prove has_last_digits(flows, 8 * (i - at), flow_end, entries[i], 8)
         stage_digits_line_up(stages, first_group + at, stage_end, i - at)
         row_is_stamped(
           rows,
@@ -339,7 +308,6 @@ inline fn copy_heads(edit rows: [u8], width: Size, count: Size) {
 
   for i in 1..count {
     invariant rows[..width] == model
-    invariant every k in 0..i { has_bytes(rows, k * width, model, 0, width - stamp_bytes) }
 
     spec before = rows
     for at in 0..width - stamp_bytes by stamp_bytes {
@@ -347,10 +315,6 @@ inline fn copy_heads(edit rows: [u8], width: Size, count: Size) {
       invariant has_bytes(rows, i * width, model, 0, at)
 
       rows.copy32(at, i * width + at)
-    }
-
-    prove every k in 0..i { has_bytes(rows, k * width, model, 0, width - stamp_bytes) } by {
-      prove k * width + width <= i * width
     }
   }
 }
@@ -387,12 +351,9 @@ inline fn stamp_block(edit out: [u8], width: Size, stamp: Stamp, stages: [u8], f
   claim is_block_at(out, old out, 0, width, stamp, stages, flows)
 
   for i in 0..block_rows {
+    // A stamp may spill into the rows after it, but those are stamped later.
     invariant every j in 0..i {
       stamp.is_at(out, j * width, min(width, stamp_bytes), stages, flows, j)
-    }
-
-    invariant every j in 1..block_rows {
-      is_kept(out, old out, (j - 1) * width + stamp_bytes, j * width)
     }
 
     out.prefetch(i * width + 512)
@@ -403,21 +364,7 @@ inline fn stamp_block(edit out: [u8], width: Size, stamp: Stamp, stages: [u8], f
         | (flows[8 * i + k] & stamp.flow_mask[k])
     }
 
-    spec before = out
     for k in 0..stamp_bytes { out[i * width + k] = row[k] }
-    prove is_kept(out, before, 0, i * width)
-      and is_kept(out, before, i * width + stamp_bytes, out.size)
-    prove every j in 0..i {
-      stamp.is_at(out, j * width, min(width, stamp_bytes), stages, flows, j)
-    } by {
-      prove j * width + width <= i * width
-    }
-
-    prove every j in 1..block_rows {
-      is_kept(out, old out, (j - 1) * width + stamp_bytes, j * width)
-    } by {
-      prove j * width <= i * width or (j - 1) * width >= i * width
-    }
   }
 }
 
@@ -459,14 +406,11 @@ inline fn spell(entries: [u32], block: Int, edit digits: [u8]) {
     for k in 0..block_rows { numbers[k] %= flow_period }
   }
 
-  prove every k in 0..block_rows { numbers[k] == entries[at + k] % flow_period }
   groups = split_in_groups(numbers)
   spell_groups(groups, edit digits[slot_start(block)..][..slot_bytes])
   prove every k in 0..block_rows {
     has_digits(digits, slot_start(block) + 8 * k, entries[at + k])
   } by {
-    prove has_group(digits, slot_start(block) + 4 * (2 * k), group_at(groups, 2 * k))
-    prove has_group(digits, slot_start(block) + 4 * (2 * k + 1), group_at(groups, 2 * k + 1))
     two_groups(digits, slot_start(block) + 8 * k, entries[at + k])
   }
 }
@@ -482,11 +426,6 @@ inline fn split_in_groups(numbers: [u32; block_rows]) -> [u8; 4 * block_rows] {
 
   var groups = [u8(0); 4 * block_rows]
   for k in 0..block_rows {
-    invariant every j in 0..k {
-      group_at(groups, 2 * j) == numbers[j] / 10_000
-        and group_at(groups, 2 * j + 1) == numbers[j] % 10_000
-    }
-
     groups.store_le32(4 * k, (numbers[k] / 10_000) | ((numbers[k] % 10_000) << 16))
   }
 
@@ -509,18 +448,12 @@ inline fn spell_groups(groups: [u8; 4 * block_rows], edit slot: [u8]) {
 
     group = groups.load_le16(2 * k)
     hundreds = u16((u32(group >> 2) * 5243) >> 16) >> 1  // This divides by 100.
-    prove group == group_at(groups, k) and (group >= 10_000 or hundreds == group / 100)
     first[k] = digit_pair(hundreds)
     second[k] = digit_pair(group - hundreds * 100)
   }
 
   for k in 0..2 * block_rows {
-    invariant every j in 0..k {
-      if group_at(groups, j) < 10_000 { has_group(slot, 4 * j, group_at(groups, j)) }
-    }
-
     slot.store_le32(4 * k, u32(first[k]) | (u32(second[k]) << 16))
-    proof if group_at(groups, k) < 10_000 { two_pairs(slot, 4 * k, group_at(groups, k)) }
   }
 }
 
@@ -564,7 +497,6 @@ inline fn put_number(edit row: [u8], start: Int, number: Int) -> Int {
   end = if n < 100_000_000 {
     put_first_group(edit row, at, n / 10_000)
   } else {
-    proof last_group(n / 10_000)
     middle = put_first_group(edit row, at, n / 100_000_000)
     put_group(edit row, middle, n / 10_000 % 10_000)
   }

@@ -30,7 +30,7 @@ fn write_in_rounds<E>(batches: Batches, round_size: Size, edit sent: Sent, add: 
   var pages = List.filled_by(round_size, _ => Page())
   sent.pass(listing.header, add)
   for first in 0..batches.count() by round_size {
-    invariant pages.size == round_size
+    // Each round carries on where the one before it stopped.
     invariant sent.text
       == old sent.text + listing.header + batches.text_before(min(first, batches.count()))
 

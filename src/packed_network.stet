@@ -30,13 +30,9 @@ pub fn PackedNetwork.of(stations: [Station]) -> PackedNetwork {
   var network = PackedNetwork()
   for done, station in stations {
     invariant network.station_count() == done
-    invariant every i in 0..done {
-      network.has_station(i, stations[i].name, stations[i].rating.segments)
-    }
 
     network.add_station(station.name)
     for added, segment in station.rating.segments {
-      invariant network.station_count() == done + 1
       invariant every i in 0..done {
         network.has_station(i, stations[i].name, stations[i].rating.segments)
       }

@@ -88,10 +88,7 @@ fn QuickReader.read_lines(edit self) {
     }
   }
 
-  spec header_size = done
   done += read_parts(@unread[done..end], @columns, @part_bytes, edit @packed)
-  prove line_count(@unread[..done])
-    == line_count(@unread[..header_size]) + line_count(@unread[header_size..done])
   @passed = proof_only(@passed + @unread[..done])
   @unread.remove_range(0, done)
   @is_stuck = done < end
@@ -114,7 +111,6 @@ fn read_parts(
     invariant packed.segment_count()
       == (old packed).segment_count() + line_count(lines[..bounds[i]])
 
-    prove size <= bounds[i + 1] - bounds[i]
     prove rows.segment_count() == line_count(lines[bounds[i]..bounds[i] + size])
     packed.append(rows)
     if bounds[i] + size < bounds[i + 1] { return bounds[i] + size }
@@ -145,10 +141,6 @@ fn read_rows(lines: [u8], columns: [Column]) -> (PackedNetwork, Size) {
   var packed = PackedNetwork(), latest: Str? = none
   var cursor = Cursor { text: lines.utf8() else return (packed, 0) }
   while cursor.at < lines.size {
-    invariant cursor.text == lines and cursor.at <= lines.size
-    invariant packed.segment_count() == line_count(lines[..cursor.at])
-    invariant latest is none or packed.station_count() > 0
-
     start = cursor.at
     (name, segment) = cursor.row(columns) else return (packed, start)
     if latest != name {
@@ -190,7 +182,6 @@ fn has_distinct_names(packed: PackedNetwork) -> Bool {
       every i in 0..j { hashes[i] < hashes[j] }
     }
 
-    prove hashes.all_distinct(hash => hash)
     permutation_distinct(hashes, unsorted, hash => hash)
     prove every j in 0..hashes.size {
       every i in 0..j { unsorted[i] != unsorted[j] }

@@ -128,9 +128,6 @@ proof fn a_table_shows_it_can_be_levelled(segments: [Segment], entries: [u32]) {
     } by {
       (end, start) = (segments[i].to - 1, segments[later].from)
       prove every k in i + 1..segments.size { end < segments[k].from }
-      prove covers(segments, i, end) and covers(segments, later, start)
-      prove lowest_entry(end_flow(segments, i)) <= entries[end - segments[0].from]
-      prove entries[start - segments[0].from] <= highest_entry(start_flow(segments, later))
       prove entries[end - segments[0].from] <= entries[start - segments[0].from]
     }
   }

@@ -29,21 +29,12 @@ proof fn first_group(n: Int) {
 
   claim decimal(n)
     == group_text(n)[if n >= 1000 { 0 } else if n >= 100 { 1 } else if n >= 10 { 2 } else { 3 }..]
-
-  low_digits(n)
-  unfold decimal(n) 4
 }
 
 proof fn last_group(n: Int) {
   require n >= 10_000
 
   claim decimal(n) == decimal(n / 10_000) + group_text(n % 10_000)
-
-  low_digits(n % 10_000)
-  prove decimal(n) == decimal(n / 10) + [u8('0' + n % 10)]
-  prove decimal(n / 10) == decimal(n / 100) + [u8('0' + n / 10 % 10)]
-  prove decimal(n / 100) == decimal(n / 1000) + [u8('0' + n / 100 % 10)]
-  prove decimal(n / 1000) == decimal(n / 10_000) + [u8('0' + n / 1000 % 10)]
 }
 
 // Says that two numbers have as many digits, and differ only in their remainders by `period`.
@@ -69,10 +60,6 @@ spec fn power_of_ten_above(n: Int) -> Int {
   if n < 100_000 { return 100_000 }
   if n < 1_000_000 { return 1_000_000 }
   if n < 10_000_000 { 10_000_000 } else { 100_000_000 }
-}
-
-proof fn few_digits(n: u32) {
-  claim 1 <= decimal(n).size <= 10 by { unfold decimal(n) 10 }
 }
 
 // The build works this out, since a proof can't follow how the table is made.

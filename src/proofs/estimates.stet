@@ -6,11 +6,7 @@ proof fn dry_entry_is_zero(curve: Curve, stage: Stage) {
 
   claim nearest_entry(curve.flow(stage)) == 0
 
-  prove identical(max(curve.depth(stage), 0.0), 0.0)
-  prove identical(max(curve.depth(stage), 0.0) / 1e9, 0.0)
-
   prove power_of_zero(curve.exponent) == 0.0
-  prove curve.flow(stage) == 0.0
 }
 
 // The prover follows `pow` into this special case from code, but not from a lemma.
@@ -24,7 +20,4 @@ proof fn sure_estimate_is_nearest(estimate: u64, margin: Margin, flow: F64) {
   require is_close(estimate, margin, flow)
 
   claim fraction_of(estimate) <= 2 * margin or litres_of(estimate) == nearest_entry(flow)
-
-  prove fraction_of(estimate) == estimate % (1 << 20)
-  prove litres_of(estimate) == estimate % (1 << 52) / (1 << 20)
 }

@@ -25,12 +25,6 @@ proof fn join_rows(prefix: [u8], table: Table, from: Int, middle: Int, to: Int) 
     == rows_text(prefix, table, from, middle) + rows_text(prefix, table, middle, to)
 
   prove range_list(from, to) == range_list(from, middle) + range_list(middle, to)
-
-  flat_map_join(
-    range_list(from, middle),
-    range_list(middle, to),
-    at => entry_text(prefix, table, at),
-  )
 }
 
 proof fn run_has_no_marks(prefix: [u8], table: Table, at: Int, run: [u32]) {
@@ -42,14 +36,6 @@ proof fn run_has_no_marks(prefix: [u8], table: Table, at: Int, run: [u32]) {
 
   prove every count in 0..run.size + 1 {
     rows_text(prefix, table, at, at + count) == run_text(prefix, table.bottom + at, run, count)
-  } by {
-    if count > 0 {
-      join_rows(prefix, table, at, at + count - 1, at + count)
-      prove rows_text(prefix, table, at + count - 1, at + count)
-        == entry_text(prefix, table, at + count - 1)
-      prove entry_text(prefix, table, at + count - 1)
-        == row_text(prefix, table.bottom + at + count - 1, run[count - 1], [])
-    }
   }
 }
 
@@ -82,22 +68,8 @@ proof fn stamped_rows_are_the_run(
   if count > 0 {
     i = count - 1
     stamped_rows_are_the_run(rows, prefix, layout, first_stage, entries, i)
-    prove are_stages_alike(first_stage, first_stage + i)
     stamped_row_is_plain(prefix, layout, first_stage, entries[0], i, entries[i])
-    row = row_text(prefix, first_stage + i, entries[i], [])
-    prove has_bytes(rows, i * layout.width, row, 0, layout.width)
-    one_more_row(rows, i * layout.width, row)
   }
-}
-
-proof fn one_more_row(rows: [u8], start: Int, row: [u8]) {
-  require row.size > 0, has_bytes(rows, start, row, 0, row.size)
-
-  claim 0 <= start
-    and start + row.size <= rows.size
-    and rows[..start + row.size] == rows[..start] + row
-
-  prove row[0] == rows[start + 0] and row[row.size - 1] == rows[start + (row.size - 1)]
 }
 
 proof fn stamped_row_is_plain(
@@ -120,22 +92,10 @@ proof fn stamped_row_is_plain(
   prove group == stage % stage_period
   alike_numbers_share_a_start(first_stage.abs(), stage, 4)
   alike_numbers_share_a_start(first_entry, entry, 8)
-  low_digits(stage)
-  low_digits(group)
-  prove every place in 0..4 { digit(group, place) == digit(stage, place) } by { cases place }
+  prove every place in 0..4 { digit(group, place) == digit(stage, place) }
   prove model.size == layout.width and row.size == layout.width
   prove every at in 0..layout.width {
     row[at] == stamped_byte(model, layout, first_stage % stage_period + i, entry, at)
-  } by {
-    if layout.stage_start <= at < layout.stage_end {
-      prove row[at] == decimal(stage)[at - layout.stage_start]
-      prove model[at] == decimal(first_stage.abs())[at - layout.stage_start]
-    } else if layout.stage_end < at < layout.flow_end {
-      prove row[at] == decimal(entry)[at - layout.stage_end - 1]
-      prove model[at] == decimal(first_entry)[at - layout.stage_end - 1]
-    } else {
-      prove row[at] == model[at]
-    }
   }
 }
 
@@ -154,11 +114,6 @@ proof fn alike_numbers_share_a_start(a: Int, b: Int, places: Int) {
     or (places == 8 and are_alike(a, b, flow_period))
 
   claim differs_at_end(a, b, places)
-
-  prove have_one_start(a, b, places) by {
-    cases places == 4
-    unfold have_one_start(a, b, places) 9
-  }
 
   one_start_is_written_alike(a, b, places)
 }

@@ -152,13 +152,6 @@ proof fn stage_digits_line_up(stages: [u8], first_stage: Int, stage_end: Int, ro
   claim has_last_digits(stages, 4 * row, stage_end, (first_stage + row).abs(), 4)
 
   group_in_table(first_stage + row)
-  prove every k in max(stage_end - 4, 0)..stage_end {
-    stages[4 * row + k] == digit((first_stage + row).abs(), stage_end - 1 - k)
-  } by {
-    place = stage_end - 1 - k
-    prove four_digits[group_start(first_stage + row) + 3 - place]
-      == digit((first_stage + row).abs(), place)
-  }
 }
 
 proof fn row_is_stamped(
@@ -210,23 +203,14 @@ proof fn block_keeps_heads(
   claim have_heads(rows, model, count)
 
   prove every i in 0..count { has_bytes(rows, i * width, model, 0, width - stamp_bytes) } by {
-    if left > 0 {
-      prove has_bytes(before, i * width, model, 0, width - stamp_bytes)
-      if i <= at {
-        prove i * width <= at * width
-      } else if i >= at + block_rows {
-        prove i * width >= at * width + block_rows * width
-      } else {
-        j = i - at
-        prove is_kept(
-          rows,
-          before,
-          left + at * width + (j - 1) * width + stamp_bytes,
-          left + at * width + j * width,
-        )
-      }
-
-      prove is_kept(rows, before, i * width, i * width + left)
+    if left > 0 and at < i < at + block_rows {
+      j = i - at
+      prove is_kept(
+        rows,
+        before,
+        left + at * width + (j - 1) * width + stamp_bytes,
+        left + at * width + j * width,
+      )
     }
   }
 }
@@ -258,23 +242,9 @@ spec fn group_at(groups: [u8], index: Int) -> Int {
 
 spec fn pair_of(n: Int) -> Int { '0' + n / 10 + 256 * ('0' + n % 10) }
 
-proof fn two_pairs(bytes: [u8], at: Int, n: Int) {
-  require 0 <= n < 10_000, 0 <= at <= bytes.size - 4
-  require bytes[at] + 256 * bytes[at + 1] == pair_of(n / 100)
-  require bytes[at + 2] + 256 * bytes[at + 3] == pair_of(n % 100)
-
-  claim has_group(bytes, at, n)
-}
-
 proof fn two_groups(bytes: [u8], at: Int, entry: u32) {
   require has_group(bytes, at, entry % flow_period / 10_000),
     has_group(bytes, at + 4, entry % flow_period % 10_000)
 
   claim has_digits(bytes, at, entry)
-
-  low_digits(entry)
-  low_digits(entry / 10_000)
-  prove every place in 4..8 { digit(entry, place) == digit(entry / 10_000, place - 4) } by {
-    unfold digit(entry, place) 4
-  }
 }
