@@ -539,6 +539,8 @@ inline fn group_start(n: Int) -> Int { stamp_bytes + 4 * (n + stage_period - 1) 
 
 // Returns the name, quoted if it has to be, and the comma after it.
 fn first_cell(station: Str) -> Text {
+  claim result == csv.format_cell(station, false, ',') + ","
+
   var writer = csv.Writer.for_programs(',', line_ending: :lf)
   writer.write_row([station, ""])
   writer.take_text().trim_suffix("\n")
