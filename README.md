@@ -62,17 +62,56 @@ that server. They're about the same by either method, and it takes 11 MB of memo
 
 ## What's proved, and what's tested
 
-Proved of every table that either compiler returns:
+Here "the curve" is the flow that `Curve.flow` works out in floating point. That this is the power
+law, to twelve digits, is only tested. The proofs take Stet's own libraries as given.
+
+**Proved** of the ratings:
+- A rating whose segments join, and whose flows are within the limit, is refused only if no table
+  could keep the rules without the last billionth of the tolerance.
+- Tables are only made for a network in which every rating has been accepted, and no two stations
+  have the same name.
+
+**Proved** of the tables, by either compiler:
+- Compiling an accepted rating always ends with a table, and never panics.
 - Entries never decrease as the stage rises.
 - There's exactly one entry for each millimetre of the rated range.
-- Each segment is marked as starting at its declared breakpoint.
+- Each segment is marked as starting at its declared breakpoint. From there on, and no sooner, its
+  entries are what the compiler makes of that segment's curve. An entry is only moved from that to
+  stay level with the one before it, or to let a later segment start within the tolerance.
 
-Only tested:
-- Every entry is within half a percent, or one litre per second, of its own segment's curve, so
-  that no segment's entries start early. Tests compare both compilers with a slow model on generated
-  ratings, and the built program with awk's powers on millions of entries.
-- A rating's joins and flows are refused only if no table could keep the rules.
-- The direct compiler's entries are the same as if every power were raised in full.
-- Reading the ratings, writing the CSV in order from several cores, and the bench. Tests compare the
-  quick reader and writer with plain ones, and the national network's tables with their checksums.
-- `-o` leaves the old file or the whole new one, despite a kill, a power loss or a failing disk.
+**Proved** of the text:
+- What `-o` is given to save is the header, and then each station's table once, in order, however
+  the stations are cut into batches.
+- A table's text has one row for each entry, in order, with the station's name, the stage, the entry
+  and any segment's number. There's nothing else in it.
+
+**Proved on a condition that's only tested.** The first two turn on the accuracy of `pow` and `ln`,
+which is beyond the prover.
+- Every entry is within half a percent, or one litre per second, of its own segment's curve, even
+  where the table is levelled across a drop. *The condition* is that each curve rises, and that its
+  entries were within the tolerance before they were levelled. So the incremental compiler's drift
+  is only tested. Tests try both compilers on segments from all over the accepted ranges.
+- The direct compiler's entries are the same as if every power were raised in full. *The condition*
+  is that each twelve-digit power is within its margin of the full one, and that rounding a flow
+  gives the nearest litre. Tests check that on each entry, and compare the two results as well.
+- What's printed is the same text that's saved. *The condition* is that the core which writes gets
+  the pages as the other cores prepared them. It's proved that a core only hands in a page that has
+  its batch's text, and that the queue changes none, but not that those add up. A simulation tests
+  that, with the cores taking turns in many orders.
+
+**Checked as it runs:** before a batch is printed, that it's the next one.
+
+**Only tested:**
+- That a row of the file is read as the segment that it spells, and the messages for bad rows. Tests
+  compare the quick reader with the plain one, on good and damaged files, on every short cell of
+  digits, signs and points, and on the national network. Of the quick reader, it's proved only that
+  it takes one segment from each line that it passes, and that packing them loses none.
+- That the text reaches the file or standard output. The proofs stop where it's passed to Stet's
+  writer, and only count what goes through `Sent.pass`.
+- That listing a table never panics, and that the cores never wait for each other forever.
+- That `-o` leaves the old file or the whole new one, despite a kill, a power loss or a failing
+  disk.
+- The command line, the exit codes and the bench.
+
+Tests also run the whole program on generated networks against a slow model of the rules, and the
+built one against awk's powers on millions of entries and the national network's checksums.
