@@ -94,9 +94,6 @@ fn unlevelled(rating: Rating, method: Method, index: Size) -> List<u32> {
 
   claim result.size == last_stage(rating.segments, index) - rating.segments[index].from + 1
 
-  // Testing that a curve rises takes the square of its length, so a plain test has the longer ones.
-  tested claim result.size > 40 or is_accurate(rating.segments[index], result)
-
   segment = rating.segments[index]
   var entries = List.filled(last_stage(rating.segments, index) - segment.from + 1, u32(0))
   fill(segment, method, edit entries)

@@ -74,3 +74,18 @@ test "a curve rises, and its powers are accurate before any levelling" (seed: In
     }
   }
 }
+
+// This tries the proof's condition itself, so that it can't be one that never holds. Testing that a
+// curve rises takes the square of its length, so it's only given the start of a segment.
+fn unlevelled_start(seed: Int, method: Method) -> (Segment, List<u32>)? {
+  tested claim if result is some((segment, entries)) { is_accurate(segment, entries) }
+
+  whole = extreme_segment(seed)
+  segment = Segment { ..whole, to: min(whole.to, whole.from + 40) }
+  rating = Rating([segment]) catch _ { return none }
+  (segment, unlevelled(rating, method, 0))
+}
+
+test "the tolerance's proof has a condition that holds" (seed: Int, method: Method) {
+  expect unlevelled_start(seed, method) is not none or not model.has_table([extreme_segment(seed)])
+}
