@@ -30,4 +30,6 @@
 - Columns may be in any order, and other columns are ignored, as are spaces around a cell.
 - A station's name can't be blank or have control characters, and its case matters.
 - Each bad row is reported, and one problem for each station whose rows are all readable.
-- A file with no segments is refused, and so is an `-o` that names the input file.
+- A file with no segments is refused.
+- The tables can't go to the file that the ratings come from, by a name, a link or a redirection.
+  But the shell's `>` empties it before the program starts, and a pipe hides where it comes from.

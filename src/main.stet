@@ -44,12 +44,17 @@ fn read_network(file: cli.FileOrDash) -> CheckedNetwork {
   }
 }
 
+// Either stream may have been redirected to a file. They may also be one terminal, which is fine.
+fn would_overwrite(file: cli.FileOrDash, out: cli.File?) -> Bool {
+  input = io.stat(file.path() else "/dev/stdin") catch e { fail Failure.bad_input("{e}") }
+  target = io.stat(out?.path() else "/dev/stdout") catch e { fail Failure.bad_input("{e}") }
+  (some(ratings), some(tables)) = (input, target) else return false
+  ratings.kind is :file and ratings.is_same_file(tables)
+}
+
 fn compile(file: cli.FileOrDash, options: Compile) {
-  if file.path() is some(input) and options.out is some(out) {
-    is_same = io.is_same_file(input, out.path()) catch e { fail Failure.bad_input("{e}") }
-    if is_same {
-      fail Failure.bad_input("the tables would overwrite the ratings")
-    }
+  if would_overwrite(file, options.out) {
+    fail Failure.bad_input("the tables would overwrite the ratings")
   }
 
   batches = Batches(read_network(file), options.method)
