@@ -33,7 +33,7 @@ drop. If that can't be done within the tolerance, the rating is refused. Problem
 line, and if there's any, no table is written. [NOTES.md](NOTES.md) has the details.
 
 The exit code is 1 for a refused rating, 2 for a wrong option or unreadable input, and 3 if the
-tables can't be written.
+output can't be written.
 
 ## The two compilers
 

@@ -27,7 +27,10 @@ data Compile {
 Command is cli.Cli
 Compile is cli.Cli { out as "-o --out", method as "--method" }
 
-type Failure = refused(source: Text, List<network.Problem>) | bad_input(Text) | write_failed(Text)
+type Failure =
+  | refused(source: Text, List<network.Problem>)
+  | bad_input(Text)
+  | write_failed(io.Error)
 
 // This checks the whole network before anything is written, and compiling can't fail.
 fn read_network(file: cli.FileOrDash) -> CheckedNetwork {
@@ -47,7 +50,7 @@ fn read_network(file: cli.FileOrDash) -> CheckedNetwork {
 // Either stream may have been redirected to a file. They may also be one terminal, which is fine.
 fn would_overwrite(file: cli.FileOrDash, out: cli.File?) -> Bool {
   input = io.stat(file.path() else "/dev/stdin") catch e { fail Failure.bad_input("{e}") }
-  target = io.stat(out?.path() else "/dev/stdout") catch e { fail Failure.bad_input("{e}") }
+  target = io.stat(out?.path() else "/dev/stdout") catch e { fail Failure.write_failed(e) }
   (some(ratings), some(tables)) = (input, target) else return false
   ratings.kind is :file and ratings.is_same_file(tables)
 }
@@ -61,18 +64,22 @@ fn compile(file: cli.FileOrDash, options: Compile) {
   {
     if options.out is some(out) { output.save(batches, out.path()) } else { output.print(batches) }
   } catch e {
-    fail Failure.write_failed("the tables couldn't be written: {e}")
+    fail Failure.write_failed(e)
   }
+}
+
+fn print_report(text: Str) {
+  io.with_stdout(add => add("{text}\n")) catch e { fail Failure.write_failed(e) }
 }
 
 fn time_compilers(file: cli.FileOrDash?) {
   if file is some(named) {
-    Console.print(bench.run(named.text(), read_network(named).stations()))
+    print_report(bench.run(named.text(), read_network(named).stations()))
     return
   }
 
   for kind in Kind.all {
-    Console.print(bench.run(kind.title, sample_networks.stations(kind, stations_per_sample)))
+    print_report(bench.run(kind.title, sample_networks.stations(kind, stations_per_sample)))
   }
 }
 
@@ -97,7 +104,7 @@ fn main() -> u8 {
         1
       }
       :bad_input(message) => report(2, message)
-      :write_failed(message) => report(3, message)
+      :write_failed(e) => report(3, "the output couldn't be written: {e}")
     }
   }
 
