@@ -22,6 +22,21 @@ test "a name's case matters, but the spaces around it don't" {
     == ["usk 2000", "Usk 1000"]
 }
 
+test "a no-break space after a name doesn't cut a station in two" {
+  stations = read(header + "usk,0,1,1,0,1\nusk\u{a0},1,2,1,0,1\n")
+  expect stations.map(station => "{station.name} {station.rating.top()}") == ["usk 2000"]
+}
+
+test "a name that can't be seen is blank" {
+  expect problem_with("{each("\u{a0}", "\u{3000}", "\u{200b}")},0,1,1,0,1")
+    == "2: station has to be a name, with no control characters"
+}
+
+test "a quoted cell may have spaces around it" {
+  stations = read(header + " \"Usk, lower\" , \"0\",1,1,0,1\n")
+  expect stations.map(station => station.name) == ["Usk, lower"]
+}
+
 test "a spreadsheet's export is read, whatever its other columns" {
   text = "\u{feff}exponent, note ,station, to_m,from_m,offset_m,coefficient\r\n"
     + "2,new,\"Usk, lower\", 1.5000 ,0,0.29999999999999993,1e1\r\n"
