@@ -68,6 +68,34 @@ test "any file is read as the plain reader reads it, and so is a damaged one" (s
   }
 }
 
+const spaces = " \t\u{a0}\u{1680}\u{2002}\u{2003}\u{2007}\u{2009}\u{202f}\u{205f}\u{3000}"
+
+fn padded(text: Str, choices: Str, edit rng: Rng) -> Text {
+  var longer = copy text
+  chars = choices.char_list()
+  while rng.chance(0.3) { longer.insert(0, "{chars[rng.below(chars.size)]}") }
+  while rng.chance(0.3) { longer.push_char(chars[rng.below(chars.size)]) }
+  longer
+}
+
+test "spaces around any cell, or around its quotes, change nothing that's read" (seed: Int) {
+  var rng = random.new(seed), spaced = ""
+  text = any_file(edit rng)
+  for row in csv.rows(text, ',') {
+    var cells = List<Text>()
+    for cell in row {
+      inner = padded(cell, spaces, edit rng)
+      is_quoted = cell.has(',') or rng.chance(0.05)
+      cells.push(if is_quoted { padded("\"{inner}\"", " \t", edit rng) } else { inner })
+    }
+
+    spaced.add(cells.join(",") + "\n")
+  }
+
+  expect read_plainly(spaced) == read_plainly(text)
+  expect_same(spaced)
+}
+
 test "a number is read alike however it's spelled" {
   var cells: List<Text> = ["a", "-20", "20", "1", "0", "1"]
   cells[each(1..6)] = each(
