@@ -28,6 +28,7 @@
 - A station's segments have to be listed from the lowest up, but other stations' rows may come
   between them. Tables come out in the order that the stations first appear.
 - Columns may be in any order, and other columns are ignored, as are spaces around a cell.
+  That's any Unicode space, but outside a cell's quotes it has to be a plain space or a tab.
 - A station's name can't be blank or have control characters, and its case matters.
 - Each bad row is reported, and one problem for each station whose rows are all readable.
 - A file with no segments is refused.

@@ -1,5 +1,6 @@
 // Reads a network's ratings from CSV, which has a row for each segment.
 import csv
+import unicode
 import ./curve { Curve, Offset, Positive, Stage }
 import ./packed_network { PackedNetwork, Station }
 import ./rating { Rating, Refusal, Segment }
@@ -75,8 +76,9 @@ fn read_drafts(
   earlier: PackedNetwork,
   edit problems: List<Problem>,
 ) -> Map<Text, Draft> {
-  var drafts = drafts_of(earlier), reader = csv.named_reader(text, ',')
-  reader.rename_columns(name => name.trim())
+  strict = csv.repair(text, ',', csv.Leniency { trim_around_quotes: true })
+  var drafts = drafts_of(earlier), reader = csv.named_reader(strict, ',')
+  reader.rename_columns(name => unicode.trim(name))
   missing = columns.filter(column => not reader.names.has(column))
   if not missing.is_empty() {
     problems.push(Problem { line: reader.line, message: "the header lacks {missing.join(", ")}" })
@@ -116,7 +118,7 @@ fn read_segment(row: csv.Reader) -> Segment {
 }
 
 fn cell(row: csv.Reader, column: Str) -> Str {
-  (row.get(column) else panic("the header has every column")).trim()
+  unicode.trim(row.get(column) else panic("the header has every column"))
 }
 
 fn read_stage(row: csv.Reader, column: Str) -> Stage {
@@ -130,7 +132,7 @@ fn read_positive(row: csv.Reader, column: Str) -> Positive {
 }
 
 pub fn is_name(text: Str) -> Bool {
-  not text.is_empty() and not text.chars.any(c => c.is_unsafe_to_print())
+  not text.is_blank() and not text.chars.any(c => c.is_unsafe_to_print())
 }
 
 // A breakpoint between two millimetres is refused, since rounding would move it.

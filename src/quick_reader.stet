@@ -4,6 +4,7 @@
 // together. At anything else it hands over to `network.read`, which alone reports problems.
 import csv
 import parallel
+import unicode
 import sorted/numbers
 import ./checked_network { CheckedNetwork, are_distinct, check_ratings }
 import ./curve { Curve, Offset, Positive, Stage }
@@ -159,7 +160,7 @@ fn read_columns(header: Str) -> List<Column>? {
   claim if result is some(found) { not found.is_empty() }
 
   var reader = csv.named_reader(header, ',') catch _ { return none }
-  reader.rename_columns(name => name.trim()) catch _ { return none }
+  reader.rename_columns(name => unicode.trim(name)) catch _ { return none }
   columns = reader.names.map(name => Column.from_name(name) else :other)
   if Column.all.all(column => column is :other or columns.has(column)) { columns } else { none }
 }
@@ -255,7 +256,7 @@ fn Cursor.cell(edit self) -> Str? {
     rest.find_in_or_end(cell_ends)
   }
 
-  cell = @text[start..@at].trim()
+  cell = unicode.trim(@text[start..@at])
   if is_quoted and not @skip('"') { none } else { cell }
 }
 
