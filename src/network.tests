@@ -46,6 +46,10 @@ test "a spreadsheet's export is read, whatever its other columns" {
   expect station.rating.segments == [Segment { from: 0, to: 1500, curve }]
 }
 
+test "a column that's ignored may have the same name as another" {
+  expect problems_in("note,note," + header + "x,y,a,0,1,1,0,1\n").is_empty()
+}
+
 fn problem_with(row: Str) -> Text { problems_in(header + row).join("; ") }
 
 test problem_with {
