@@ -50,6 +50,11 @@ test "a column that's ignored may have the same name as another" {
   expect problems_in("note,note," + header + "x,y,a,0,1,1,0,1\n").is_empty()
 }
 
+test "a column that's needed can't come twice" {
+  expect problems_in("{each("to_m", " to_m ", "station")}," + header + "2,a,0,1,1,0,1\n")
+    == ["1: two columns have the same name"]
+}
+
 fn problem_with(row: Str) -> Text { problems_in(header + row).join("; ") }
 
 test problem_with {

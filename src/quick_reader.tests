@@ -96,6 +96,28 @@ test "spaces around any cell, or around its quotes, change nothing that's read" 
   expect_same(spaced)
 }
 
+test "other columns change nothing that's read, whatever they're called and hold" (
+  seed: Int,
+  note: Text,
+) {
+  var rng = random.new(seed)
+  text = any_file(edit rng)
+  var rows = csv.rows(text, ','), writer = csv.Writer.for_programs(',')
+  headings = ["note", " note", "other", "", " ", "Station", "to, m", "two\nlines"]
+  for _ in 0..=rng.below(5) {
+    at = rng.below(rows[0].size + 1)
+    rows[0].insert(at, headings[rng.below(headings.size)])
+    for edit row in rows[1..] {
+      row.insert(at, if rng.chance(0.2) { note } else { "1" })
+    }
+  }
+
+  for row in rows { writer.write_row(row) }
+  wider = writer.take_text()
+  expect read_plainly(wider) == read_plainly(text)
+  expect_same(wider)
+}
+
 test "a number is read alike however it's spelled" {
   var cells: List<Text> = ["a", "-20", "20", "1", "0", "1"]
   cells[each(1..6)] = each(
