@@ -5,7 +5,7 @@ import ./curve { Curve, Offset, Positive, Stage }
 import ./packed_network { PackedNetwork, Station }
 import ./rating { Rating, Refusal, Segment }
 
-const columns = ["station", "from_m", "to_m", "coefficient", "offset_m", "exponent"]
+pub type Column = station | from_m | to_m | coefficient | offset_m | exponent | other
 
 type Metres = Decimal(3)
 type FineMetres = Decimal(9)
@@ -15,7 +15,9 @@ pub data Invalid { problems: List<Problem> }
 
 // What has been read of one station. `lines` has the line that each segment came from.
 type Draft { segments: List<Segment> = [], lines: List<Int> = [], has_bad_row: Bool = false }
-type BadRow { message: Text }
+pub data BadRow { message: Text }
+
+type Row { cells: [Text], columns: [Column] } where cells.size == columns.size
 
 // Returns the stations in the order that they first appear, or fails with what's wrong with each.
 // `earlier` has any rows that were already read from the lines right after the header, one to a
@@ -77,17 +79,21 @@ fn read_drafts(
   edit problems: List<Problem>,
 ) -> Map<Text, Draft> {
   strict = csv.repair(text, ',', csv.Leniency { trim_around_quotes: true })
-  var drafts = drafts_of(earlier), reader = csv.named_reader(strict, ',')
-  reader.rename_columns(name => unicode.trim(name))
-  missing = columns.filter(column => not reader.names.has(column))
-  if not missing.is_empty() {
-    problems.push(Problem { line: reader.line, message: "the header lacks {missing.join(", ")}" })
+  var drafts = drafts_of(earlier), reader = csv.reader(strict, ',')
+  _ = reader.next()
+  columns = read_header(reader.row) catch e {
+    problems.push(Problem { line: reader.line, message: e.message })
     return drafts
   }
 
   while reader.next() {
-    edit draft = drafts.get_or_insert(cell(reader, "station"), Draft {})
-    segment = read_segment(reader) catch e {
+    if reader.row.size != columns.size {
+      fail csv.ParseError { line: reader.line, kind: :wrong_cell_count }
+    }
+
+    row = Row { cells: reader.row, columns }
+    edit draft = drafts.get_or_insert(row.cell(:station), Draft {})
+    segment = read_segment(row) catch e {
       problems.push(Problem { line: reader.line, message: e.message })
       draft.has_bad_row = true
       continue
@@ -100,35 +106,55 @@ fn read_drafts(
   drafts
 }
 
-fn read_segment(row: csv.Reader) -> Segment {
-  if not is_name(cell(row, "station")) {
+// Returns what each column holds. Only those that are ignored may share a name.
+pub fn read_header(names: [Text]) -> List<Column> {
+  claim if succeeds { result.size == names.size and not result.is_empty() }
+
+  columns = names.map(name => Column.from_name(unicode.trim(name)) else :other)
+  needed = Column.all.filter(column => column is not :other)
+  if needed.any(column => columns.count(each => each == column) > 1) {
+    fail BadRow { message: "two columns have the same name" }
+  }
+
+  missing = needed.filter(column => not columns.has(column)).map(column => column.name)
+  if not missing.is_empty() {
+    fail BadRow { message: "the header lacks {missing.join(", ")}" }
+  }
+
+  columns
+}
+
+fn read_segment(row: Row) -> Segment {
+  if not is_name(row.cell(:station)) {
     fail BadRow { message: "station has to be a name, with no control characters" }
   }
 
-  (from, to) = (read_stage(row, "from_m"), read_stage(row, "to_m"))
+  (from, to) = (read_stage(row, :from_m), read_stage(row, :to_m))
   if from >= to { fail BadRow { message: "to_m has to be above from_m" } }
   curve = Curve {
-    coefficient: read_positive(row, "coefficient"),
-    offset: parse_offset(cell(row, "offset_m"))
+    coefficient: read_positive(row, :coefficient),
+    offset: parse_offset(row.cell(:offset_m))
       else fail BadRow { message: "offset_m has to be a number from -10000 to 10000" },
-    exponent: read_positive(row, "exponent"),
+    exponent: read_positive(row, :exponent),
   }
 
   Segment { from, to, curve }
 }
 
-fn cell(row: csv.Reader, column: Str) -> Str {
-  unicode.trim(row.get(column) else panic("the header has every column"))
+fn Row.cell(self, column: Column) -> Str {
+  unicode.trim(@cells[@columns.find(column) else panic("the header has every column")])
 }
 
-fn read_stage(row: csv.Reader, column: Str) -> Stage {
-  if parse_stage(cell(row, column)) is some(stage) { return stage }
-  fail BadRow { message: "{column} has to be a number from -10000 to 10000, in whole millimetres" }
+fn read_stage(row: Row, column: Column) -> Stage {
+  if parse_stage(row.cell(column)) is some(stage) { return stage }
+  fail BadRow {
+    message: "{column.name} has to be a number from -10000 to 10000, in whole millimetres",
+  }
 }
 
-fn read_positive(row: csv.Reader, column: Str) -> Positive {
-  if parse_positive(cell(row, column)) is some(positive) { return positive }
-  fail BadRow { message: "{column} has to be a number above 0" }
+fn read_positive(row: Row, column: Column) -> Positive {
+  if parse_positive(row.cell(column)) is some(positive) { return positive }
+  fail BadRow { message: "{column.name} has to be a number above 0" }
 }
 
 pub fn is_name(text: Str) -> Bool {

@@ -8,7 +8,7 @@ import unicode
 import sorted/numbers
 import ./checked_network { CheckedNetwork, are_distinct, check_ratings }
 import ./curve { Curve, Offset, Positive, Stage }
-import ./network
+import ./network { Column }
 import ./packed_network { PackedNetwork }
 import ./rating { Segment }
 
@@ -23,8 +23,6 @@ const quoted_cell_ends = ascii_set("\"\r\n")
 const parts_per_round = 8
 
 pub data NotUtf8 {}
-
-type Column = station | from_m | to_m | coefficient | offset_m | exponent | other
 
 pub type QuickReader {
   part_bytes: Size,
@@ -159,10 +157,9 @@ fn read_rows(lines: [u8], columns: [Column]) -> (PackedNetwork, Size) {
 fn read_columns(header: Str) -> List<Column>? {
   claim if result is some(found) { not found.is_empty() }
 
-  var reader = csv.named_reader(header, ',') catch _ { return none }
-  reader.rename_columns(name => unicode.trim(name)) catch _ { return none }
-  columns = reader.names.map(name => Column.from_name(name) else :other)
-  if Column.all.all(column => column is :other or columns.has(column)) { columns } else { none }
+  var reader = csv.reader(header, ',')
+  _ = reader.next() catch _ { return none }
+  network.read_header(reader.row) catch _ { return none }
 }
 
 fn are_blank_lines(text: Str) -> Bool {
