@@ -100,3 +100,24 @@ test "every station's problem is reported, in the order of the lines" {
       + "which is too far for a table that never decreases",
   ]
 }
+
+test "a row with a cell missing, or a stray quote, doesn't hide the other problems" {
+  rows = [
+    "gap,0,1,1,0,1",
+    "gap,1.1,2,1,0,1",
+    "short,0,1,1,0",
+    "6\" weir,0,1,1,0,1",
+    "typo,0,1,l,0,1",
+  ]
+  expect problems_in(header + rows.join("\n")) == [
+    "3: station gap: this segment starts at 1.100 m, but the one before it ends at 1.000 m",
+    "4: a row has a different number of cells than the header",
+    "5: an unquoted cell contains a quote",
+    "6: coefficient has to be a number above 0",
+  ]
+}
+
+test "a row that has lost its name isn't reported as a gap too" {
+  expect problem_with("a,0,1,1,0,1\n,1,2,1,0,1\na,2,3,1,0,1")
+    == "3: station has to be a name, with no control characters"
+}
