@@ -1,3 +1,5 @@
+import random
+
 const header = "station,from_m,to_m,coefficient,offset_m,exponent\n"
 
 fn problems_in(text: Str) -> List<Text> {
@@ -120,4 +122,42 @@ test "a row with a cell missing, or a stray quote, doesn't hide the other proble
 test "a row that has lost its name isn't reported as a gap too" {
   expect problem_with("a,0,1,1,0,1\n,1,2,1,0,1\na,2,3,1,0,1")
     == "3: station has to be a name, with no control characters"
+}
+
+test "the lines that are reported are exactly those with a fault, whatever the mix" (seed: Int) {
+  var rng = random.new(seed), lines: List<Text> = [header.trim()], faulty = List<Int>()
+  for station in 0..=rng.below(6) {
+    if rng.chance(0.2) {
+      lines.append(["s{station},0,1,1,0,1", "s{station},2,3,1,0,1"])
+      faulty.push(lines.size)
+      continue
+    }
+
+    for from in 0..=rng.below(4) {
+      var cells: List<Text> = ["s{station}", "{from}", "{from + 1}", "1", "0", "1"]
+      if rng.chance(0.3) {
+        damage(edit cells, edit rng)
+        faulty.push(lines.size + 1)
+      }
+
+      lines.push(cells.join(","))
+      if rng.chance(0.1) { lines.push("") }
+    }
+  }
+
+  text = lines.join(if rng.chance(0.5) { "\n" } else { "\r\n" })
+  expect problems_in(text).filter_map(problem => problem.cut(':').0.to_int()) == faulty
+}
+
+fn damage(edit cells: List<Text>, edit rng: random.Rng) {
+  at = rng.below(cells.size)
+  match rng.below(7) {
+    0 => _ = cells.remove(at)
+    1 => cells.insert(at, "1")
+    2 => cells[at] = ""
+    3 => cells[at] = "1\"1"
+    4 => cells[at] = "\"1\"1"
+    5 => cells[at] = "\"1"
+    else => cells[at] = "1\r1"
+  }
 }
