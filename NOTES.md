@@ -30,7 +30,8 @@
 - Columns may be in any order, and other columns are ignored, as are spaces around a cell.
   That's any Unicode space, but outside a cell's quotes it has to be a plain space or a tab.
 - A station's name can't be blank or have control characters, and its case matters.
-- Each bad row is reported, and one problem for each station whose rows are all readable.
+- Each bad row is reported, and one problem for each station whose rows are all readable. A gap
+  isn't reported across a bad row whose station can't be told, since that row may fill it.
 - A file with no segments is refused.
 - The tables can't go to the file that the ratings come from, by a name, a link or a redirection.
   But the shell's `>` empties it before the program starts, and a pipe hides where it comes from.

@@ -1,6 +1,7 @@
 // Reads a network's ratings from CSV, which has a row for each segment.
 import csv
 import unicode
+import ./csv_rows { CsvRows }
 import ./curve { Curve, Offset, Positive, Stage }
 import ./packed_network { PackedNetwork, Station }
 import ./rating { Rating, Refusal, Segment }
@@ -15,6 +16,14 @@ pub data Invalid { problems: List<Problem> }
 
 // What has been read of one station. `lines` has the line that each segment came from.
 type Draft { segments: List<Segment> = [], lines: List<Int> = [], has_bad_row: Bool = false }
+
+// `unowned_lines` has the bad rows whose station can't be told, in order.
+type Reading {
+  drafts: Map<Text, Draft>,
+  problems: List<Problem> = [],
+  unowned_lines: List<Int> = [],
+}
+
 pub data BadRow { message: Text }
 
 type Row { cells: [Text], columns: [Column] } where cells.size == columns.size
@@ -29,17 +38,18 @@ pub fn read(text: Str, earlier: PackedNetwork = PackedNetwork()) -> List<Station
     }
   }
 
-  var problems = List<Problem>(), stations = List<Station>()
-  drafts = read_drafts(text, earlier, edit problems) catch csv.ParseError(e) {
-    fail Invalid { problems: problems + [Problem { line: e.line, message: "{e.kind.message()}" }] }
-  }
-
-  for name, draft in drafts {
+  reading = read_drafts(text, earlier)
+  var problems = reading.problems, stations = List<Station>()
+  for name, draft in reading.drafts {
     invariant every station in stations { not _rest.has(station.name) }
 
     // Without one of its rows, a station would seem to have a gap too.
     if draft.has_bad_row { continue }
     rating = Rating(draft.segments) catch refusal {
+      if refusal.reason is :not_joined(_) and reading.may_lack_row(draft, refusal.segment) {
+        continue
+      }
+
       message = "station {name}: {explain(refusal, draft.segments)}"
       problems.push(Problem { line: draft.lines[refusal.segment], message })
       continue
@@ -73,37 +83,57 @@ fn drafts_of(earlier: PackedNetwork) -> Map<Text, Draft> {
   drafts
 }
 
-fn read_drafts(
-  text: Str,
-  earlier: PackedNetwork,
-  edit problems: List<Problem>,
-) -> Map<Text, Draft> {
-  strict = csv.repair(text, ',', csv.Leniency { trim_around_quotes: true })
-  var drafts = drafts_of(earlier), reader = csv.reader(strict, ',')
-  _ = reader.next()
-  columns = read_header(reader.row) catch e {
-    problems.push(Problem { line: reader.line, message: e.message })
-    return drafts
+fn read_drafts(text: Str, earlier: PackedNetwork) -> Reading {
+  var reading = Reading { drafts: drafts_of(earlier) }, rows = CsvRows(text)
+  columns = read_header(if next_row(edit rows) { rows.cells() } else { [] }) catch e {
+    fail Invalid { problems: [Problem { line: max(rows.line(), 1), message: e.message }] }
   }
 
-  while reader.next() {
-    if reader.row.size != columns.size {
-      fail csv.ParseError { line: reader.line, kind: :wrong_cell_count }
+  loop {
+    {
+      if not next_row(edit rows) { return reading }
+      reading.add_row(Row(rows.cells(), columns), rows.line())
+    } catch e {
+      reading.problems.push(Problem { line: rows.line(), message: e.message })
+      reading.unowned_lines.push(rows.line())
     }
+  }
+}
 
-    row = Row { cells: reader.row, columns }
-    edit draft = drafts.get_or_insert(row.cell(:station), Draft {})
-    segment = read_segment(row) catch e {
-      problems.push(Problem { line: reader.line, message: e.message })
-      draft.has_bad_row = true
-      continue
-    }
+fn next_row(edit rows: CsvRows) -> Bool {
+  rows.next() catch kind { fail BadRow { message: "{kind.message()}" } }
+}
 
-    draft.segments.push(segment)
-    draft.lines.push(reader.line)
+// Fails unless it's clear which station the row belongs to.
+fn Row.new(cells: [Text], columns: [Column]) -> Row {
+  if cells.size != columns.size {
+    fail BadRow { message: "{csv.ErrorKind.wrong_cell_count.message()}" }
   }
 
-  drafts
+  row = Row { cells, columns }
+  if not is_name(row.cell(:station)) {
+    fail BadRow { message: "station has to be a name, with no control characters" }
+  }
+
+  row
+}
+
+fn Reading.add_row(edit self, row: Row, line: Int) {
+  edit draft = @drafts.get_or_insert(row.cell(:station), Draft {})
+  segment = read_segment(row) catch e {
+    @problems.push(Problem { line, message: e.message })
+    draft.has_bad_row = true
+    return
+  }
+
+  draft.segments.push(segment)
+  draft.lines.push(line)
+}
+
+// Returns true if a row of no known station lies between this segment's and the one before it.
+fn Reading.may_lack_row(self, draft: Draft, segment: Size) -> Bool {
+  next = @unowned_lines.partition_point(line => line < draft.lines[segment - 1])
+  @unowned_lines.get(next) is some(line) and line < draft.lines[segment]
 }
 
 // Returns what each column holds. Only those that are ignored may share a name.
@@ -125,10 +155,6 @@ pub fn read_header(names: [Text]) -> List<Column> {
 }
 
 fn read_segment(row: Row) -> Segment {
-  if not is_name(row.cell(:station)) {
-    fail BadRow { message: "station has to be a name, with no control characters" }
-  }
-
   (from, to) = (read_stage(row, :from_m), read_stage(row, :to_m))
   if from >= to { fail BadRow { message: "to_m has to be above from_m" } }
   curve = Curve {
