@@ -90,7 +90,9 @@ pub fn CheckedNetwork.rating(self, station: Size) -> Rating {
 pub fn CheckedNetwork.entry_count(self, station: Size) -> Int {
   require station < @packed.station_count()
 
+  spec segments = @packed.segments_of(station)
   claim never panics
+  claim result == segments[segments.size - 1].to - segments[0].from + 1
   claim 1 < result <= 2 * curve.max_stage + 1
 
   @packed.entry_count(station)

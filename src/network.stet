@@ -32,6 +32,7 @@ type Row { cells: [Text], columns: [Column] } where cells.size == columns.size
 // `earlier` has any rows that were already read from the lines right after the header, one to a
 // line. Those lines have to be blank in `text`.
 pub fn read(text: Str, earlier: PackedNetwork = PackedNetwork()) -> List<Station> {
+  claim if succeeds { not result.is_empty() }
   claim if succeeds {
     every j in 0..result.size {
       every i in 0..j { result[i].name != result[j].name }
