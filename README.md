@@ -84,6 +84,7 @@ law, to twelve digits, is only tested. The proofs take Stet's own libraries as g
   the stations are cut into batches.
 - A table's text has one row for each entry, in order, with the station's name, the stage, the entry
   and any segment's number. There's nothing else in it.
+- Listing a table never panics, unless it has more text than any memory could hold.
 
 **Proved on a condition that's only tested.** The first two turn on the accuracy of `pow` and `ln`,
 which is beyond the prover.
@@ -108,7 +109,7 @@ which is beyond the prover.
   it takes one segment from each line that it passes, and that packing them loses none.
 - That the text reaches the file or standard output. The proofs stop where it's passed to Stet's
   writer, and only count what goes through `Sent.pass`.
-- That listing a table never panics, and that the cores never wait for each other forever.
+- That the cores never wait for each other forever.
 - That `-o` leaves the old file or the whole new one, despite a kill, a power loss or a failing
   disk.
 - The command line, the exit codes and the bench.

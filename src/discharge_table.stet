@@ -3,7 +3,8 @@ part proofs/tolerance
 
 import masks
 import ./curve {
-  Flow, Stage, highest_entry, is_no_more, is_within, lowest_entry, max_flow, tolerance, used_share,
+  Flow, Stage, highest_entry, is_no_more, is_within, lowest_entry, max_flow, max_stage, tolerance,
+  used_share,
 }
 import ./direct
 import ./incremental
@@ -20,6 +21,7 @@ pub type Table {
 }
   // A higher stage never reads a lower discharge.
   claim @entries.is_sorted()
+  claim @bottom + @entries.size - 1 <= max_stage and @starts.size <= @entries.size
   claim every j in 0..@starts.size {
     every i in 0..j { @starts[i] < @starts[j] }
   }
@@ -56,6 +58,7 @@ pub fn compile(rating: Rating, method: Method) -> Table {
       entries.size
     }
 
+    invariant starts.size <= done
     invariant every k in 1..done { entries[k - 1] <= entries[k] }
 
     // Ceilings only rise, so this keeps the next segment's floor under its ceiling.

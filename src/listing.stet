@@ -6,6 +6,7 @@
 part proofs/digits, proofs/runs, proofs/stamps
 
 import csv
+import ./curve { Stage, max_stage }
 import ./discharge_table { Table }
 
 pub const header = "station,stage_mm,discharge_lps,starts_segment\n"
@@ -73,6 +74,7 @@ pub fn Page.clear(edit self) { @size = 0 }
 // Adds the table's rows. The last cell has the segment's number in the row where a segment starts,
 // and is empty elsewhere.
 pub fn Page.add_table(edit self, station: Str, table: Table) {
+  claim never panics except [rows_end]
   claim @text() == (old self).text() + table_text(station, table)
 
   @add_rows(first_cell(station), table, 0, table.entries.size)
@@ -86,6 +88,7 @@ pub fn Page.write_table<E>(
   edit sent: Sent,
   add: fn([u8]) fails E,
 ) {
+  claim never panics except [rows_end]
   claim if succeeds { sent.text == old sent.text + table_text(station, table) }
 
   prefix = first_cell(station)
@@ -137,6 +140,7 @@ pub fn typical_row_bytes(station: Str) -> Int { station.size + 14 }
 fn Page.add_rows(edit self, prefix: [u8], table: Table, from: Size, to: Size) {
   proved require from <= to <= table.entries.size
 
+  claim never panics except [rows_end]
   claim @text() == (old self).text() + rows_text(prefix, table, from, to)
 
   var at = from, started = table.starts.partition_point(start => start < from)
@@ -162,10 +166,12 @@ fn Page.add_rows(edit self, prefix: [u8], table: Table, from: Size, to: Size) {
   }
 }
 
-fn Page.add_run(edit self, prefix: [u8], first_stage: Int, entries: [u32]) {
+fn Page.add_run(edit self, prefix: [u8], first_stage: Stage, entries: [u32]) {
+  proved require first_stage + entries.size - 1 <= max_stage
   proved require every i in 0..entries.size { are_stages_alike(first_stage, first_stage + i) }
   proved require every entry in entries { are_alike(entries[0], entry, flow_period) }
 
+  claim never panics except [rows_end]
   claim @text() == (old self).text() + run_text(prefix, first_stage, entries, entries.size)
 
   if entries.size < block_rows {
@@ -176,7 +182,7 @@ fn Page.add_run(edit self, prefix: [u8], first_stage: Int, entries: [u32]) {
   start = @size
   layout = @add_row(prefix, first_stage, entries[0], none)
   prove are_stages_alike(first_stage, first_stage + (entries.size - 1))
-  end = start + entries.size * layout.width
+  end = rows_end(start, entries.size, layout.width)
   @bytes.grow_to(end + stamp_bytes, 0)
   stamp_rows(edit @bytes[start..], layout, first_stage, entries)
   proof stamped_rows_are_the_run(
@@ -190,8 +196,11 @@ fn Page.add_run(edit self, prefix: [u8], first_stage: Int, entries: [u32]) {
   @size = end
 }
 
+// Names have no limit, so this could overflow, but only for more text than any memory holds.
+fn rows_end(start: Size, count: Size, width: Size) -> Size { start + count * width }
+
 // Returns how many stages, from this one up, can share a run.
-fn stages_alike(stage: Int) -> Size {
+fn stages_alike(stage: Stage) -> Size {
   claim result >= 1 and every i in 0..result { are_stages_alike(stage, stage + i) }
 
   if stage >= 0 { return next_layout(stage, stage_period) - stage }
@@ -230,10 +239,12 @@ simd fn stamp_rows(edit rows: [u8], layout: Layout, first_stage: Int, entries: [
   require entries.size >= block_rows
   proved require layout.is_valid() and entries.size * layout.width + stamp_bytes <= rows.size
   proved require first_stage % stage_period + entries.size <= stage_period
+  proved require layout.stage_end >= 4 or first_stage % stage_period + entries.size <= 1000
   proved require entries[0] >= flow_period or every entry in entries { entry < flow_period }
 
   spec model = (old rows)[..layout.width]
   spec first_group = first_stage % stage_period
+  claim never panics
   claim are_stamped(rows, model, layout, first_group, entries, 0)
 
   // A long name doesn't fit in the stamp, which then covers the end of the row.
@@ -465,7 +476,10 @@ inline fn digit_pair(n: u16) -> u16 {
   tens | ((n - tens * 10) << 8) | 0x3030
 }
 
-fn Page.add_row(edit self, prefix: [u8], stage: Int, entry: u32, mark: Size?) -> Layout {
+fn Page.add_row(edit self, prefix: [u8], stage: Stage, entry: u32, mark: Size?) -> Layout {
+  proved require (mark else 0) <= 2 * max_stage + 1
+
+  claim never panics
   claim @text() == (old self).text() + row_text(prefix, stage, entry, mark_text(mark))
   claim if mark is none { result.is_of(prefix, stage, entry) }
 
