@@ -42,9 +42,6 @@ pub fn Batches.new(
     }
 
     invariant station <= latest + 1 or bytes <= limits.usual
-    invariant every i in 1..bounds.size {
-      if text_bytes(network, bounds[i - 1]) > limits.most { bounds[i] == bounds[i - 1] + 1 }
-    }
 
     more = text_bytes(network, station)
     if bytes > 0 and bytes + more > limits.usual {

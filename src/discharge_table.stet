@@ -65,6 +65,8 @@ pub fn compile(rating: Rating, method: Method) -> Table {
     invariant i == 0 or entries[done - 1] <= rating.ceilings[i - 1]
     invariant every k in done..entries.size { entries[k] == 0 }
     invariant every k in 0..i { last_stage(rating.segments, k) - bottom < done }
+
+    // Filling in this segment leaves the ones below it as they were.
     invariant every k in 0..i { has_segment(entries, rating, method, k) }
 
     start = segment.from - bottom

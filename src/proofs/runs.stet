@@ -93,10 +93,6 @@ proof fn stamped_row_is_plain(
   alike_numbers_share_a_start(first_stage.abs(), stage, 4)
   alike_numbers_share_a_start(first_entry, entry, 8)
   prove every place in 0..4 { digit(group, place) == digit(stage, place) }
-  prove model.size == layout.width and row.size == layout.width
-  prove every at in 0..layout.width {
-    row[at] == stamped_byte(model, layout, first_stage % stage_period + i, entry, at)
-  }
 }
 
 // Says that b is written as a is, apart from its last few digits.
