@@ -6,6 +6,14 @@
   "within half a percent". For now the table stays level across a drop if it can do so within the
   tolerance (a drop of up to about 1%), and otherwise the rating is refused. Neither rule is bent.
 - **Does the rated range include its top?** For now it does: 0.100 m to 0.200 m has 101 entries.
+- **Should names that only look alike be refused?** For now they're different stations if any
+  character differs, apart from spaces at the ends. So a zero-width space in one row's name, or a â
+  typed as two characters, cuts a station into two shorter tables, with no warning.
+- **Is the tolerance from the offset as written, or as rounded to the nanometre?** For now, as
+  rounded, so that a spreadsheet's 0.29999999999999993 is 0.3. It matters only for a small exponent,
+  at a stage just above the offset: `a,0,0.002,100,0.0009999996,0.1` reads 0 at 1 mm, not 11,487.
+- **Should a line of only commas or spaces be skipped,** as an empty line is? Spreadsheets leave
+  them. For now it's a bad row.
 
 ## Rules that must always hold
 1. A higher stage never reads a lower discharge.
@@ -24,7 +32,8 @@
 - Breakpoints have to be whole millimetres. Offsets are rounded to the nanometre.
 - Stages and offsets may be negative, and have to be within 10,000 m of the datum.
 - Coefficients and exponents have to be above 0.
-- A curve may reach 4,000,000 m³/s at most, so that every entry fits in 32 unsigned bits.
+- A curve may reach 4,000,000 m³/s at most, so that every entry fits in 32 unsigned bits. A curve
+  whose power alone is over 1e308 counts as too large, however small its coefficient.
 - A station's segments have to be listed from the lowest up, but other stations' rows may come
   between them. Tables come out in the order that the stations first appear.
 - Columns may be in any order, and other columns are ignored, as are spaces around a cell.
@@ -35,3 +44,4 @@
 - A file with no segments is refused.
 - The tables can't go to the file that the ratings come from, by a name, a link or a redirection.
   But the shell's `>` empties it before the program starts, and a pipe hides where it comes from.
+- If `-o` is stopped by a signal, a hidden partial file stays beside the output until the next save.

@@ -62,14 +62,15 @@ that server. They're about the same by either method, and it takes 11 MB of memo
 
 ## What's proved, and what's tested
 
-Here "the curve" is the flow that `Curve.flow` works out in floating point. That this is the power
-law, to twelve digits, is only tested. The proofs take Stet's own libraries as given.
+Here "the curve" is the flow that `Curve.flow` works out in floating point, from the offset rounded
+to the nanometre. That this is the power law, to twelve digits, is only tested. The proofs take
+Stet's own libraries as given.
 
 **Proved** of the ratings:
 - A rating whose segments join, and whose flows are within the limit, is refused only if no table
   could keep the rules without the last billionth of the tolerance.
 - Tables are only made for a network in which every rating has been accepted, and no two stations
-  have the same name.
+  have exactly the same name. Names that only look alike are different stations.
 
 **Proved** of the tables, by either compiler:
 - Compiling an accepted rating always ends with a table, and never panics.
@@ -103,15 +104,17 @@ which is beyond the prover.
 **Checked as it runs:** before a batch is printed, that it's the next one.
 
 **Only tested:**
-- That a row of the file is read as the segment that it spells, and the messages for bad rows. Tests
-  compare the quick reader with the plain one, on good and damaged files, on every short cell of
-  digits, signs and points, and on the national network. Of the quick reader, it's proved only that
-  it takes one segment from each line that it passes, and that packing them loses none.
-- That the text reaches the file or standard output. The proofs stop where it's passed to Stet's
-  writer, and only count what goes through `Sent.pass`.
+- That each row of the file is read as the segment that it spells and given to its station, that no
+  station is left out, and that each bad row is reported. Tests compare the quick reader with the
+  plain one, on good and damaged files, on every short cell of digits, signs and points, and on the
+  national network. Of the quick reader, it's proved only that it takes one segment from each line
+  that it passes, and that packing them loses none.
+- That the text reaches the file or standard output. The proofs only count what's given to
+  `Sent.pass`, and stop before that hands it to Stet's writer.
 - That the cores never wait for each other forever.
 - That `-o` leaves the old file or the whole new one, despite a kill, a power loss or a failing
   disk.
+- That the tables are never written over the ratings.
 - The command line, the exit codes and the bench.
 
 Tests also run the whole program on generated networks against a slow model of the rules, and the
