@@ -42,6 +42,14 @@ test "a rating gets a table that keeps the rules, unless there's no such table" 
   for method in Method.all {
     model.expect_rules(segments, compile(rating, method).entries)
   }
+
+  // `direct.fill` has a tested claim of this, but these runs are too long for it to be tried.
+  for i, segment in segments {
+    quick = unlevelled(rating, :direct, i)
+    var plain = List.filled(quick.size, u32(0))
+    direct.plain_fill(segment.curve, segment.from, edit plain)
+    expect quick == plain
+  }
 }
 
 test "a correction doesn't make the table dip" {
