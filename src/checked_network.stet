@@ -2,6 +2,7 @@
 // found to be bad after part of the tables has been written.
 import parallel
 import ./curve
+import ./names { appearance }
 import ./packed_network { PackedNetwork, Station }
 import ./rating { Rating, is_acceptable }
 
@@ -15,10 +16,10 @@ pub spec fn are_acceptable(packed: PackedNetwork) -> Bool {
   every station in 0..packed.station_count() { is_acceptable(packed.segments_of(station)) }
 }
 
-// Says that no two stations have the same name.
+// Says that no two stations have names that are the same, or that look alike.
 pub spec fn are_distinct(packed: PackedNetwork) -> Bool {
   every j in 0..packed.station_count() {
-    every i in 0..j { packed.name_of(i) != packed.name_of(j) }
+    every i in 0..j { appearance(packed.name(i)) != appearance(packed.name(j)) }
   }
 }
 
@@ -32,7 +33,7 @@ pub fn CheckedNetwork.new(take packed: PackedNetwork) -> CheckedNetwork {
 
 pub fn CheckedNetwork.of(stations: [Station]) -> CheckedNetwork {
   proved require every j in 0..stations.size {
-    every i in 0..j { stations[i].name != stations[j].name }
+    every i in 0..j { appearance(stations[i].name) != appearance(stations[j].name) }
   }
 
   claim result.packed.station_count() == stations.size

@@ -3,6 +3,7 @@ import csv
 import unicode
 import ./csv_rows { CsvRows }
 import ./curve { Curve, Offset, Positive, Stage }
+import ./names { appearance }
 import ./packed_network { PackedNetwork, Station }
 import ./rating { Rating, Refusal, Segment }
 
@@ -35,7 +36,7 @@ pub fn read(text: Str, earlier: PackedNetwork = PackedNetwork()) -> List<Station
   claim if succeeds { not result.is_empty() }
   claim if succeeds {
     every j in 0..result.size {
-      every i in 0..j { result[i].name != result[j].name }
+      every i in 0..j { appearance(result[i].name) != appearance(result[j].name) }
     }
   }
 

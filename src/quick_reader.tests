@@ -118,6 +118,75 @@ test "other columns change nothing that's read, whatever they're called and hold
   expect_same(wider)
 }
 
+const invisibles = "\u{ad}\u{34f}\u{180e}\u{200b}\u{200d}\u{2060}\u{3164}\u{fe0f}\u{feff}\u{e0020}"
+
+// Spells a name in one of the many ways that look the same.
+fn disguised(name: Str, edit rng: Rng) -> Text {
+  var spelling = ""
+  for c in (if rng.chance(0.5) { unicode.nfd(name) } else { copy name }).chars {
+    if rng.chance(0.1) { spelling.add(padded("", invisibles, edit rng)) }
+    if c == ' ' {
+      spelling.add(
+        padded(if rng.chance(0.5) { " " } else { "\u{a0}" }, " \u{2009}\u{3000}", edit rng)
+      )
+    } else {
+      spelling.push_char(c)
+    }
+  }
+
+  unicode.trim(padded(spelling, " \u{200b}", edit rng))
+}
+
+test "each later spelling of a name is reported once, along with just the other problems" (
+  seed: Int,
+) {
+  titles = ["Mill Weir", "mill weir", "MillWeir", "Le Ch\u{e2}teau", "Le Chateau", "H\u{1ead}u"]
+  var rng = random.new(seed), text: Text = header, expected = List<Problem>()
+
+  // For each station, its spellings with their first lines, its top in metres, and its first gap.
+  var spellings = List.filled(titles.size, Map<Text, Int>()), tops = List.filled(titles.size, 0)
+  var gaps = Map<Int, Problem>(), has_bad_row = Set<Int>(), station = 0
+  for line in 2..=2 + rng.below(10) {
+    if rng.chance(0.6) { station = rng.below(titles.size) }
+    name = if rng.chance(0.3) { disguised(titles[station], edit rng) } else { copy titles[station] }
+    from = tops[station] + Int(tops[station] > 0 and rng.chance(0.2))
+    is_bad = rng.chance(0.1)
+    text.add("{name},{from},{from + 1},{if is_bad { 0 } else { 1 }},0,1\n")
+    if is_bad {
+      expected.push(Problem { line, message: "coefficient has to be a number above 0" })
+      has_bad_row.add(station)
+    }
+
+    if from > tops[station] and not gaps.has(station) {
+      message = "station {name}: this segment starts at {from}.000 m, "
+        + "but the one before it ends at {tops[station]}.000 m"
+      gaps[station] = Problem { line, message }
+    }
+
+    if not spellings[station].has(name) and spellings[station].values().first() is some(earliest) {
+      message = "station {name}: this name and the one on line {earliest} look alike"
+      expected.push(Problem { line, message })
+    }
+
+    _ = spellings[station].get_or_insert(name, line)
+    tops[station] = from + 1
+  }
+
+  for gapped, problem in gaps {
+    if spellings[gapped].size == 1 and not has_bad_row.has(gapped) { expected.push(problem) }
+  }
+
+  match read_plainly(text) {
+    :stations(stations) => {
+      expect expected.is_empty()
+      expect Set.of(stations.map(each => each.0)) == Set.of(spellings.flat_map(each => each.keys()))
+    }
+    outcome => expect outcome == :refused(expected.sorted_by(problem => problem.line))
+  }
+
+  expect_same(text)
+}
+
 test "a number is read alike however it's spelled" {
   var cells: List<Text> = ["a", "-20", "20", "1", "0", "1"]
   cells[each(1..6)] = each(
