@@ -6,9 +6,6 @@
   "within half a percent". For now the table stays level across a drop if it can do so within the
   tolerance (a drop of up to about 1%), and otherwise the rating is refused. Neither rule is bent.
 - **Does the rated range include its top?** For now it does: 0.100 m to 0.200 m has 101 entries.
-- **Should names that only look alike be refused?** For now they're different stations if any
-  character differs, apart from spaces at the ends. So a zero-width space in one row's name, or a â
-  typed as two characters, cuts a station into two shorter tables, with no warning.
 - **Is the tolerance from the offset as written, or as rounded to the nanometre?** For now, as
   rounded, so that a spreadsheet's 0.29999999999999993 is 0.3. It matters only for a small exponent,
   at a stage just above the offset: `a,0,0.002,100,0.0009999996,0.1` reads 0 at 1 mm, not 11,487.
@@ -22,6 +19,7 @@
 3. A table has exactly one entry for each millimetre of the rated range.
 4. Each segment's entries start at its declared breakpoint, and no sooner.
 5. A rating that can't keep these rules is refused, and no logger gets a wrong or partial table.
+6. No two stations in the tables have names that look alike, as README.md defines it.
 
 ## Other rules
 - At a drop, the later segment's entries are held up to the level already reached. The earlier
@@ -41,6 +39,9 @@
 - A station's name can't be blank or have control characters, and its case matters.
 - Each bad row is reported, and one problem for each station whose rows are all readable. A gap
   isn't reported across a bad row whose station can't be told, since that row may fill it.
+- Of names that look alike, each later spelling is reported once, at the line where it first
+  appears, with the line of the earliest. Their stations' bad rows are reported too, but no gap or
+  other problem of their ratings. A row with a bad number still counts as a spelling.
 - A file with no segments is refused.
 - The tables can't go to the file that the ratings come from, by a name, a link or a redirection.
   But the shell's `>` empties it before the program starts, and a pipe hides where it comes from.

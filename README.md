@@ -32,6 +32,12 @@ If a segment starts a little below the flow that came before, the table stays le
 drop. If that can't be done within the tolerance, the rating is refused. Problems are reported by
 line, and if there's any, no table is written. [NOTES.md](NOTES.md) has the details.
 
+A file is also refused if two names *look alike*, since that would cut a station into two partial
+tables. They do if they differ, but are the same once invisible characters are dropped (Unicode's
+Default_Ignorable_Code_Point), accents are composed (NFC), and each run of Unicode spaces is one
+plain space, with none at the ends. That's the limit: another case, a misspelling or a letter from
+another alphabet still makes another station. A name that's spelled one way is printed that way.
+
 The exit code is 1 for a refused rating, 2 for a wrong option or unreadable input, and 3 if the
 output can't be written.
 
@@ -70,7 +76,8 @@ Stet's own libraries as given.
 - A rating whose segments join, and whose flows are within the limit, is refused only if no table
   could keep the rules without the last billionth of the tolerance.
 - Tables are only made for a network in which every rating has been accepted, and no two stations
-  have exactly the same name. Names that only look alike are different stations.
+  have names that are the same or look alike. That's by `names.appearance`, and it's only tested
+  that this takes the three steps above.
 
 **Proved** of the tables, by either compiler:
 - Compiling an accepted rating always ends with a table, and never panics.
@@ -109,6 +116,7 @@ which is beyond the prover.
   plain one, on good and damaged files, on every short cell of digits, signs and points, and on the
   national network. Of the quick reader, it's proved only that it takes one segment from each line
   that it passes, and that packing them loses none.
+- That names are only refused if they do look alike, and which lines are reported for them.
 - That the text reaches the file or standard output. The proofs only count what's given to
   `Sent.pass`, and stop before that hands it to Stet's writer.
 - That the cores never wait for each other forever.

@@ -19,7 +19,11 @@ pub spec fn are_acceptable(packed: PackedNetwork) -> Bool {
 // Says that no two stations have names that are the same, or that look alike.
 pub spec fn are_distinct(packed: PackedNetwork) -> Bool {
   every j in 0..packed.station_count() {
-    every i in 0..j { appearance(packed.name(i)) != appearance(packed.name(j)) }
+    every i in 0..j {
+      packed.name_of(i).utf8() is some(earlier)
+        and packed.name_of(j).utf8() is some(later)
+        and appearance(earlier) != appearance(later)
+    }
   }
 }
 

@@ -14,3 +14,20 @@ test appearance {
 test "case, an accent, another alphabet and a ligature all make another name" {
   expect appearance(each("Fife", "f\u{ec}fe", "fif\u{435}", "\u{fb01}fe")) != appearance("fife")
 }
+
+test "skipping the steps for a plain name changes nothing" (name: Text) {
+  expect appearance(name) == normalize(name)
+}
+
+test "nor does it for any short name, with any ASCII character in it" {
+  var names: List<Text> = [""]
+  for _ in 0..4 {
+    names = names.flat_map(name => "a \t\u{a0}\u{ad}\u{302}".chars.map(c => "{name}{c}"))
+    for name in names { expect appearance(name) == normalize(name) }
+  }
+
+  for byte in 0..128 {
+    name = "a{Char(u8(byte))}b"
+    expect appearance(name) == normalize(name)
+  }
+}

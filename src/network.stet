@@ -16,7 +16,12 @@ pub data Problem { line: Int, message: Text }
 pub data Invalid { problems: List<Problem> }
 
 // What has been read of one station. `lines` has the line that each segment came from.
-type Draft { segments: List<Segment> = [], lines: List<Int> = [], has_bad_row: Bool = false }
+type Draft {
+  first_line: Int,
+  segments: List<Segment> = [],
+  lines: List<Int> = [],
+  has_bad_row: Bool = false,
+}
 
 // `unowned_lines` has the bad rows whose station can't be told, in order.
 type Reading {
@@ -41,12 +46,19 @@ pub fn read(text: Str, earlier: PackedNetwork = PackedNetwork()) -> List<Station
   }
 
   reading = read_drafts(text, earlier)
-  var problems = reading.problems, stations = List<Station>()
+  (alike, name_problems) = find_look_alikes(reading.drafts)
+  var problems = reading.problems + name_problems, stations = List<Station>()
   for name, draft in reading.drafts {
-    invariant every station in stations { not _rest.has(station.name) }
+    invariant every station in stations {
+      reading.drafts.has(station.name) and not _rest.has(station.name)
+    }
 
-    // Without one of its rows, a station would seem to have a gap too.
-    if draft.has_bad_row { continue }
+    invariant every j in 0..stations.size {
+      every i in 0..j { appearance(stations[i].name) != appearance(stations[j].name) }
+    }
+
+    // Without a row that's bad, or is under another spelling, a station would seem to have a gap.
+    if draft.has_bad_row or alike.has(name) { continue }
     rating = Rating(draft.segments) catch refusal {
       if refusal.reason is :not_joined(_) and reading.may_lack_row(draft, refusal.segment) {
         continue
@@ -71,10 +83,41 @@ pub fn read(text: Str, earlier: PackedNetwork = PackedNetwork()) -> List<Station
   stations
 }
 
+// Returns every name that looks like another, and a problem for each but the earliest of its kind.
+fn find_look_alikes(drafts: Map<Text, Draft>) -> (Set<Text>, List<Problem>) {
+  claim every a, _ in drafts {
+    every b, _ in drafts {
+      if a != b and appearance(a) == appearance(b) { result.0.has(a) }
+    }
+  }
+
+  claim result.0.is_empty() == result.1.is_empty()
+
+  var earliest = Map<Text, Text>(), alike = Set<Text>(), problems = List<Problem>()
+  for name, draft in drafts {
+    invariant alike.is_empty() == problems.is_empty()
+    invariant every done, _ in drafts {
+      if not _rest.has(done) {
+        earliest.get(appearance(done)) is some(other)
+          and (other == done or (alike.has(other) and alike.has(done)))
+      }
+    }
+
+    first = earliest.get_or_insert(appearance(name), name)
+    if first == name { continue }
+    message = "station {name}: this name and the one on line {drafts[first].first_line} look alike"
+    problems.push(Problem { line: draft.first_line, message })
+    alike.add(first)
+    alike.add(name)
+  }
+
+  (alike, problems)
+}
+
 fn drafts_of(earlier: PackedNetwork) -> Map<Text, Draft> {
   var drafts = Map<Text, Draft>(), line = 1
   for station in 0..earlier.station_count() {
-    edit draft = drafts.get_or_insert(earlier.name(station), Draft {})
+    edit draft = drafts.get_or_insert(earlier.name(station), Draft { first_line: line + 1 })
     for segment in earlier.segments(station) {
       line += 1
       draft.segments.push(segment)
@@ -121,7 +164,7 @@ fn Row.new(cells: [Text], columns: [Column]) -> Row {
 }
 
 fn Reading.add_row(edit self, row: Row, line: Int) {
-  edit draft = @drafts.get_or_insert(row.cell(:station), Draft {})
+  edit draft = @drafts.get_or_insert(row.cell(:station), Draft { first_line: line })
   segment = read_segment(row) catch e {
     @problems.push(Problem { line, message: e.message })
     draft.has_bad_row = true

@@ -8,6 +8,7 @@ import unicode
 import sorted/numbers
 import ./checked_network { CheckedNetwork, are_distinct, check_ratings }
 import ./curve { Curve, Offset, Positive, Stage }
+import ./names { appearance }
 import ./network { Column }
 import ./packed_network { PackedNetwork }
 import ./rating { Segment }
@@ -166,12 +167,13 @@ fn are_blank_lines(text: Str) -> Bool {
   text.bytes.trim_chars(line_breaks).is_empty() and text.count("\r") == text.count("\r\n")
 }
 
-// Returns true only if there are stations, and no two have the same name. If two names only share a
-// hash, the plain reader will find that they differ.
+// Returns true only if there are stations, and no two names have the same appearance. If two only
+// share a hash, the plain reader will find that they differ.
 fn has_distinct_names(packed: PackedNetwork) -> Bool {
   claim if result { are_distinct(packed) }
 
-  var hashes = List.filled_by(packed.station_count(), station => fnv_hash(packed.name(station)))
+  var hashes =
+    List.filled_by(packed.station_count(), station => fnv_hash(appearance(packed.name(station))))
   spec unsorted = hashes
   numbers.sort_u64s(edit hashes)
   are_rising = every i in 1..hashes.size { hashes[i - 1] < hashes[i] }
@@ -185,7 +187,7 @@ fn has_distinct_names(packed: PackedNetwork) -> Bool {
       every i in 0..j { unsorted[i] != unsorted[j] }
     }
 
-    prove every i in 0..hashes.size { unsorted[i] == fnv_hash(packed.name_of(i)) }
+    prove every i in 0..hashes.size { unsorted[i] == fnv_hash(appearance(packed.name(i))) }
   }
 
   are_rising and not hashes.is_empty()
