@@ -187,6 +187,49 @@ test "each later spelling of a name is reported once, along with just the other 
   expect_same(text)
 }
 
+fn blank_row(edit rng: Rng) -> Text {
+  cells = List.filled_by(rng.between(1, 9), _ => {
+    inner = padded("", spaces, edit rng)
+    if rng.chance(0.2) { padded("\"{inner}\"", " \t", edit rng) } else { inner }
+  })
+
+  cells.join(",") + if rng.chance(0.5) { "\n" } else { "\r\n" }
+}
+
+// Half of the files have faults: a gap, a name that looks like another, or a stray character.
+test "blank rows anywhere in any file change nothing but the line numbers" (seed: Int) {
+  var rng = random.new(seed), lines = any_file(edit rng).lines().map(line => "{line}\n")
+  while rng.chance(0.5) and not lines.is_empty() {
+    at = rng.below(lines.size)
+    match rng.below(4) {
+      0 => _ = lines.remove(at)
+      1 => lines.insert(at, lines[at].replace("s", "s\u{200b}"))
+      2 => lines[at].insert(0, "\"")
+      else => lines[at].insert(lines[at].find_last(',') else 0, ["\"", ",", "x"][rng.below(3)])
+    }
+  }
+
+  var with_blanks = "", with_empties = ""
+  for line in lines + [""] {
+    while rng.chance(0.4) {
+      with_blanks.add(blank_row(edit rng))
+      with_empties.add("\n")
+    }
+
+    with_blanks.add(line)
+    with_empties.add(line)
+  }
+
+  expect read_plainly(with_blanks) == read_plainly(with_empties)
+  expect unnumbered(read_plainly(with_blanks)) == unnumbered(read_plainly(lines.join("")))
+  expect_same(with_blanks)
+}
+
+fn unnumbered(outcome: Outcome) -> Outcome {
+  :refused(problems) = outcome else return outcome
+  :refused(problems.map(each => Problem { line: 0, message: each.message.cut_text(" on line ").0 }))
+}
+
 test "a number is read alike however it's spelled" {
   var cells: List<Text> = ["a", "-20", "20", "1", "0", "1"]
   cells[each(1..6)] = each(
