@@ -9,8 +9,6 @@
 - **Is the tolerance from the offset as written, or as rounded to the nanometre?** For now, as
   rounded, so that a spreadsheet's 0.29999999999999993 is 0.3. It matters only for a small exponent,
   at a stage just above the offset: `a,0,0.002,100,0.0009999996,0.1` reads 0 at 1 mm, not 11,487.
-- **Should a line of only commas or spaces be skipped,** as an empty line is? Spreadsheets leave
-  them. For now it's a bad row.
 
 ## Rules that must always hold
 1. A higher stage never reads a lower discharge.
@@ -20,6 +18,7 @@
 4. Each segment's entries start at its declared breakpoint, and no sooner.
 5. A rating that can't keep these rules is refused, and no logger gets a wrong or partial table.
 6. No two stations in the tables have names that look alike, as README.md defines it.
+7. Adding or removing blank rows changes nothing but the line numbers in messages.
 
 ## Other rules
 - At a drop, the later segment's entries are held up to the level already reached. The earlier
@@ -42,7 +41,12 @@
 - Of names that look alike, each later spelling is reported once, at the line where it first
   appears, with the line of the earliest. Their stations' bad rows are reported too, but no gap or
   other problem of their ratings. A row with a bad number still counts as a spelling.
-- A file with no segments is refused.
+- A row is blank if all its cells are empty or only spaces, quoted or not, however many it has. It's
+  skipped, before the header too, but counts for line numbers and can't fill a gap. Anything else
+  in any cell, even a zero-width character in an ignored column, makes it not blank.
+- A line inside a quoted cell belongs to that cell. But in a file that isn't valid CSV, any line
+  that would be a blank row by itself is taken as one.
+- A file with no segments is refused, whatever blank rows it has.
 - The tables can't go to the file that the ratings come from, by a name, a link or a redirection.
   But the shell's `>` empties it before the program starts, and a pipe hides where it comes from.
 - If `-o` is stopped by a signal, a hidden partial file stays beside the output until the next save.

@@ -14,6 +14,7 @@ integer discharge, in litres per second, for every millimetre of stage.
 The input is a CSV file, or `-` for standard input, with a row for each segment of one station or
 of a whole network. From `from_m` up to `to_m`, the discharge in m³/s at a stage of h metres is
 `coefficient × (h − offset_m) ^ exponent`. Each segment starts where its station's previous one ends.
+Blank rows, such as a spreadsheet's `,,,,,`, are skipped.
 
     station,from_m,to_m,coefficient,offset_m,exponent
     mill-weir,0.000,0.300,1.38,0,2.5
@@ -117,6 +118,7 @@ which is beyond the prover.
   national network. Of the quick reader, it's proved only that it takes one segment from each line
   that it passes, and that packing them loses none.
 - That names are only refused if they do look alike, and which lines are reported for them.
+- That blank rows change nothing but the line numbers, in good and damaged files.
 - That the text reaches the file or standard output. The proofs only count what's given to
   `Sent.pass`, and stop before that hands it to Stet's writer.
 - That the cores never wait for each other forever.

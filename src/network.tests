@@ -119,6 +119,22 @@ test "a row with a cell missing, or a stray quote, doesn't hide the other proble
   ]
 }
 
+test "a blank row after a quote that isn't closed adds no fault, and changes none" {
+  blank = each("", ",,", "\"\",\"\"", "\" \",\" \"", "\"\", \"\"", " \"\" \r")
+  expect problem_with("\"a,0,1,1,0,1\n{blank}\nb,0,1,0,0,1")
+    == "2: a quote isn't closed; 4: coefficient has to be a number above 0"
+}
+
+test "a blank row's cell may hold a line break" {
+  expect problem_with("a,0,1,1,0,1\n\"\n \n\",,\nb,0,1,0,0,1")
+    == "6: coefficient has to be a number above 0"
+}
+
+test "a line inside a quoted cell isn't a row, however blank it looks" {
+  expect problem_with("\"a\n{each(",,", "\"\"")}\n\",0,1,1,0,1")
+    == "2: station has to be a name, with no control characters"
+}
+
 test "a row that has lost its name isn't reported as a gap too" {
   expect problem_with("a,0,1,1,0,1\n,1,2,1,0,1\na,2,3,1,0,1")
     == "3: station has to be a name, with no control characters"

@@ -198,7 +198,8 @@ fn blank_row(edit rng: Rng) -> Text {
 
 // Half of the files have faults: a gap, a name that looks like another, or a stray character.
 test "blank rows anywhere in any file change nothing but the line numbers" (seed: Int) {
-  var rng = random.new(seed), lines = any_file(edit rng).lines().map(line => "{line}\n")
+  // Quotes on two empty lines would make an empty cell, and what's put between them isn't a row.
+  var rng = random.new(seed), lines = any_file(edit rng).trim().lines().map(line => "{line}\n")
   while rng.chance(0.5) and not lines.is_empty() {
     at = rng.below(lines.size)
     match rng.below(4) {

@@ -17,6 +17,10 @@ awk -f "$(dirname "$0")/national.awk" > national.csv
 awk 'NR == 3 { print "" } { print }' national.csv > plain.csv
 [ "$("$PROGRAM" compile plain.csv | cksum)" = "$direct" ]
 
+# Nor do a spreadsheet's blank rows change them, even one before the header and one after each row.
+awk 'NR == 1 { print ",,,,," } { print; print ",,,,," }' national.csv > blanks.csv
+[ "$("$PROGRAM" compile blanks.csv | cksum)" = "$direct" ]
+
 # When the core that writes fails, the others have to stop too.
 if [ -w /dev/full ]; then
   code=0
