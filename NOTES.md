@@ -1,15 +1,5 @@
 # Notes
 
-## Open questions
-- **What if a segment starts below the flow that an earlier one reached?** Published coefficients
-  are rounded, so small drops at a breakpoint are common, and there "never decrease" pulls against
-  "within half a percent". For now the table stays level across a drop if it can do so within the
-  tolerance (a drop of up to about 1%), and otherwise the rating is refused. Neither rule is bent.
-- **Does the rated range include its top?** For now it does: 0.100 m to 0.200 m has 101 entries.
-- **Is the tolerance from the offset as written, or as rounded to the nanometre?** For now, as
-  rounded, so that a spreadsheet's 0.29999999999999993 is 0.3. It matters only for a small exponent,
-  at a stage just above the offset: `a,0,0.002,100,0.0009999996,0.1` reads 0 at 1 mm, not 11,487.
-
 ## Rules that must always hold
 1. A higher stage never reads a lower discharge.
 2. Every entry is within half a percent of the curve, or within one litre per second where the flow
@@ -21,12 +11,16 @@
 7. Adding or removing blank rows changes nothing but the line numbers in messages.
 
 ## Other rules
+- The rated range includes its top millimetre: 0.100 m to 0.200 m has 101 entries.
+- If a segment starts below the flow that an earlier one reached, the table stays level across the
+  drop if it can do so within the tolerance (a drop of up to about 1%). A larger drop is refused.
 - At a drop, the later segment's entries are held up to the level already reached. The earlier
   segment's last entries are lowered only if that isn't enough, and then as little as possible.
 - A drop that would need the last billionth of the tolerance is refused, to allow for rounding.
 - A jump upward at a breakpoint is accepted, whatever its size.
 - The discharge is 0 at and below a segment's offset, so a rated range may start on a dry bed.
-- Breakpoints have to be whole millimetres. Offsets are rounded to the nanometre.
+- Breakpoints have to be whole millimetres. Offsets are rounded to the nanometre, and the tolerance
+  is from the offset as rounded. So `a,0,0.002,100,0.0009999996,0.1` reads 0 at 1 mm.
 - Stages and offsets may be negative, and have to be within 10,000 m of the datum.
 - Coefficients and exponents have to be above 0.
 - A curve may reach 4,000,000 m³/s at most, so that every entry fits in 32 unsigned bits. A curve
