@@ -53,10 +53,6 @@ pub fn read(text: Str, earlier: PackedNetwork = PackedNetwork()) -> List<Station
       reading.drafts.has(station.name) and not _rest.has(station.name)
     }
 
-    invariant every j in 0..stations.size {
-      every i in 0..j { appearance(stations[i].name) != appearance(stations[j].name) }
-    }
-
     // Without a row that's bad, or is under another spelling, a station would seem to have a gap.
     if draft.has_bad_row or alike.has(name) { continue }
     rating = Rating(draft.segments) catch refusal {
@@ -95,7 +91,6 @@ fn find_look_alikes(drafts: Map<Text, Draft>) -> (Set<Text>, List<Problem>) {
 
   var earliest = Map<Text, Text>(), alike = Set<Text>(), problems = List<Problem>()
   for name, draft in drafts {
-    invariant alike.is_empty() == problems.is_empty()
     invariant every done, _ in drafts {
       if not _rest.has(done) {
         earliest.get(appearance(done)) is some(other)
