@@ -9,6 +9,10 @@
 5. A rating that can't keep these rules is refused, and no logger gets a wrong or partial table.
 6. No two stations in the tables have names that look alike, as README.md defines it.
 7. Adding or removing blank rows changes nothing but the line numbers in messages.
+8. An exported file holds exactly its own station's whole table, as `compile` makes it, and `verify`
+   calls it `ok`.
+9. `verify` never calls a file `ok` if it breaks one of the first four rules.
+10. A file that's cut short, or has any one byte changed, is `damaged`.
 
 ## Other rules
 - The rated range includes its top millimetre: 0.100 m to 0.200 m has 101 entries.
@@ -42,5 +46,24 @@
   that would be a blank row by itself is taken as one.
 - A file with no segments is refused, whatever blank rows it has.
 - The tables can't go to the file that the ratings come from, by a name, a link or a redirection.
-  But the shell's `>` empties it before the program starts, and a pipe hides where it comes from.
+  Nor can what `export` and `verify` print. But the shell's `>` empties it before the program
+  starts, and a pipe hides where it comes from.
 - If `-o` is stopped by a signal, a hidden partial file stays beside the output until the next save.
+- `export` withholds a station that has a bad row, a refused rating, a name that looks like another,
+  or a file's name that's over 200 bytes with its `.dtb` or differs only in case from another
+  station's. The other station counts even if it's withheld itself.
+- A problem with a file's name is reported once, at the station's first line, after any other problem
+  on that line. A station that's withheld for any other reason gets just `compile`'s messages.
+- A bad row's station can't be told if the row isn't valid CSV, has the wrong number of cells, or has
+  no good name. Nor can it if quotes have taken a comma and a line break into one of its numbers,
+  since those may be another station's row. Then `export` and `verify` only report the problems.
+- If every station is withheld, `export` and `verify` still print their header.
+- `export` prints each row once its file is saved, so after an exit with 3 the files listed are new.
+- `export` doesn't save through a symbolic link in DIR, and stops there with 3. `verify` doesn't
+  follow one out of DIR.
+- To `verify`, every file is `missing` if DIR is. A file that's there but can't be read exits with 2,
+  and no row is printed.
+- `verify` accepts an entry that's exactly at the tolerance. So that rounding can't decide that, it
+  allows a trillionth of the tolerance more.
+- A name that a rating could have has no spaces at its ends. `show` accepts one of any length.
+- If their reader goes away, `export`, `show` and `verify` exit with 3, and `compile` with 141.
