@@ -26,6 +26,21 @@ pub type Table {
     every i in 0..j { @starts[i] < @starts[j] }
   }
 
+// Returns none unless some rating's table could have these stages, and the entries never decrease.
+pub fn Table.of(bottom: Stage, take entries: List<u32>, starts: [Int]) -> Table? {
+  if not is_possible_table(bottom, entries, starts) { return none }
+  Table { bottom, entries, starts: starts.map(start => Size(start)) }
+}
+
+// The segments have to start at the first entry, rise, and stay below the last.
+fn is_possible_table(bottom: Stage, entries: [u32], starts: [Int]) -> Bool {
+  entries.is_sorted()
+    and bottom + entries.size - 1 <= max_stage
+    and starts.first() == 0
+    and starts[starts.size - 1] < entries.size - 1
+    and every i in 1..starts.size { starts[i - 1] < starts[i] }
+}
+
 pub fn compile(rating: Rating, method: Method) -> Table {
   // An accepted rating always gets a table.
   claim never panics

@@ -37,3 +37,21 @@ pub fn has_table(segments: [Segment]) -> Bool {
 
   true
 }
+
+// A logger's file, as its layout is worded. The numbers needn't make sense.
+pub fn file_bytes(name: [u8], bottom: Int, entries: [Int], starts: [Int]) -> List<u8> {
+  numbers: List<Int> = [bottom, entries.size, starts.size, name.size] + entries + starts
+  with_checksum(concat(["DTB1", numbers.flat_map(number => little_endian(number)), name]))
+}
+
+pub fn with_checksum(bytes: [u8]) -> List<u8> {
+  var register: u32 = 0xffff_ffff
+  for byte in bytes {
+    register ^= u32(byte)
+    for _ in 0..8 { register = (register >> 1) ^ ((register & 1) * 0xedb8_8320) }
+  }
+
+  concat([bytes, little_endian(~register)])
+}
+
+fn little_endian(number: Int) -> List<u8> { List.filled_by(4, i => u8((number >> (8 * i)) & 0xff)) }
