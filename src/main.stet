@@ -1,5 +1,5 @@
-// The command line. It exits with 1 if a rating is refused, with 2 for a wrong option or input that
-// can't be read, and with 3 if the output can't be written.
+// The command line. It exits with 1 if a rating is refused or a logger's file is wrong, with 2 for
+// a wrong option or input that can't be read, and with 3 if the output can't be written.
 import cli
 import io
 import system
@@ -7,6 +7,7 @@ import ./batches { Batches }
 import ./bench
 import ./checked_network { CheckedNetwork }
 import ./discharge_table { Method }
+import ./logger_file
 import ./network
 import ./output
 import ./quick_reader { NotUtf8, QuickReader }
@@ -18,6 +19,7 @@ const stations_per_sample = 200
 type Command =
   | compile(file: cli.FileOrDash, Compile)  // write a table for each station in a CSV file
   | bench(file: cli.FileOrDash?)  // time both compilers on these stations, or on made-up networks
+  | show(file: cli.File)  // print the table in a logger's file
 
 data Compile {
   out: cli.File?,            // save the tables here, and not on standard output
@@ -29,6 +31,7 @@ Compile is cli.Cli { out as "-o --out", method as "--method" }
 
 type Failure =
   | refused(source: Text, List<network.Problem>)
+  | damaged(file: Text)
   | bad_input(Text)
   | write_failed(io.Error)
 
@@ -83,10 +86,17 @@ fn time_compilers(file: cli.FileOrDash?) {
   }
 }
 
+fn show(file: cli.File) {
+  bytes = io.reader(file.path()).read_all() catch e { fail Failure.bad_input("{e}") }
+  contents = logger_file.decode(bytes) else fail Failure.damaged(file.text())
+  output.print_table(contents.name, contents.table) catch e { fail Failure.write_failed(e) }
+}
+
 fn run(command: Command) {
   match command {
     :compile(file, options) => compile(file, options)
     :bench(file) => time_compilers(file)
+    :show(file) => show(file)
   }
 }
 
@@ -103,6 +113,7 @@ fn main() -> u8 {
         for problem in problems { _ = report(1, "{source}:{problem.line}: {problem.message}") }
         1
       }
+      :damaged(file) => report(1, "{file} is damaged")
       :bad_input(message) => report(2, message)
       :write_failed(e) => report(3, "the output couldn't be written: {e}")
     }

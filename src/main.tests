@@ -4,6 +4,7 @@ import decimal
 import random
 import server/scenarios {
   CommandResult, check_all_or_nothing, check_concurrent, read_file, run_command, start_command,
+  write_file,
 }
 import ./fixtures { odd_segments }
 import ./model
@@ -272,5 +273,27 @@ test "any network gets tables that keep the rules, or none at all if a station c
       expect result.exit_code == 1 and result.stdout == ""
       expect stations.any(segments => not model.has_table(segments))
     }
+  })
+}
+
+test "show prints a file's table as compile prints that station alone" with scenarios {
+  with_tool(() => {
+    write_file(
+      "r.csv",
+      header + "\"a, \"\"b\"\"\",-0.001,0,2,-1,1\n\"a, \"\"b\"\"\",0,0.001,3,-1,1\n",
+    )
+    write_file("f.dtb", model.file_bytes("a, \"b\"", -1, [1998, 3000, 3003], [-1, 0]))
+    expect run_command("show f.dtb")
+      == CommandResult { stdout: run_command("compile r.csv").stdout }
+  })
+}
+
+test "show prints no table for a file that's damaged, or can't be read" with scenarios {
+  with_tool(() => {
+    write_file("lock.dtb", each("DTB1 is not a whole table\n", ""))
+    expect run_command("show lock.dtb")
+      == CommandResult { exit_code: 1, stderr: "discharge: lock.dtb is damaged\n" }
+    expect run_command("show x")
+      == CommandResult { exit_code: 2, stderr: "discharge: \"x\": no such file or folder\n" }
   })
 }

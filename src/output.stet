@@ -3,7 +3,8 @@ import cores
 import io
 import tasks
 import ./batches { Batches, batches_have_every_table, tables_text }
-import ./listing { Page, Sent }
+import ./discharge_table { Table }
+import ./listing { Page, Sent, table_text }
 
 // One core does all the writing, and it can't keep up with more than this.
 const max_cores = 8
@@ -51,6 +52,22 @@ fn write_in_rounds<E>(batches: Batches, round_size: Size, edit sent: Sent, add: 
 spec fn whole_text(batches: Batches) -> [u8] {
   listing.header
     + tables_text(batches.network, batches.method, 0, batches.network.packed.station_count())
+}
+
+// Prints what `print` would for a network of just this station.
+pub fn print_table(station: Str, table: Table) {
+  var sent = Sent()
+  write_alone(station, table, edit sent, piece => io.write_stdout(piece))
+}
+
+fn write_alone<E>(station: Str, table: Table, edit sent: Sent, add: fn([u8]) fails E) {
+  claim if succeeds {
+    sent.text == old sent.text + listing.header + table_text(station, table)
+  }
+
+  var page = Page()
+  sent.pass(listing.header, add)
+  page.write_table(station, table, edit sent, add)
 }
 
 // Prints the tables. The first core writes each batch as soon as its turn comes, and prepares
