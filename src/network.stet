@@ -15,6 +15,17 @@ type FineMetres = Decimal(9)
 pub data Problem { line: Int, message: Text }
 pub data Invalid { problems: List<Problem> }
 
+// What a file has, station by station. Each list is in the order of the lines.
+pub data Survey {
+  // The stations with no bad row, whose rating is accepted, and whose name looks like no other.
+  accepted: List<Station>,
+  // Every station's name and first line, whether it's accepted or not.
+  first_lines: List<(Text, Int)>,
+  problems: List<Problem>,
+  // If a bad row's station can't be told, even an accepted one may lack a segment.
+  has_unowned_row: Bool,
+}
+
 // What has been read of one station. `lines` has the line that each segment came from.
 type Draft {
   first_line: Int,
@@ -39,11 +50,26 @@ type Row { cells: [Text], columns: [Column] } where cells.size == columns.size
 // line. Those lines have to be blank in `text`.
 pub fn read(text: Str, earlier: PackedNetwork = PackedNetwork()) -> List<Station> {
   claim if succeeds { not result.is_empty() }
-  claim if succeeds {
-    every j in 0..result.size {
-      every i in 0..j { appearance(result[i].name) != appearance(result[j].name) }
-    }
+  claim if succeeds { look_different(result) }
+
+  Survey { accepted, problems, .. } = survey(text, earlier)
+  if not problems.is_empty() { fail Invalid { problems } }
+  accepted
+}
+
+spec fn look_different(stations: [Station]) -> Bool {
+  every j in 0..stations.size {
+    every i in 0..j { appearance(stations[i].name) != appearance(stations[j].name) }
   }
+}
+
+// Reads a file as `read` does, but only fails if its header is bad or it has no other rows.
+pub fn survey(text: Str, earlier: PackedNetwork = PackedNetwork()) -> Survey {
+  claim if succeeds {
+    not result.accepted.is_empty() or not result.problems.is_empty()
+  }
+
+  claim if succeeds { look_different(result.accepted) }
 
   reading = read_drafts(text, earlier)
   (alike, name_problems) = find_look_alikes(reading.drafts)
@@ -68,15 +94,16 @@ pub fn read(text: Str, earlier: PackedNetwork = PackedNetwork()) -> List<Station
     stations.push(Station { name, rating })
   }
 
-  if not problems.is_empty() {
-    fail Invalid { problems: problems.sorted_by(each => each.line) }
-  }
-
-  if stations.is_empty() {
+  if stations.is_empty() and problems.is_empty() {
     fail Invalid { problems: [Problem { line: 1, message: "there are no segments" }] }
   }
 
-  stations
+  Survey {
+    accepted: stations,
+    first_lines: reading.drafts.map((name, draft) => (name, draft.first_line)),
+    problems: problems.sorted_by(each => each.line),
+    has_unowned_row: not reading.unowned_lines.is_empty(),
+  }
 }
 
 // Returns every name that looks like another, and a problem for each but the earliest of its kind.
