@@ -59,8 +59,8 @@
   since those may be another station's row. Then `export` and `verify` only report the problems.
 - If every station is withheld, `export` and `verify` still print their header.
 - `export` prints each row once its file is saved, so after an exit with 3 the files listed are new.
-- `export` doesn't save through a symbolic link in DIR, and stops there with 3. `verify` doesn't
-  follow one out of DIR.
+- `export` doesn't save through a symbolic link in DIR. It exits with 2 if the link leads to RATINGS,
+  and otherwise with 3. `verify` can't read through a link that leads out of DIR.
 - To `verify`, every file is `missing` if DIR is. A file that's there but can't be read exits with 2,
   and no row is printed.
 - `verify` accepts an entry that's exactly at the tolerance. So that rounding can't decide that, it

@@ -8,9 +8,11 @@ import ./bench
 import ./checked_network { CheckedNetwork }
 import ./discharge_table { Method }
 import ./logger_file
+import ./logger_folder
 import ./network
 import ./output
 import ./quick_reader { NotUtf8, QuickReader }
+import ./roster { Roster }
 import ./sample_networks { Kind }
 
 const stations_per_sample = 200
@@ -19,6 +21,7 @@ const stations_per_sample = 200
 type Command =
   | compile(file: cli.FileOrDash, Compile)  // write a table for each station in a CSV file
   | bench(file: cli.FileOrDash?)  // time both compilers on these stations, or on made-up networks
+  | export(file: cli.FileOrDash, Export)  // save each station's table as a file for its logger
   | show(file: cli.File)  // print the table in a logger's file
 
 data Compile {
@@ -26,8 +29,14 @@ data Compile {
   method: Method = :direct,  // how to work out the powers
 }
 
+data Export {
+  out: cli.File,             // save the files in this folder
+  method: Method = :direct,  // how to work out the powers
+}
+
 Command is cli.Cli
 Compile is cli.Cli { out as "-o --out", method as "--method" }
+Export is cli.Cli { out as "-o --out", method as "--method" }
 
 type Failure =
   | refused(source: Text, List<network.Problem>)
@@ -50,19 +59,25 @@ fn read_network(file: cli.FileOrDash) -> CheckedNetwork {
   }
 }
 
-// Either stream may have been redirected to a file. They may also be one terminal, which is fine.
-fn would_overwrite(file: cli.FileOrDash, out: cli.File?) -> Bool {
+fn read_roster(file: cli.FileOrDash) -> Roster {
+  bytes = io.reader_or_stdin(file.path()).read_all() catch e { fail Failure.bad_input("{e}") }
+  text = bytes.utf8() else fail Failure.bad_input("{file.text()} isn't UTF-8")
+  Roster(text) catch e { fail Failure.refused(file.text(), e.problems) }
+}
+
+// Fails if writing to `out` would overwrite the ratings. Either stream may have been redirected to
+// a file. They may also be one terminal, which is fine.
+fn protect_ratings(file: cli.FileOrDash, out: Path) {
   input = io.stat(file.path() else "/dev/stdin") catch e { fail Failure.bad_input("{e}") }
-  target = io.stat(out?.path() else "/dev/stdout") catch e { fail Failure.write_failed(e) }
-  (some(ratings), some(tables)) = (input, target) else return false
-  ratings.kind is :file and ratings.is_same_file(tables)
+  target = io.stat(out) catch e { fail Failure.write_failed(e) }
+  (some(ratings), some(tables)) = (input, target) else return
+  if ratings.kind is :file and ratings.is_same_file(tables) {
+    fail Failure.bad_input("the tables would overwrite the ratings")
+  }
 }
 
 fn compile(file: cli.FileOrDash, options: Compile) {
-  if would_overwrite(file, options.out) {
-    fail Failure.bad_input("the tables would overwrite the ratings")
-  }
-
+  protect_ratings(file, options.out?.path() else "/dev/stdout")
   batches = Batches(read_network(file), options.method)
   {
     if options.out is some(out) { output.save(batches, out.path()) } else { output.print(batches) }
@@ -86,18 +101,37 @@ fn time_compilers(file: cli.FileOrDash?) {
   }
 }
 
+// Returns true if no station is withheld.
+fn export(file: cli.FileOrDash, options: Export) -> Bool {
+  protect_ratings(file, "/dev/stdout")
+  (roster, folder) = (read_roster(file), options.out.path())
+  report_problems(file.text(), roster.problems)
+
+  // A link is only followed here, to see whether it leads to the ratings.
+  for station in roster.stations {
+    protect_ratings(file, logger_folder.path_of(folder, station).any_links())
+  }
+
+  logger_folder.export(roster, options.method, folder) catch e { fail Failure.write_failed(e) }
+  roster.problems.is_empty()
+}
+
 fn show(file: cli.File) {
   bytes = io.reader(file.path()).read_all() catch e { fail Failure.bad_input("{e}") }
   contents = logger_file.decode(bytes) else fail Failure.damaged(file.text())
   output.print_table(contents.name, contents.table) catch e { fail Failure.write_failed(e) }
 }
 
-fn run(command: Command) {
+// Returns false if the command did its work, but found something wrong.
+fn run(command: Command) -> Bool {
   match command {
     :compile(file, options) => compile(file, options)
     :bench(file) => time_compilers(file)
+    :export(file, options) => return export(file, options)
     :show(file) => show(file)
   }
+
+  true
 }
 
 // Prints the message on standard error, with any control characters escaped, and returns the code.
@@ -105,12 +139,16 @@ fn report(exit_code: u8, message: Str) -> u8 {
   io.report(exit_code, "discharge: {system.unquoted_line(message)}")
 }
 
+fn report_problems(source: Str, problems: [network.Problem]) {
+  for problem in problems { _ = report(1, "{source}:{problem.line}: {problem.message}") }
+}
+
 fn main() -> u8 {
   command = cli.read<Command>("discharge") catch e { return cli.report(e) }
-  run(command) catch failure {
+  is_all_well = run(command) catch failure {
     return match failure {
       :refused(source, problems) => {
-        for problem in problems { _ = report(1, "{source}:{problem.line}: {problem.message}") }
+        report_problems(source, problems)
         1
       }
       :damaged(file) => report(1, "{file} is damaged")
@@ -119,5 +157,5 @@ fn main() -> u8 {
     }
   }
 
-  0
+  if is_all_well { 0 } else { 1 }
 }

@@ -3,8 +3,8 @@ import csv
 import decimal
 import random
 import server/scenarios {
-  CommandResult, check_all_or_nothing, check_concurrent, read_file, run_command, start_command,
-  write_file,
+  CommandResult, check_all_or_nothing, check_concurrent, main_host, read_file, read_file_bytes,
+  run_command, start_command, write_file,
 }
 import ./fixtures { odd_segments }
 import ./model
@@ -72,6 +72,7 @@ test "if any station is refused, no table is written" with scenarios {
 }
 
 const header = "station,from_m,to_m,coefficient,offset_m,exponent\n"
+const listing_header = "station,stage_mm,discharge_lps,starts_segment\n"
 
 // Each command has to report just these problems in the file, and write no table.
 fn expect_refused(input: Str, problems: [Str]) {
@@ -295,5 +296,156 @@ test "show prints no table for a file that's damaged, or can't be read" with sce
       == CommandResult { exit_code: 1, stderr: "discharge: lock.dtb is damaged\n" }
     expect run_command("show x")
       == CommandResult { exit_code: 2, stderr: "discharge: \"x\": no such file or folder\n" }
+  })
+}
+
+const first_ratings = header + """
+  "Ch\u{e2}teau, Old",-0.002,0.001,500,-0.002,1
+  ford,0,0.002,1000,0,1
+  "Ch\u{e2}teau, Old",0.001,0.003,332,-0.002,1
+  weir_2,0.001,0.003,1000,0,1
+  mill,0,0.004,100,0,1
+
+  """
+
+const first_export = """
+  station,file,crc32
+  "Ch\u{e2}teau, Old",Ch%C3%A2teau%2C%20Old.dtb,8d76d7e2
+  ford,ford.dtb,c44fcab5
+  weir_2,weir_2.dtb,c144bdaf
+  mill,mill.dtb,c30e1e84
+
+  """
+
+const not_a_table = "DTB1 is not a whole table\n"
+
+fn with_ratings(input: Str, scene: fn()) {
+  scenarios.run(
+    main,
+    autostart: false,
+    files: [("r.csv", input), ("out/lock.dtb", not_a_table)],
+    scene,
+  )
+}
+
+fn files_in(folder: Str) -> List<Text> {
+  paths = main_host().edit_disk(disk => disk.files.keys())
+  paths.filter_map(path => path.strip_prefix("{folder}/").map(name => copy name)).sorted()
+}
+
+test "export saves a file for each station, which show reads, and leaves other files alone"
+    with scenarios {
+  with_ratings(first_ratings, () => {
+    expect run_command("export r.csv -o out") == CommandResult { stdout: first_export }
+    expect files_in("out")
+      == ["Ch%C3%A2teau%2C%20Old.dtb", "ford.dtb", "lock.dtb", "mill.dtb", "weir_2.dtb"]
+    expect read_file("out/lock.dtb") == not_a_table
+
+    rows = ["-2,0,1", "-1,500,", "0,1000,", "1,1000,2", "2,1328,", "3,1660,"]
+    expect run_command("show out/Ch%C3%A2teau%2C%20Old.dtb") == CommandResult {
+      stdout: listing_header + rows.map(row => "\"Ch\u{e2}teau, Old\",{row}\n").join(""),
+    }
+  })
+}
+
+test "export reads standard input, and creates its folder" with scenarios {
+  with_ratings("", () => {
+    expect run_command("export - -o a/b --method incremental", input: first_ratings)
+      == CommandResult { stdout: first_export }
+    expect files_in("a/b").size == 4
+  })
+}
+
+test "a withheld station keeps its old file, and the others are still saved" with scenarios {
+  bad = header
+    + "ford,0,0.002,2000,0,1\nford,0.002,0.004,x,0,1\nweir_2,0.001,0.003,1020,0,1\n"
+    + "mill,0,0.002,1000,0,1\nmill,0.002,0.004,100,0,1\n"
+  with_ratings(first_ratings, () => {
+    _ = run_command("export r.csv -o out")
+    mill = read_file_bytes("out/mill.dtb")
+    write_file("bad.csv", bad)
+    problems = run_command("compile bad.csv").stderr
+    expect problems.starts_with("discharge: bad.csv:3: ")
+    expect run_command("export bad.csv -o out") == CommandResult {
+      exit_code: 1,
+      stdout: "station,file,crc32\nweir_2,weir_2.dtb,1549140e\n",
+      stderr: problems,
+    }
+
+    expect read_file_bytes("out/mill.dtb") == mill
+    expect run_command("show out/ford.dtb")
+      == CommandResult { stdout: listing_header + "ford,0,0,1\nford,1,1000,\nford,2,2000,\n" }
+  })
+}
+
+test "a station is withheld for its file's name, or for a name that looks like another"
+    with scenarios {
+  long = "n".repeat(196)
+  rows = ["Ford", "../up", "ford", long + "n", long, "Mill Weir"].map(name => {
+    "{name},0,0.001,{if name == "ford" { 200 } else { 100 }},0,1\n"
+  })
+
+  clash = "its file's name would differ only in case from that of the station on line"
+  with_ratings(header + rows.join("") + "Mill\u{a0}Weir,0.001,0.002,100,0,1\n", () => {
+    expect run_command("export r.csv -o new") == CommandResult {
+      exit_code: 1,
+      stdout: "station,file,crc32\n../up,%2E%2E%2Fup.dtb,36d406a9\n{long},{long}.dtb,c6b20e84\n",
+      stderr: "discharge: r.csv:2: station Ford: {clash} 4\n"
+        + "discharge: r.csv:4: station ford: {clash} 2\n"
+        + "discharge: r.csv:5: station {long}n: its file's name would be over 200 bytes\n"
+        + "discharge: r.csv:8: station Mill\u{a0}Weir: this name and the one on line 7 look alike\n",
+    }
+
+    expect files_in("new") == ["%2E%2E%2Fup.dtb", "{long}.dtb"]
+  })
+}
+
+test "a row of no known station, a bad header or no segments stops everything" with scenarios {
+  (input, problem) = each(
+    (
+      header + "ford,0,0.002,100,0,1\nmill,0,0.002,100,0,1\n,0.002,0.004,100,0,1\n",
+      "4: station has to be a name, with no control characters",
+    ),
+    (header.replace("to_m", "to") + "ford,0,0.002,100,0,1\n", "1: the header lacks to_m"),
+    (copy header, "1: there are no segments"),
+  )
+  refusal = CommandResult { exit_code: 1, stderr: "discharge: r.csv:{problem}\n" }
+  with_ratings(input, () => {
+    expect run_command("export r.csv -o new") == refusal
+    expect not main_host().edit_disk(disk => disk.is_folder("new"))
+  })
+}
+
+test "export stops with 3 at a file that can't be saved" with scenarios {
+  with_ratings(first_ratings, () => {
+    write_file("out/weir_2.dtb/inside", "")
+    result = run_command("export r.csv -o out")
+    expect result.exit_code == 3 and result.stdout == first_export.cut_text("weir_2").0
+    expect read_file_bytes("out/mill.dtb") is none
+    expect run_command("export r.csv -o r.csv").exit_code == 3
+  })
+}
+
+test "export saves nothing if one of its files would overwrite the ratings" with scenarios {
+  with_ratings("", () => {
+    write_file("out/mill.dtb", first_ratings)
+    expect run_command("export out/mill.dtb -o out") == CommandResult {
+      exit_code: 2,
+      stderr: "discharge: the tables would overwrite the ratings\n",
+    }
+
+    expect files_in("out") == ["lock.dtb", "mill.dtb"]
+      and read_file("out/mill.dtb") == first_ratings
+  })
+}
+
+test "whatever fails, a station's file is the old one or the whole new one" with scenarios {
+  with_ratings(header + "lock,0,0.004,100,0,1\n", () => check_all_or_nothing("export r.csv -o out"))
+}
+
+test "two exports of one station act as if one ran after the other" with scenarios {
+  with_ratings(header + "lock,0,0.004,100,0,1\n", () => {
+    write_file("other.csv", header + "lock,0,0.002,300,0,1\n")
+    check_concurrent("export r.csv -o out", "export other.csv -o out")
   })
 }
