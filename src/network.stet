@@ -34,11 +34,13 @@ type Draft {
   has_bad_row: Bool = false,
 }
 
-// `unowned_lines` has the bad rows whose station can't be told, in order.
+// `unowned_lines` has the bad rows whose station can't be told, in order. `may_hide_row` is true if
+// a bad row's quotes seem to have taken in another row.
 type Reading {
   drafts: Map<Text, Draft>,
   problems: List<Problem> = [],
   unowned_lines: List<Int> = [],
+  may_hide_row: Bool = false,
 }
 
 pub data BadRow { message: Text }
@@ -102,7 +104,7 @@ pub fn survey(text: Str, earlier: PackedNetwork = PackedNetwork()) -> Survey {
     accepted: stations,
     first_lines: reading.drafts.map((name, draft) => (name, draft.first_line)),
     problems: problems.sorted_by(each => each.line),
-    has_unowned_row: not reading.unowned_lines.is_empty(),
+    has_unowned_row: not reading.unowned_lines.is_empty() or reading.may_hide_row,
   }
 }
 
@@ -190,6 +192,7 @@ fn Reading.add_row(edit self, row: Row, line: Int) {
   segment = read_segment(row) catch e {
     @problems.push(Problem { line, message: e.message })
     draft.has_bad_row = true
+    if row.has_row_in_number() { @may_hide_row = true }
     return
   }
 
@@ -236,6 +239,13 @@ fn read_segment(row: Row) -> Segment {
 
 fn Row.cell(self, column: Column) -> Str {
   unicode.trim(@cells[@columns.find(column) else panic("the header has every column")])
+}
+
+// Two stray quotes in a column, such as ditto marks, make one cell of all that's between them.
+fn Row.has_row_in_number(self) -> Bool {
+  any i, cell in @cells {
+    @columns[i] is not :other and cell.has('\n') and cell.has(',')
+  }
 }
 
 fn read_stage(row: Row, column: Column) -> Stage {

@@ -45,6 +45,17 @@ test "there's no roster if a bad row's station can't be told" {
   }
 }
 
+test "a station isn't cut short by a row that stray quotes have taken into another station's" {
+  expect Roster(header + "b,0,1,1,0,1\na,0,1,1,0,\"\nb,1,2,1,0,\"\n") fails Invalid {
+    problems: [Problem { line: 3, .. }],
+  }
+}
+
+test "a note of several lines doesn't hide which station a bad row belongs to" {
+  roster = Roster("{header.trim()},note\nb,0,1,1,0,1,\na,0,1,\"1,5\",0,1,\"new,\nunchecked\"\n")
+  expect roster.names() == ["b"]
+}
+
 test "there's no roster without a good header and a segment" {
   expect Roster(each("", "station\na\n", header, header + ",,,\n")) fails Invalid {
     problems: [Problem { line: 1, .. }],
