@@ -26,6 +26,16 @@ pub fn expect_rules(segments: [Segment], entries: [u32]) {
   }
 }
 
+// Returns the largest share of the tolerance that any entry uses.
+pub fn worst_share(segments: [Segment], entries: [Int]) -> F64 {
+  var worst = 0.0
+  for i, flow in true_flows(segments) {
+    worst = max(worst, (F64(entries[i]) - flow).abs() / tolerance(flow))
+  }
+
+  worst
+}
+
 // Tries to build the lowest table that keeps the rules, with a hair of the tolerance to spare.
 pub fn has_table(segments: [Segment]) -> Bool {
   var entry = 0.0
