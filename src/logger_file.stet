@@ -1,13 +1,16 @@
 // The file that a logger gets, which has one station's table. README.md gives its layout.
 import crc
 import unicode
-import ./curve { Stage }
+import ./curve { Stage, max_stage }
 import ./discharge_table { Table }
 import ./network
 
 const magic = "DTB1"
 const head_bytes = 20
 const checksum_bytes = 4
+
+// A larger file is damaged whatever it holds, so it needn't be read.
+pub const max_bytes = file_size(2 * max_stage + 1, 2 * max_stage, u32.max_value())
 
 pub data Contents { name: Text, table: Table }
 

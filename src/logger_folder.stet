@@ -1,10 +1,12 @@
 // A folder that has a file for each station's logger.
+import cores
 import csv
 import io
 import ./discharge_table { Method }
 import ./logger_file
 import ./packed_network { Station }
 import ./roster { Roster, file_name }
+import ./verdict { Status }
 
 pub fn path_of(folder: Path, station: Station) -> Path { "{folder}/{file_name(station.name)}" }
 
@@ -21,6 +23,26 @@ pub fn export(roster: Roster, method: Method, folder: Path) {
 
 fn file_of(station: Station, method: Method) -> List<u8> {
   logger_file.encode(station.name, discharge_table.compile(station.rating, method))
+}
+
+// Returns the status of each station's file. It fails if one is there, but can't be read.
+pub fn statuses(roster: Roster, folder: Path) -> List<Status> {
+  cores.map(roster.stations, station => status_in(folder, station))
+}
+
+fn status_in(folder: Path, station: Station) -> Status {
+  file = io.read(path_of(folder, station), logger_file.max_bytes) catch e {
+    if e.reason is :missing { return :missing }
+    if e.reason is :too_large { return :damaged }
+    fail e
+  }
+
+  verdict.status_of(file, station)
+}
+
+pub fn print_statuses(roster: Roster, statuses: [Status]) {
+  print_row(["station", "status"])
+  for i, station in roster.stations { print_row([station.name, statuses[i].name]) }
 }
 
 fn print_row(cells: [Text]) {

@@ -21,8 +21,9 @@ const stations_per_sample = 200
 type Command =
   | compile(file: cli.FileOrDash, Compile)  // write a table for each station in a CSV file
   | bench(file: cli.FileOrDash?)  // time both compilers on these stations, or on made-up networks
-  | export(file: cli.FileOrDash, Export)  // save each station's table as a file for its logger
+  | export(ratings: cli.FileOrDash, Export)  // save each station's table as a file for its logger
   | show(file: cli.File)  // print the table in a logger's file
+  | verify(ratings: cli.FileOrDash, dir: cli.File)  // check each station's file against its rating
 
 data Compile {
   out: cli.File?,            // save the tables here, and not on standard output
@@ -59,10 +60,14 @@ fn read_network(file: cli.FileOrDash) -> CheckedNetwork {
   }
 }
 
+// Reports the stations that are withheld, and returns the roster for a command to list.
 fn read_roster(file: cli.FileOrDash) -> Roster {
+  protect_ratings(file, "/dev/stdout")
   bytes = io.reader_or_stdin(file.path()).read_all() catch e { fail Failure.bad_input("{e}") }
   text = bytes.utf8() else fail Failure.bad_input("{file.text()} isn't UTF-8")
-  Roster(text) catch e { fail Failure.refused(file.text(), e.problems) }
+  roster = Roster(text) catch e { fail Failure.refused(file.text(), e.problems) }
+  report_problems(file.text(), roster.problems)
+  roster
 }
 
 // Fails if writing to `out` would overwrite the ratings. Either stream may have been redirected to
@@ -103,9 +108,7 @@ fn time_compilers(file: cli.FileOrDash?) {
 
 // Returns true if no station is withheld.
 fn export(file: cli.FileOrDash, options: Export) -> Bool {
-  protect_ratings(file, "/dev/stdout")
   (roster, folder) = (read_roster(file), options.out.path())
-  report_problems(file.text(), roster.problems)
 
   // A link is only followed here, to see whether it leads to the ratings.
   for station in roster.stations {
@@ -117,9 +120,26 @@ fn export(file: cli.FileOrDash, options: Export) -> Bool {
 }
 
 fn show(file: cli.File) {
-  bytes = io.reader(file.path()).read_all() catch e { fail Failure.bad_input("{e}") }
+  bytes = io.reader(file.path()).read_all(logger_file.max_bytes) catch e {
+    fail if e.reason is :too_large {
+      Failure.damaged(file.text())
+    } else {
+      Failure.bad_input("{e}")
+    }
+  }
+
   contents = logger_file.decode(bytes) else fail Failure.damaged(file.text())
   output.print_table(contents.name, contents.table) catch e { fail Failure.write_failed(e) }
+}
+
+// Returns true if no station is withheld, and every file is ok.
+fn verify(file: cli.FileOrDash, folder: cli.File) -> Bool {
+  claim never uses files except [files.read]
+
+  roster = read_roster(file)
+  statuses = logger_folder.statuses(roster, folder.path()) catch e { fail Failure.bad_input("{e}") }
+  logger_folder.print_statuses(roster, statuses) catch e { fail Failure.write_failed(e) }
+  roster.problems.is_empty() and statuses.all(status => status is :ok)
 }
 
 // Returns false if the command did its work, but found something wrong.
@@ -129,6 +149,7 @@ fn run(command: Command) -> Bool {
     :bench(file) => time_compilers(file)
     :export(file, options) => return export(file, options)
     :show(file) => show(file)
+    :verify(file, folder) => return verify(file, folder)
   }
 
   true

@@ -412,6 +412,7 @@ test "a row of no known station, a bad header or no segments stops everything" w
   refusal = CommandResult { exit_code: 1, stderr: "discharge: r.csv:{problem}\n" }
   with_ratings(input, () => {
     expect run_command("export r.csv -o new") == refusal
+    expect run_command("verify r.csv out") == refusal
     expect not main_host().edit_disk(disk => disk.is_folder("new"))
   })
 }
@@ -447,5 +448,122 @@ test "two exports of one station act as if one ran after the other" with scenari
   with_ratings(header + "lock,0,0.004,100,0,1\n", () => {
     write_file("other.csv", header + "lock,0,0.002,300,0,1\n")
     check_concurrent("export r.csv -o out", "export other.csv -o out")
+  })
+}
+
+test "verify says of each station's file whether it's still right, and changes none"
+    with scenarios {
+  later = header + """
+    ford,0,0.002,1003,0,1
+    weir_2,0.001,0.003,1020,0,1
+    mill,0,0.002,100,0,1
+    mill,0.002,0.004,100,0,1
+    bridge,0,0.001,100,0,1
+    lock,0,0.001,100,0,1
+    "Ch\u{e2}teau, Old",-0.002,0.001,500,-0.002,1
+    "Ch\u{e2}teau, Old",0.001,0.003,332,-0.002,1
+
+    """
+  with_ratings(first_ratings, () => {
+    _ = run_command("export r.csv -o out")
+    write_file("new.csv", later)
+    before = main_host().edit_disk(disk => copy disk.files)
+    expect run_command("verify new.csv out") == CommandResult {
+      exit_code: 1,
+      stdout: "station,status\nford,ok\nweir_2,stale\nmill,stale\nbridge,missing\nlock,damaged\n"
+        + "\"Ch\u{e2}teau, Old\",ok\n",
+    }
+
+    expect main_host().edit_disk(disk => copy disk.files) == before
+  })
+}
+
+test "verify exits with 0 only if every file is ok, and no station is withheld" with scenarios {
+  (good, all_ok) = (header + "ford,0,0.002,1000,0,1\n", "station,status\nford,ok\n")
+  with_ratings(good, () => {
+    expect run_command("verify r.csv new")
+      == CommandResult { exit_code: 1, stdout: "station,status\nford,missing\n" }
+    _ = run_command("export r.csv -o new")
+    expect run_command("verify r.csv new") == CommandResult { stdout: all_ok }
+    expect run_command("verify - new", input: good + "mill,0,1,0,0,1\n") == CommandResult {
+      exit_code: 1,
+      stdout: all_ok,
+      stderr: "discharge: -:3: coefficient has to be a number above 0\n",
+    }
+  })
+}
+
+test "if every station is withheld, there's still a header" with scenarios {
+  stderr = "discharge: r.csv:2: coefficient has to be a number above 0\n"
+  with_ratings(header + "mill,0,1,0,0,1\n", () => {
+    expect run_command("export r.csv -o out")
+      == CommandResult { exit_code: 1, stdout: "station,file,crc32\n", stderr }
+    expect run_command("verify r.csv out")
+      == CommandResult { exit_code: 1, stdout: "station,status\n", stderr }
+  })
+}
+
+test "a wrong option or unreadable input exits with 2, for loggers' files too" with scenarios {
+  with_ratings(first_ratings, () => {
+    write_file("latin.csv", [0xe2])
+    write_file("out/mill.dtb/inside", "")
+    for command in [
+      "export r.csv",
+      "export r.csv -o out --method fast",
+      "export x -o out",
+      "export latin.csv -o out",
+      "show",
+      "show out",
+      "verify r.csv",
+      "verify x out",
+      "verify latin.csv out",
+      "verify r.csv r.csv",
+      "verify r.csv out",
+    ] {
+      result = run_command(command)
+      expect result.exit_code == 2 and result.stdout == ""
+    }
+  })
+}
+
+test "a reader that goes away ends export, show and verify with 3" with scenarios {
+  with_ratings(first_ratings, () => {
+    _ = run_command("export r.csv -o out")
+    process = start_command(each("export r.csv -o out", "show out/ford.dtb", "verify r.csv out"))
+    process.close_output()
+    expect process.wait_for_exit(1m) == 3
+  })
+}
+
+test "verify sees the old file or the new one while an export runs" with scenarios {
+  with_ratings(header + "lock,0,0.004,100,0,1\n", () => {
+    check_concurrent("export r.csv -o out", "verify r.csv out")
+  })
+}
+
+test "any station that compiles alone gets a file with that table, which is ok" (seed: Int)
+    with scenarios {
+  var rng = random.new(seed)
+  stations = List.filled_by(rng.between(1, 3), _ => odd_segments(rng.below(1 << 40)))
+  input = ratings_file(stations, rng.chance(0.5))
+  method = if rng.chance(0.5) { "direct" } else { "incremental" }
+  with_ratings(input, () => {
+    exported = run_command("export r.csv -o new --method {method}")
+    var statuses: Text = "station,status\n", exit_code = 0
+    for i in 0..stations.size {
+      rows = input.lines().filter(row => row.starts_with("s{i},")).join("\n")
+      alone = run_command("compile - --method {method}", input: header + rows)
+      if alone.exit_code == 0 {
+        expect run_command("show new/s{i}.dtb") == alone
+        statuses.add("s{i},ok\n")
+      } else {
+        expect read_file_bytes("new/s{i}.dtb") is none
+        exit_code = 1
+      }
+    }
+
+    stderr = run_command("compile r.csv").stderr
+    expect exported.exit_code == exit_code and exported.stderr == stderr
+    expect run_command("verify r.csv new") == CommandResult { exit_code, stdout: statuses, stderr }
   })
 }
