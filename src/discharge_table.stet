@@ -22,12 +22,21 @@ pub type Table {
   // A higher stage never reads a lower discharge.
   claim @entries.is_sorted()
   claim @bottom + @entries.size - 1 <= max_stage and @starts.size <= @entries.size
+  claim @starts.first() == 0 and @starts[@starts.size - 1] < @entries.size - 1
   claim every j in 0..@starts.size {
     every i in 0..j { @starts[i] < @starts[j] }
   }
 
 // Returns none unless some rating's table could have these stages, and the entries never decrease.
 pub fn Table.of(bottom: Stage, take entries: List<u32>, starts: [Int]) -> Table? {
+  claim (result is not none) == is_possible_table(bottom, old entries, starts)
+  claim if result is some(table) {
+    table.bottom == bottom
+      and table.entries == old entries
+      and table.starts.size == starts.size
+      and every i, start in starts { table.starts[i] == start }
+  }
+
   if not is_possible_table(bottom, entries, starts) { return none }
   Table { bottom, entries, starts: starts.map(start => Size(start)) }
 }
@@ -135,7 +144,7 @@ spec fn has_segment(entries: [u32], rating: Rating, method: Method, index: Int) 
 
 // What the proofs take on trust, since it turns on the accuracy of `pow`. Each curve rises, and
 // before a segment is levelled its entries are within the tolerance.
-spec fn has_accurate_powers(rating: Rating, method: Method) -> Bool {
+pub spec fn has_accurate_powers(rating: Rating, method: Method) -> Bool {
   every i in 0..rating.segments.size {
     is_accurate(rating.segments[i], unlevelled(rating, method, i))
   }
