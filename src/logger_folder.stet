@@ -12,6 +12,16 @@ pub fn path_of(folder: Path, station: Station) -> Path { "{folder}/{file_name(st
 
 // Saves each station's file, and prints its row once it's saved.
 pub fn export(roster: Roster, method: Method, folder: Path) {
+  // A station's path is only given that station's whole table, as `compile` makes it.
+  claim before io.save(path, data) {
+    last path_of(_, station) returned own
+      and identical(path, own)
+      and logger_file.holds(data, station.name, discharge_table.compile(station.rating, method))
+  }
+
+  claim if succeeds { io.save.calls.size == roster.stations.size }
+  claim never uses files except [io.make_folders, io.save]
+
   io.make_folders(folder)
   print_row(["station", "file", "crc32"])
   for station in roster.stations {

@@ -15,12 +15,12 @@ type FineMetres = Decimal(9)
 pub data Problem { line: Int, message: Text }
 pub data Invalid { problems: List<Problem> }
 
-// What a file has, station by station. Each list is in the order of the lines.
+// What a file has, station by station. Each part is in the order of the lines.
 pub data Survey {
   // The stations with no bad row, whose rating is accepted, and whose name looks like no other.
   accepted: List<Station>,
   // Every station's name and first line, whether it's accepted or not.
-  first_lines: List<(Text, Int)>,
+  first_lines: Map<Text, Int>,
   problems: List<Problem>,
   // If a bad row's station can't be told, even an accepted one may lack a segment.
   has_unowned_row: Bool,
@@ -59,7 +59,7 @@ pub fn read(text: Str, earlier: PackedNetwork = PackedNetwork()) -> List<Station
   accepted
 }
 
-spec fn look_different(stations: [Station]) -> Bool {
+pub spec fn look_different(stations: [Station]) -> Bool {
   every j in 0..stations.size {
     every i in 0..j { appearance(stations[i].name) != appearance(stations[j].name) }
   }
@@ -72,14 +72,22 @@ pub fn survey(text: Str, earlier: PackedNetwork = PackedNetwork()) -> Survey {
   }
 
   claim if succeeds { look_different(result.accepted) }
+  claim if succeeds {
+    every station in result.accepted { result.first_lines.has(station.name) }
+  }
 
   reading = read_drafts(text, earlier)
   (alike, name_problems) = find_look_alikes(reading.drafts)
   var problems = reading.problems + name_problems, stations = List<Station>()
+  var first_lines = Map<Text, Int>()
   for name, draft in reading.drafts {
     invariant every station in stations {
       reading.drafts.has(station.name) and not _rest.has(station.name)
     }
+
+    invariant every station in stations { first_lines.has(station.name) }
+
+    first_lines[name] = draft.first_line
 
     // Without a row that's bad, or is under another spelling, a station would seem to have a gap.
     if draft.has_bad_row or alike.has(name) { continue }
@@ -102,7 +110,7 @@ pub fn survey(text: Str, earlier: PackedNetwork = PackedNetwork()) -> Survey {
 
   Survey {
     accepted: stations,
-    first_lines: reading.drafts.map((name, draft) => (name, draft.first_line)),
+    first_lines,
     problems: problems.sorted_by(each => each.line),
     has_unowned_row: not reading.unowned_lines.is_empty() or reading.may_hide_row,
   }

@@ -7,6 +7,11 @@ const unescaped = ascii_set_where(c => c is 'a'..='z' | 'A'..='Z' | '0'..='9' | 
 
 // The stations that aren't withheld, and what's wrong with the others, in the order of the lines.
 pub type Roster { pub readonly stations: List<Station>, pub readonly problems: List<Problem> }
+  claim every station in @stations { file_name(station.name).size <= 200 }
+  // No station's file can replace another's, even where case is ignored.
+  claim every j in 0..@stations.size {
+    every i in 0..j { card_name(@stations[i].name) != card_name(@stations[j].name) }
+  }
 
 // Fails if no station can be trusted to be whole.
 pub fn Roster.new(ratings: Str) -> Roster {
@@ -23,19 +28,22 @@ pub fn file_name(station: Str) -> Text { "{station.bytes.percent_encode(unescape
 fn card_name(station: Str) -> Text { file_name(station).lower_ascii() }
 
 // Returns the stations whose file's name can't be used, and a problem for each.
-fn check_file_names(first_lines: [(Text, Int)]) -> (Set<Text>, List<Problem>) {
-  var lines_by_card_name = Map<Text, List<Int>>()
-  for (name, line) in first_lines {
-    lines_by_card_name.get_or_insert(card_name(name), []).push(line)
+fn check_file_names(first_lines: Map<Text, Int>) -> (Set<Text>, List<Problem>) {
+  claim every name, _ in first_lines {
+    if not result.0.has(name) {
+      file_name(name).size <= max_file_name_bytes
+        and every other, _ in first_lines { other == name or card_name(other) != card_name(name) }
+    }
   }
 
+  rivals = find_rivals(first_lines)
   var withheld = Set<Text>(), problems = List<Problem>()
-  for (name, line) in first_lines {
+  for name, line in first_lines {
     fault = if file_name(name).size > max_file_name_bytes {
       "would be over {max_file_name_bytes} bytes"
     } else {
-      other = lines_by_card_name[card_name(name)].first_where(each => each != line) else continue
-      "would differ only in case from that of the station on line {other}"
+      rival = rivals.get(name) else continue
+      "would differ only in case from that of the station on line {first_lines[rival]}"
     }
 
     problems.push(Problem { line, message: "station {name}: its file's name {fault}" })
@@ -43,4 +51,30 @@ fn check_file_names(first_lines: [(Text, Int)]) -> (Set<Text>, List<Problem>) {
   }
 
   (withheld, problems)
+}
+
+// For each station whose file would be another's on a memory card, returns the earliest other.
+fn find_rivals(first_lines: Map<Text, Int>) -> Map<Text, Text> {
+  claim every a, _ in first_lines {
+    every b, _ in first_lines {
+      if a != b and card_name(a) == card_name(b) { result.has(a) }
+    }
+  }
+
+  var earliest = Map<Text, Text>(), rivals = Map<Text, Text>()
+  for name, _ in first_lines {
+    invariant every done, _ in first_lines {
+      if not _rest.has(done) {
+        earliest.get(card_name(done)) is some(other)
+          and (other == done or (rivals.has(other) and rivals.has(done)))
+      }
+    }
+
+    first = earliest.get_or_insert(card_name(name), name)
+    if first == name { continue }
+    rivals[name] = first
+    if not rivals.has(first) { rivals[first] = name }
+  }
+
+  rivals
 }
