@@ -52,17 +52,20 @@
 - `export` withholds a station that has a bad row, a refused rating, a name that looks like another,
   or a file's name that's over 200 bytes with its `.dtb` or differs only in case from another
   station's. The other station counts even if it's withheld itself.
-- A problem with a file's name is reported once, at the station's first line, after any other problem
-  on that line. A station that's withheld for any other reason gets just `compile`'s messages.
-- A bad row's station can't be told if the row isn't valid CSV, has the wrong number of cells, or has
-  no good name. Nor can it if quotes have taken a comma and a line break into one of its numbers,
-  since those may be another station's row. Then `export` and `verify` only report the problems.
+- A problem with a file's name is reported once, at the station's first line, after any other
+  problem on that line. A station that's withheld for any other reason gets just `compile`'s
+  messages.
+- A bad row's station can't be told if the row isn't valid CSV, has the wrong number of cells, or
+  has no good name. Nor can it if quotes have taken a comma and a line break into one of its
+  numbers, since those may be another station's row. Then `export` and `verify` only report the
+  problems.
 - If every station is withheld, `export` and `verify` still print their header.
 - `export` prints each row once its file is saved, so after an exit with 3 the files listed are new.
-- `export` doesn't save through a symbolic link in DIR. It exits with 2 if the link leads to RATINGS,
-  and otherwise with 3. `verify` can't read through a link that leads out of DIR.
-- To `verify`, every file is `missing` if DIR is. A file that's there but can't be read exits with 2,
-  and no row is printed.
+- `export` doesn't save through a symbolic link in DIR. It exits with 2 if the link leads to the
+  name that RATINGS does, and otherwise with 3. No link that leads out of DIR can be read through,
+  whether it's a station's file for `verify` or RATINGS for `export`, so that exits with 2.
+- To `verify`, every file is `missing` if DIR is. A file that's there but can't be read exits with
+  2, and no row is printed.
 - `verify` accepts an entry that's exactly at the tolerance. So that rounding can't decide that, it
   allows a trillionth of the tolerance more.
 - A name that a rating could have has no spaces at its ends. `show` accepts one of any length.

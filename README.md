@@ -6,15 +6,18 @@ integer discharge, in litres per second, for every millimetre of stage.
     stet build -o tmp/discharge
     tmp/discharge compile examples/ratings.csv
     tmp/discharge compile examples/ratings.csv --method incremental -o tmp/tables.csv
+    tmp/discharge export examples/ratings.csv -o tmp/loggers
+    tmp/discharge show tmp/loggers/mill-weir.dtb
+    tmp/discharge verify examples/ratings.csv tmp/loggers
     tmp/discharge bench
     tmp/discharge bench examples/ratings.csv
 
 ## Ratings in, tables out
 
-The input is a CSV file, or `-` for standard input, with a row for each segment of one station or
-of a whole network. From `from_m` up to `to_m`, the discharge in m³/s at a stage of h metres is
-`coefficient × (h − offset_m) ^ exponent`. Each segment starts where its station's previous one ends.
-Blank rows, such as a spreadsheet's `,,,,,`, are skipped.
+The input is a CSV file, or `-` for standard input, with a row for each segment of one station or of
+a whole network. From `from_m` up to `to_m`, the discharge in m³/s at a stage of h metres is
+`coefficient × (h − offset_m) ^ exponent`. Each segment starts where its station's previous one
+ends. Blank rows, such as a spreadsheet's `,,,,,`, are skipped.
 
     station,from_m,to_m,coefficient,offset_m,exponent
     mill-weir,0.000,0.300,1.38,0,2.5
@@ -31,7 +34,7 @@ The output has each station's table in turn. The last column has a segment's num
 
 If a segment starts a little below the flow that came before, the table stays level across the
 drop. If that can't be done within the tolerance, the rating is refused. Problems are reported by
-line, and if there's any, no table is written. [NOTES.md](NOTES.md) has the details.
+line, and if there's any, `compile` writes no table. [NOTES.md](NOTES.md) has the details.
 
 A file is also refused if two names *look alike*, since that would cut a station into two partial
 tables. They do if they differ, but are the same once invisible characters are dropped (Unicode's
@@ -39,8 +42,44 @@ Default_Ignorable_Code_Point), accents are composed (NFC), and each run of Unico
 plain space, with none at the ends. That's the limit: another case, a misspelling or a letter from
 another alphabet still makes another station. A name that's spelled one way is printed that way.
 
-The exit code is 1 for a refused rating, 2 for a wrong option or unreadable input, and 3 if the
-output can't be written.
+The exit code is 1 for a refused rating, a withheld station or a file that isn't right, 2 for a
+wrong option or unreadable input, and 3 if the output can't be written.
+
+## A file for each logger
+
+`export RATINGS -o DIR` saves each station's table as a file in DIR, which it creates if needed, and
+prints `station,file,crc32` for each. It takes `-` and `--method` as `compile` does. Each file is
+replaced whole or not at all, and other files are left alone. A file's name is the station's, with
+each byte other than an ASCII letter, digit, `-` or `_` written as `%XX`, and then `.dtb`.
+
+A file has these parts, with no padding. Numbers are 32 bits, little-endian, and stages are signed
+millimetres.
+1. The letters `DTB1`.
+2. The lowest stage, the number of entries, the number of segments, and the name's length in bytes.
+3. The entries.
+4. Each segment's starting stage.
+5. The station's name, in UTF-8.
+6. The CRC-32 (as in zip) of all the bytes before it.
+
+A station is *withheld* if it has a bad row, a refused rating or a name that looks like another, or
+if its file's name is over 200 bytes or differs only in case from another's. Its old file is
+untouched, and the others are still saved. But nothing is saved if a bad row's station can't be
+told, since that row might be any station's top segment.
+
+`show FILE` prints a file's table as `compile` prints that station alone. A file is *damaged* unless
+it has exactly that layout, the right checksum, a name and stages that a rating could have, entries
+that never decrease, and segment starts that begin at the lowest stage, rise, and stay below the
+top.
+
+`verify RATINGS DIR` prints `station,status` for each station that `export` would save, and changes
+no file. It exits with 0 only if no station is withheld and every file is `ok`.
+
+| Status | The station's file |
+|-|-|
+| `ok` | has its name, range and breakpoints, and every entry is within the tolerance of today's curve |
+| `stale` | isn't damaged, but isn't `ok` |
+| `damaged` | is damaged, as above |
+| `missing` | isn't there |
 
 ## The two compilers
 
@@ -67,6 +106,9 @@ that server. They're about the same by either method, and it takes 11 MB of memo
 | a pipe, or a file by `>` | 1.3 to 1.7 s | the system's copying |
 | a file by `-o`, which syncs it | 2.0 s | the disk |
 
+`export` takes about 6 s for that network, most of it in syncing 20,000 files, and `verify` under 1
+s.
+
 ## What's proved, and what's tested
 
 Here "the curve" is the flow that `Curve.flow` works out in floating point, from the offset rounded
@@ -91,16 +133,32 @@ Stet's own libraries as given.
 **Proved** of the text:
 - What `-o` is given to save is the header, and then each station's table once, in order, however
   the stations are cut into batches.
+- What `show` prints is the header, and then its file's table, in the same form.
 - A table's text has one row for each entry, in order, with the station's name, the stage, the entry
   and any segment's number. There's nothing else in it.
 - Listing a table never panics, unless it has more text than any memory could hold.
 
-**Proved on a condition that's only tested.** The first two turn on the accuracy of `pow` and `ln`,
-which is beyond the prover.
+**Proved** of the loggers' files:
+- Whatever `export` saves at a station's path has exactly the layout above, with that station's name
+  and the whole table that the compiler makes of its rating.
+- No two stations that it saves have files whose names differ only in case, or are the same, and no
+  file's name is over 200 bytes.
+- A file is read, as the name and table that it holds, just if it isn't damaged. Reading never
+  panics. Which names a rating could have is only tested.
+- A good file that's cut short, or has any one byte changed, is damaged.
+- A file is `ok` just if it isn't damaged, has the station's name, and keeps the four rules for its
+  rating. Here the tolerance is a trillionth wider, so that rounding can't fail an entry that's
+  exactly at it.
+- `verify` changes no file.
+
+**Proved on a condition that's only tested.** The first three turn on the accuracy of `pow` and
+`ln`, which is beyond the prover.
 - Every entry is within half a percent, or one litre per second, of its own segment's curve, even
   where the table is levelled across a drop. *The condition* is that each curve rises, and that its
   entries were within the tolerance before they were levelled. So the incremental compiler's drift
   is only tested. Tests try both compilers on segments from all over the accepted ranges.
+- An exported file is `ok`. *The condition* is the same, and that the station's name is one that a
+  file may have.
 - The direct compiler's entries are the same as if every power were raised in full. *The condition*
   is that each twelve-digit power is within its margin of the full one, and that rounding a flow
   gives the nearest litre. Tests check that on each entry, and compare the two results as well.
@@ -121,9 +179,11 @@ which is beyond the prover.
 - That blank rows change nothing but the line numbers, in good and damaged files.
 - That the text reaches the file or standard output. The proofs only count what's given to
   `Sent.pass`, and stop before that hands it to Stet's writer.
+- That just the right stations are withheld, and the lines reported for them. That each of the
+  others gets a file under the right name, and the rows that `export` and `verify` print.
 - That the cores never wait for each other forever.
 - That `-o` leaves the old file or the whole new one, despite a kill, a power loss or a failing
-  disk.
+  disk, for `compile` and for `export`.
 - That the tables are never written over the ratings.
 - The command line, the exit codes and the bench.
 
