@@ -45,12 +45,7 @@ fn put_numbers(edit bytes: List<u8>, numbers: [u32]) {
   claim every at in 0..start - 3 { bytes.load_le32(at) == (old bytes).load_le32(at) }
   claim every i, number in numbers { bytes.load_le32(start + 4 * i) == number }
 
-  for done, number in numbers {
-    invariant bytes.size == start + 4 * done and bytes[..start] == old bytes
-    invariant every i in 0..done { bytes.load_le32(start + 4 * i) == numbers[i] }
-
-    bytes.put_le32(number)
-  }
+  for number in numbers { bytes.put_le32(number) }
 }
 
 // Returns none if the file is damaged.

@@ -85,8 +85,6 @@ pub fn survey(text: Str, earlier: PackedNetwork = PackedNetwork()) -> Survey {
       reading.drafts.has(station.name) and not _rest.has(station.name)
     }
 
-    invariant every station in stations { first_lines.has(station.name) }
-
     first_lines[name] = draft.first_line
 
     // Without a row that's bad, or is under another spelling, a station would seem to have a gap.

@@ -55,8 +55,6 @@ pub proof fn an_exported_file_is_ok(file: [u8], station: Station, method: Method
   } by {
     more_tolerance_is_enough(entry, flow)
   }
-
-  prove keeps_rules(compile(station.rating, method), station.rating)
 }
 
 proof fn more_tolerance_is_enough(entry: u32, flow: F64) {

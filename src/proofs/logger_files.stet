@@ -16,10 +16,5 @@ pub proof fn a_changed_byte_is_damage(file: [u8], changed: [u8], at: Int) {
   claim decode(changed) is none
 
   end = file.size - 4
-  if at < end {
-    prove changed[..end] == file[..end].with_item_at(at, changed[at])
-    crc.crc32_shows_change(0, file[..end], at, changed[at])
-  } else {
-    prove changed[..end] == file[..end]
-  }
+  if at < end { crc.crc32_shows_change(0, file[..end], at, changed[at]) }
 }
