@@ -53,8 +53,7 @@
   or a file's name that's over 200 bytes with its `.dtb` or differs only in case from another
   station's. The other station counts even if it's withheld itself.
 - A problem with a file's name is reported once, at the station's first line, after any other
-  problem on that line. A station that's withheld for any other reason gets just `compile`'s
-  messages.
+  problem on that line. The other reasons to withhold a station get just `compile`'s messages.
 - A bad row's station can't be told if the row isn't valid CSV, has the wrong number of cells, or
   has no good name. Nor can it if quotes have taken a comma and a line break into one of its
   numbers, since those may be another station's row. Then `export` and `verify` only report the

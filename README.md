@@ -133,9 +133,9 @@ Stet's own libraries as given.
 **Proved** of the text:
 - What `-o` is given to save is the header, and then each station's table once, in order, however
   the stations are cut into batches.
-- What `show` prints is the header, and then its file's table, in the same form.
 - A table's text has one row for each entry, in order, with the station's name, the stage, the entry
   and any segment's number. There's nothing else in it.
+- What `show` prints is the header, and then its file's table, in the same form.
 - Listing a table never panics, unless it has more text than any memory could hold.
 
 **Proved** of the loggers' files:

@@ -10,7 +10,9 @@ pub type Roster { pub readonly stations: List<Station>, pub readonly problems: L
   claim every station in @stations { file_name(station.name).size <= 200 }
   // No station's file can replace another's, even where case is ignored.
   claim every j in 0..@stations.size {
-    every i in 0..j { card_name(@stations[i].name) != card_name(@stations[j].name) }
+    every i in 0..j {
+      file_name(@stations[i].name).lower_ascii() != file_name(@stations[j].name).lower_ascii()
+    }
   }
 
 // Fails if no station can be trusted to be whole.
