@@ -1,5 +1,12 @@
 # Notes
 
+## Open questions
+- **What if no table of three figures can cross a drop?** Just above 1,000 L/s, 10,000 L/s and so
+  on, three figures are up to 1% apart. So where a segment ends at 1,006 L/s and the next starts at
+  1,004, only 1010 is within the tolerance of the first, and only 1000 of the second. For now,
+  `--three-figures` refuses that rating (rule 5), though it's accepted without the option. The other
+  ways are to allow a fourth figure there, or to go outside the tolerance.
+
 ## Rules that must always hold
 1. A higher stage never reads a lower discharge.
 2. Every entry is within half a percent of the curve, or within one litre per second where the flow
@@ -13,6 +20,8 @@
    calls it `ok`.
 9. `verify` never calls a file `ok` if it breaks one of the first four rules.
 10. A file that's cut short, or has any one byte changed, is `damaged`.
+11. With `--three-figures`, no entry has more than three significant figures. The rules above hold
+    with it too, and in rule 8 `compile` has the same options as `export`.
 
 ## Other rules
 - The rated range includes its top millimetre: 0.100 m to 0.200 m has 101 entries.
@@ -21,6 +30,11 @@
 - At a drop, the later segment's entries are held up to the level already reached. The earlier
   segment's last entries are lowered only if that isn't enough, and then as little as possible.
 - A drop that would need the last billionth of the tolerance is refused, to allow for rounding.
+- `--three-figures` rounds the curve's discharge, and not the whole litre, so 1,234.6 L/s reads 1230.
+  From 1,000 L/s up, both methods give the same entries.
+- With it, a drop is levelled in the same way, at an entry of three figures. If none is within the
+  tolerance on both sides, `compile` refuses the rating and `export` withholds the station, with a
+  message that names three figures as the cause. `verify` still lists that station.
 - A jump upward at a breakpoint is accepted, whatever its size.
 - The discharge is 0 at and below a segment's offset, so a rated range may start on a dry bed.
 - Breakpoints have to be whole millimetres. Offsets are rounded to the nanometre, and the tolerance
