@@ -13,7 +13,7 @@ pub type CheckedNetwork { pub readonly packed: PackedNetwork }
   claim are_acceptable(@packed) and are_distinct(@packed)
 
 pub spec fn are_acceptable(packed: PackedNetwork) -> Bool {
-  every station in 0..packed.station_count() { is_acceptable(packed.segments_of(station)) }
+  every station in 0..packed.station_count() { is_acceptable(packed.segments_of(station), :all) }
 }
 
 // Says that no two stations have names that are the same, or that look alike.
@@ -58,10 +58,10 @@ pub fn check_ratings(packed: PackedNetwork) -> Bool {
   })
 
   prove if verdicts.all(is_good => is_good) {
-    every station in 0..count { is_acceptable(packed.segments_of(station)) }
+    every station in 0..count { is_acceptable(packed.segments_of(station), :all) }
   } by {
     prove every station in 0..count {
-      verdicts[station / ratings_per_check] and is_acceptable(packed.segments_of(station))
+      verdicts[station / ratings_per_check] and is_acceptable(packed.segments_of(station), :all)
     }
   }
 
@@ -71,7 +71,7 @@ pub fn check_ratings(packed: PackedNetwork) -> Bool {
 fn check_part(packed: PackedNetwork, from: Size, to: Size) -> Bool {
   require to <= packed.station_count()
 
-  claim result == every station in from..to { is_acceptable(packed.segments_of(station)) }
+  claim result == every station in from..to { is_acceptable(packed.segments_of(station), :all) }
 
   for station in from..to {
     segments = packed.segments(station)

@@ -7,6 +7,7 @@ import ./curve {
   used_share,
 }
 import ./direct
+import ./figures { Figures }
 import ./incremental
 import ./rating { Rating, Segment, covers, end_flow, follows_curves, last_stage, start_flow }
 
@@ -97,7 +98,7 @@ pub fn compile(rating: Rating, method: Method) -> Table {
     end = last_stage(rating.segments, i) - bottom + 1
     floor = if start == 0 { 0 } else { entries[start - 1] }
     prove entries[start..end] == List.filled(end - start, u32(0))
-    fill(segment, method, edit entries[start..end])
+    fill(segment, method, rating.figures, edit entries[start..end])
     prove entries[start..end] == unlevelled(rating, method, i)
     level(edit entries[start..end], floor, rating.ceilings[i])
     starts.push(start)
@@ -110,11 +111,13 @@ pub fn compile(rating: Rating, method: Method) -> Table {
   Table { bottom, entries, starts }
 }
 
-inline fn fill(segment: Segment, method: Method, edit entries: [u32]) {
+inline fn fill(segment: Segment, method: Method, figures: Figures, edit entries: [u32]) {
   match method {
     :direct => direct.fill(segment.curve, segment.from, edit entries)
     :incremental => incremental.fill(segment.curve, segment.from, edit entries)
   }
+
+  figures.round(segment.curve, segment.from, edit entries)
 }
 
 // Returns what a compiler makes of one segment by itself. Only claims and tests need this.
@@ -125,7 +128,7 @@ fn unlevelled(rating: Rating, method: Method, index: Size) -> List<u32> {
 
   segment = rating.segments[index]
   var entries = List.filled(last_stage(rating.segments, index) - segment.from + 1, u32(0))
-  fill(segment, method, edit entries)
+  fill(segment, method, rating.figures, edit entries)
   entries
 }
 

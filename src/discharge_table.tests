@@ -1,4 +1,4 @@
-import ./fixtures { extreme_segment, line, odd_segments }
+import ./fixtures { coarse_segments, extreme_segment, line, odd_segments }
 import ./model
 
 test "a segment's entries start at its breakpoint, and no sooner" {
@@ -49,6 +49,49 @@ test "a rating gets a table that keeps the rules, unless there's no such table" 
     var plain = List.filled(quick.size, u32(0))
     direct.plain_fill(segment.curve, segment.from, edit plain)
     expect quick == plain
+  }
+}
+
+test "a drop is levelled at an entry of three figures" {
+  method = each(Method.all)
+  held = Rating([line(0, 2, 5000.0, 16.0), line(2, 5, 5002.0, 8.0)], :three)
+  expect compile(held, method).entries == [5000, 5020, 5020, 5020, 5020, 5030]
+
+  // 2,017 is nearest to 2020, but that's too far above 2,005.
+  lowered = Rating([line(0, 2, 2000.0, 17.0), line(2, 4, 2005.0, 6.0)], :three)
+  expect compile(lowered, method).entries == [2000, 2010, 2010, 2010, 2020]
+}
+
+test "a rating gets a table of three figures that keeps the rules, unless there's none" (
+  seed: Int,
+) {
+  for segments in [odd_segments(seed), coarse_segments(seed)] {
+    rating = Rating(segments, :three) catch _ {
+      expect not model.has_table(segments, :three)
+      continue
+    }
+
+    for method in Method.all {
+      entries = compile(rating, method).entries
+      model.expect_rules(segments, entries, :three)
+      for i, whole in compile(Rating(segments), method).entries {
+        expect if whole < 1000 { entries[i] == whole } else { entries[i] >= 1000 }
+      }
+    }
+  }
+}
+
+test "from 1,000 up, either compiler gives the three figures that are nearest the curve" (
+  seed: Int,
+) {
+  segments = [extreme_segment(seed)]
+  if not model.has_table(segments) { return }
+  flows = model.true_flows(segments)
+  for method in Method.all {
+    for i, entry in compile(Rating(segments, :three), method).entries {
+      most = model.third_figure(flows[i]) / 2.0 + 1e-12 * flows[i]
+      expect entry < 1000 or (F64(entry) - flows[i]).abs() <= most
+    }
   }
 }
 

@@ -4,6 +4,18 @@ import ./curve { Curve, Stage, max_stage }
 // How many of an entry's figures may be significant.
 pub type Figures = all | three
 
+pub spec fn Figures.allow(self, entry: u32) -> Bool {
+  self is :all
+    or entry < 1000
+    or (entry < 10_000 and entry % 10 == 0)
+    or (entry < 100_000 and entry % 100 == 0)
+    or (entry < 1_000_000 and entry % 1000 == 0)
+    or (entry < 10_000_000 and entry % 10_000 == 0)
+    or (entry < 100_000_000 and entry % 100_000 == 0)
+    or (entry < 1_000_000_000 and entry % 1_000_000 == 0)
+    or entry % 10_000_000 == 0
+}
+
 // Returns the highest entry that has these figures, and is no more than `limit`.
 pub fn Figures.round_down(self, limit: u32) -> u32 {
   if self is :all { limit } else { limit - limit % third_figure(limit) }

@@ -36,6 +36,22 @@ pub fn odd_segments(seed: Int) -> List<Segment> {
   segments
 }
 
+// Makes up short segments that join, and rise and drop about a power of ten, where three figures
+// are furthest apart.
+pub fn coarse_segments(seed: Int) -> List<Segment> {
+  var rng = random.new(seed), segments = List<Segment>(), from = rng.between(-9, 9)
+  scale = (10.0).powi(rng.between(3, 9))
+  var flow = scale * (0.99 + 0.03 * rng.float())
+  for _ in 0..=rng.below(4) {
+    (to, slope) = (from + 1 + rng.below(20), scale * (0.0001 + 0.001 * rng.float()))
+    segments.push(line(from, to, flow, slope))
+    flow = (flow + slope * F64(to - from - 1)) * (0.992 + 0.01 * rng.float())
+    from = to
+  }
+
+  segments
+}
+
 // Makes up one segment from anywhere in the accepted ranges, and not just where rivers are.
 pub fn extreme_segment(seed: Int) -> Segment {
   var rng = random.new(seed)

@@ -1,4 +1,5 @@
 // The spec's rules, written out slowly, with none of the compilers' code.
+import ./figures { Figures }
 import ./rating { Segment }
 
 // Returns the curve's discharge in litres per second, for each millimetre of the rated range.
@@ -17,12 +18,20 @@ fn tolerance(flow: F64) -> F64 {
   if flow < 200.0 { 1.0 } else { flow / 200.0 }
 }
 
-pub fn expect_rules(segments: [Segment], entries: [u32]) {
+// Returns what the third figure of a number counts, or 1 if it's under 1,000.
+pub fn third_figure(number: F64) -> F64 {
+  var unit = 1.0
+  while number >= 1000.0 * unit { unit *= 10.0 }
+  unit
+}
+
+pub fn expect_rules(segments: [Segment], entries: [u32], figures: Figures = :all) {
   flows = true_flows(segments)
   expect entries.size == flows.size
   for i, entry in entries {
     expect (F64(entry) - flows[i]).abs() <= tolerance(flows[i])
     expect i == 0 or entries[i - 1] <= entry
+    expect figures is :all or "{entry}".trim_chars("0").size <= 3
   }
 }
 
@@ -37,11 +46,15 @@ pub fn worst_share(segments: [Segment], entries: [Int]) -> F64 {
 }
 
 // Tries to build the lowest table that keeps the rules, with a hair of the tolerance to spare.
-pub fn has_table(segments: [Segment]) -> Bool {
+pub fn has_table(segments: [Segment], figures: Figures = :all) -> Bool {
   var entry = 0.0
   for flow in true_flows(segments) {
     allowed = tolerance(flow) * 0.999_999
     entry = max(entry, (flow - allowed).ceil())
+    if figures is :three {
+      entry = (entry / third_figure(entry)).ceil() * third_figure(entry)
+    }
+
     if flow > 4e9 or entry > flow + allowed { return false }
   }
 

@@ -286,8 +286,10 @@ fn explain(refusal: Refusal, segments: [Segment]) -> Text {
   match refusal.reason {
     :not_joined(previous_end) => "this segment starts at {start} m, but the one before it ends at {Metres.units(previous_end)} m"
     :too_much_flow => "this segment's discharge goes over 4000000 m3/s"
-    :drops(from, to) =>
+    :drops(from, to, figures) => {
+      kind = if figures is :three { "a table of three figures" } else { "a table" }
       "discharge drops from {from.to_fixed(1)} L/s to {to.to_fixed(1)} L/s at {start} m, "
-        + "which is too far for a table that never decreases"
+        + "which is too far for {kind} that never decreases"
+    }
   }
 }

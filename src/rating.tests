@@ -31,7 +31,7 @@ test "a drop is refused only when the two tolerances don't meet" {
   expect Rating([lower, line(10, 20, 9910.0, 1.0)]).ceilings[0] == 9959
   expect Rating([lower, line(10, 20, 9909.0, 1.0)]) fails Refusal {
     segment: 1,
-    reason: :drops(_, _),
+    reason: :drops(_, _, :all),
   }
 }
 
@@ -39,5 +39,20 @@ test "small drops across short segments add up" {
   steps = [line(0, 1, 10_000.0, 1.0), line(1, 2, 9940.0, 1.0), line(2, 3, 9880.0, 1.0)]
   expect Rating(steps[..2]) succeeds
   expect Rating(steps[1..]) succeeds
-  expect Rating(steps) fails Refusal { segment: 2, reason: :drops(_, _) }
+  expect Rating(steps) fails Refusal { segment: 2, reason: :drops(_, _, :all) }
+}
+
+test "with three figures, a drop is refused only when none is within both tolerances" {
+  // This ends at 10,055, for which the lowest entry is 10,005, and so 10,100.
+  lower = line(0, 10, 10_046.0, 1.0)
+  expect Rating([lower, line(10, 20, 10_050.0, 1.0)], :three).ceilings[0] == 10_100
+
+  segments = [lower, line(10, 20, 10_049.0, 1.0)]
+  expect Rating(segments) succeeds
+  expect Rating(segments, :three) fails Refusal { segment: 1, reason: :drops(_, _, :three) }
+}
+
+test "a drop that's too far for any table is refused as it is without three figures" {
+  steps = [line(0, 1, 1100.0, 1.0), line(1, 2, 1000.0, 1.0), line(2, 3, 1001.0, 1.0)]
+  expect Rating(steps, :three) fails Refusal { segment: 1, reason: :drops(_, _, :all) }
 }
