@@ -7,6 +7,7 @@ import ./batches { Batches }
 import ./bench
 import ./checked_network { CheckedNetwork }
 import ./discharge_table { Method }
+import ./figures { Figures }
 import ./logger_file
 import ./logger_folder
 import ./network
@@ -28,6 +29,7 @@ type Command =
 data Compile {
   out: cli.File?,            // save the tables here, and not on standard output
   method: Method = :direct,  // how to work out the powers
+  three_figures: Bool,       // round discharges to three significant figures
 }
 
 data Export {
@@ -45,12 +47,16 @@ type Failure =
   | bad_input(Text)
   | write_failed(io.Error)
 
+fn figures_for(three_figures: Bool) -> Figures {
+  if three_figures { :three } else { :all }
+}
+
 // This checks the whole network before anything is written, and compiling can't fail.
-fn read_network(file: cli.FileOrDash) -> CheckedNetwork {
+fn read_network(file: cli.FileOrDash, figures: Figures) -> CheckedNetwork {
   var reader = QuickReader()
   {
     for chunk in io.reader_or_stdin(file.path()) { reader.add(chunk) }
-    reader.finish()
+    reader.finish(figures)
   } catch failure {
     fail match failure {
       io.Error(e) => Failure.bad_input("{e}")
@@ -83,7 +89,7 @@ fn protect_ratings(file: cli.FileOrDash, out: Path) {
 
 fn compile(file: cli.FileOrDash, options: Compile) {
   protect_ratings(file, options.out?.path() else "/dev/stdout")
-  batches = Batches(read_network(file), options.method)
+  batches = Batches(read_network(file, figures_for(options.three_figures)), options.method)
   {
     if options.out is some(out) { output.save(batches, out.path()) } else { output.print(batches) }
   } catch e {
@@ -97,7 +103,7 @@ fn print_report(text: Str) {
 
 fn time_compilers(file: cli.FileOrDash?) {
   if file is some(named) {
-    print_report(bench.run(named.text(), read_network(named).stations()))
+    print_report(bench.run(named.text(), read_network(named, :all).stations()))
     return
   }
 

@@ -6,7 +6,8 @@ import server/scenarios {
   CommandResult, check_all_or_nothing, check_concurrent, main_host, read_file, read_file_bytes,
   run_command, start_command, write_file,
 }
-import ./fixtures { odd_segments }
+import ./figures { Figures }
+import ./fixtures { coarse_segments, odd_segments }
 import ./model
 import ./rating { Segment }
 
@@ -240,7 +241,7 @@ fn ratings_file(stations: [List<Segment>], is_interleaved: Bool) -> Text {
     + rows.sorted_by(row => row.0).map(row => row.1).join("")
 }
 
-fn expect_tables(stations: [List<Segment>], text: Str) {
+fn expect_tables(stations: [List<Segment>], text: Str, figures: Figures = :all) {
   rows = csv.rows(text, ',')
   var at = 1
   for station, segments in stations {
@@ -253,7 +254,7 @@ fn expect_tables(stations: [List<Segment>], text: Str) {
       at += 1
     }
 
-    model.expect_rules(segments, entries)
+    model.expect_rules(segments, entries, figures)
   }
 
   expect at == rows.size
@@ -565,5 +566,86 @@ test "any station that compiles alone gets a file with that table, which is ok" 
     stderr = run_command("compile r.csv").stderr
     expect exported.exit_code == exit_code and exported.stderr == stderr
     expect run_command("verify r.csv new") == CommandResult { exit_code, stdout: statuses, stderr }
+  })
+}
+
+test "compile rounds discharges to three figures, but only with the option" with scenarios {
+  ford = header + "ford,0,0.004,998.1,0,1\n"
+  with_ratings("", () => {
+    expect run_command("compile - --three-figures", input: ford) == CommandResult {
+      stdout: listing_header
+        + "ford,0,0,1\nford,1,998,\nford,2,2000,\nford,3,2990,\nford,4,3990,\n",
+    }
+
+    expect run_command("compile -", input: ford) == CommandResult {
+      stdout: listing_header
+        + "ford,0,0,1\nford,1,998,\nford,2,1996,\nford,3,2994,\nford,4,3992,\n",
+    }
+  })
+}
+
+test "each station of a network gets three figures, printed or saved" with scenarios {
+  input =
+    header + "brook,0,0.003,67.2,0,1\nestuary,1,1.002,1234.567,0,1.5\nbrook,0.003,0.005,11504,0,1\n"
+  stdout = listing_header + """
+    brook,0,0,1
+    brook,1,67,
+    brook,2,134,
+    brook,3,34500,2
+    brook,4,46000,
+    brook,5,57500,
+    estuary,1000,1230000,1
+    estuary,1001,1240000,
+    estuary,1002,1240000,
+
+    """
+  with_ratings(input, () => {
+    expect run_command("compile r.csv --three-figures") == CommandResult { stdout }
+    expect run_command("compile --three-figures r.csv -o tables") == CommandResult {}
+    expect read_file("tables") == stdout
+  })
+}
+
+test "the incremental compiler gives three figures too" with scenarios {
+  rows =
+    "weir,2000,34500,1\nweir,2001,34500,\nweir,2002,34600,\nweir,2003,34600,\nweir,2004,34600,\n"
+  with_ratings("", () => {
+    expect run_command(
+      "compile - --three-figures --method incremental",
+      input: header + "weir,2,2.004,12.2,0,1.5\n",
+    ) == CommandResult { stdout: listing_header + rows }
+  })
+}
+
+// The flow drops from 1,006 L/s to 1,004, and neither 1000 nor 1010 can stand for both.
+const narrow_drop =
+  header + "weir,0,0.002,1006,0,1\nweir,0.002,0.003,502,0,1\nford,0,0.001,1004.6,0,1\n"
+
+const narrow_drop_problem = "discharge: r.csv:3: station weir: discharge drops from 1006.0 L/s to "
+  + "1004.0 L/s at 0.002 m, which is too far for a table of three figures that never decreases\n"
+
+test "a drop that three figures can't cross is refused, but only with the option" with scenarios {
+  with_ratings(narrow_drop, () => {
+    expect run_command("compile r.csv").exit_code == 0
+    expect run_command("compile r.csv --three-figures --method {each("direct", "incremental")}")
+      == CommandResult { exit_code: 1, stderr: narrow_drop_problem }
+  })
+}
+
+test "any network gets three figures that keep the rules, or no tables if a station can't" (
+  seed: Int,
+) with scenarios {
+  var rng = random.new(seed)
+  stations = [odd_segments(seed), coarse_segments(seed)]
+  input = ratings_file(stations, rng.chance(0.5))
+  method = if rng.chance(0.5) { "direct" } else { "incremental" }
+  with_ratings(input, () => {
+    result = run_command("compile r.csv --three-figures --method {method}")
+    if result.exit_code == 0 {
+      expect_tables(stations, result.stdout, :three)
+    } else {
+      expect result.exit_code == 1 and result.stdout == ""
+      expect stations.any(segments => not model.has_table(segments, :three))
+    }
   })
 }

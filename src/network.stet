@@ -3,6 +3,7 @@ import csv
 import unicode
 import ./csv_rows { CsvRows }
 import ./curve { Curve, Offset, Positive, Stage }
+import ./figures { Figures }
 import ./names { appearance }
 import ./packed_network { PackedNetwork, Station }
 import ./rating { Rating, Refusal, Segment }
@@ -50,11 +51,18 @@ type Row { cells: [Text], columns: [Column] } where cells.size == columns.size
 // Returns the stations in the order that they first appear, or fails with what's wrong with each.
 // `earlier` has any rows that were already read from the lines right after the header, one to a
 // line. Those lines have to be blank in `text`.
-pub fn read(text: Str, earlier: PackedNetwork = PackedNetwork()) -> List<Station> {
+pub fn read(
+  text: Str,
+  figures: Figures = :all,
+  earlier: PackedNetwork = PackedNetwork(),
+) -> List<Station> {
   claim if succeeds { not result.is_empty() }
   claim if succeeds { look_different(result) }
+  claim if succeeds {
+    every station in result { station.rating.figures == figures }
+  }
 
-  Survey { accepted, problems, .. } = survey(text, earlier)
+  Survey { accepted, problems, .. } = survey(text, figures, earlier)
   if not problems.is_empty() { fail Invalid { problems } }
   accepted
 }
@@ -66,14 +74,20 @@ pub spec fn look_different(stations: [Station]) -> Bool {
 }
 
 // Reads a file as `read` does, but only fails if its header is bad or it has no other rows.
-pub fn survey(text: Str, earlier: PackedNetwork = PackedNetwork()) -> Survey {
+pub fn survey(
+  text: Str,
+  figures: Figures = :all,
+  earlier: PackedNetwork = PackedNetwork(),
+) -> Survey {
   claim if succeeds {
     not result.accepted.is_empty() or not result.problems.is_empty()
   }
 
   claim if succeeds { look_different(result.accepted) }
   claim if succeeds {
-    every station in result.accepted { result.first_lines.has(station.name) }
+    every station in result.accepted {
+      result.first_lines.has(station.name) and station.rating.figures == figures
+    }
   }
 
   reading = read_drafts(text, earlier)
@@ -89,7 +103,7 @@ pub fn survey(text: Str, earlier: PackedNetwork = PackedNetwork()) -> Survey {
 
     // Without a row that's bad, or is under another spelling, a station would seem to have a gap.
     if draft.has_bad_row or alike.has(name) { continue }
-    rating = Rating(draft.segments) catch refusal {
+    rating = Rating(draft.segments, figures) catch refusal {
       if refusal.reason is :not_joined(_) and reading.may_lack_row(draft, refusal.segment) {
         continue
       }

@@ -8,6 +8,7 @@ import unicode
 import sorted/numbers
 import ./checked_network { CheckedNetwork, are_distinct, check_ratings }
 import ./curve { Curve, Offset, Positive, Stage }
+import ./figures { Figures }
 import ./names { appearance }
 import ./network { Column }
 import ./packed_network { PackedNetwork }
@@ -54,7 +55,9 @@ pub fn QuickReader.add(edit self, chunk: [u8]) {
 }
 
 // Returns the stations in the order that they first appear, or fails as `network.read` does.
-pub fn QuickReader.finish(take self) -> CheckedNetwork {
+pub fn QuickReader.finish(take self, figures: Figures = :all) -> CheckedNetwork {
+  claim if succeeds { result.figures == figures }
+
   // The last line needn't have a line break, but a CR mustn't be made into one.
   lacks_line_break = @unread.last() is some(last) and not line_breaks.has(last)
   if lacks_line_break { @unread.push('\n') }
@@ -62,13 +65,13 @@ pub fn QuickReader.finish(take self) -> CheckedNetwork {
   if lacks_line_break { _ = @unread.pop() }
 
   rest = @unread.utf8() else fail NotUtf8 {}
-  if are_blank_lines(rest) and has_distinct_names(@packed) and check_ratings(@packed) {
-    return CheckedNetwork(take @packed)
+  if are_blank_lines(rest) and has_distinct_names(@packed) and check_ratings(@packed, figures) {
+    return CheckedNetwork(take @packed, figures)
   }
 
   // Blank lines stand in for the rows that were read, so that the rest keep their line numbers.
   text = @header + "\n".repeat(@packed.segment_count()) + rest
-  CheckedNetwork.of(network.read(text, @packed))
+  CheckedNetwork.of(network.read(text, figures, @packed), figures)
 }
 
 // Takes whole lines from `unread`, and is stuck for good at the first that it can't handle.
