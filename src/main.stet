@@ -35,6 +35,7 @@ data Compile {
 data Export {
   out: cli.File,             // save the files in this folder
   method: Method = :direct,  // how to work out the powers
+  three_figures: Bool,       // round discharges to three significant figures
 }
 
 Command is cli.Cli
@@ -67,11 +68,11 @@ fn read_network(file: cli.FileOrDash, figures: Figures) -> CheckedNetwork {
 }
 
 // Reports the stations that are withheld, and returns the roster for a command to list.
-fn read_roster(file: cli.FileOrDash) -> Roster {
+fn read_roster(file: cli.FileOrDash, figures: Figures) -> Roster {
   protect_ratings(file, "/dev/stdout")
   bytes = io.reader_or_stdin(file.path()).read_all() catch e { fail Failure.bad_input("{e}") }
   text = bytes.utf8() else fail Failure.bad_input("{file.text()} isn't UTF-8")
-  roster = Roster(text) catch e { fail Failure.refused(file.text(), e.problems) }
+  roster = Roster(text, figures) catch e { fail Failure.refused(file.text(), e.problems) }
   report_problems(file.text(), roster.problems)
   roster
 }
@@ -114,7 +115,7 @@ fn time_compilers(file: cli.FileOrDash?) {
 
 // Returns true if no station is withheld.
 fn export(file: cli.FileOrDash, options: Export) -> Bool {
-  (roster, folder) = (read_roster(file), options.out.path())
+  (roster, folder) = (read_roster(file, figures_for(options.three_figures)), options.out.path())
 
   // A link is only followed here, to see whether it leads to the ratings.
   for station in roster.stations {
@@ -142,7 +143,7 @@ fn show(file: cli.File) {
 fn verify(file: cli.FileOrDash, folder: cli.File) -> Bool {
   claim never uses files except [files.read]
 
-  roster = read_roster(file)
+  roster = read_roster(file, :all)
   statuses = logger_folder.statuses(roster, folder.path()) catch e { fail Failure.bad_input("{e}") }
   logger_folder.print_statuses(roster, statuses) catch e { fail Failure.write_failed(e) }
   roster.problems.is_empty() and statuses.all(status => status is :ok)

@@ -649,3 +649,85 @@ test "any network gets three figures that keep the rules, or no tables if a stat
     }
   })
 }
+
+test "export saves three figures, which show and verify read as any other file" with scenarios {
+  input = header + """
+    mill,0.5,0.503,27.3,0.1,2
+    drop,0,0.002,5000,0,1
+    drop,0.002,0.004,1000,0,1
+    bridge,-0.001,0.002,2341,-0.001,1
+
+    """
+  with_ratings(input, () => {
+    stderr = run_command("compile r.csv").stderr
+    expect stderr.starts_with("discharge: r.csv:4: ")
+    expect run_command("export r.csv -o out --three-figures") == CommandResult {
+      exit_code: 1,
+      stdout: "station,file,crc32\nmill,mill.dtb,15c3c342\nbridge,bridge.dtb,522f0d26\n",
+      stderr,
+    }
+
+    expect run_command("show out/mill.dtb") == CommandResult {
+      stdout: listing_header + "mill,500,4370,1\nmill,501,4390,\nmill,502,4410,\nmill,503,4430,\n",
+    }
+
+    expect run_command("verify r.csv out")
+      == CommandResult { exit_code: 1, stdout: "station,status\nmill,ok\nbridge,ok\n", stderr }
+  })
+}
+
+test "a station that can't have three figures is withheld, and keeps its old file" with scenarios {
+  with_ratings(narrow_drop, () => {
+    expect run_command("export r.csv -o out").exit_code == 0
+    weir = read_file_bytes("out/weir.dtb")
+    result = run_command("export r.csv -o out --three-figures")
+    expect result.exit_code == 1 and result.stderr == narrow_drop_problem
+    expect result.stdout.lines().map(row => row.cut(',').0) == ["station", "ford"]
+    expect read_file_bytes("out/weir.dtb") == weir
+    expect read_file_bytes("out/ford.dtb") == model.file_bytes("ford", 0, [0, 1000], [0])
+    expect run_command("verify r.csv out")
+      == CommandResult { stdout: "station,status\nweir,ok\nford,ok\n" }
+  })
+}
+
+test "--three-figures takes no value, and is a wrong option for the other commands" with scenarios {
+  with_ratings(first_ratings, () => {
+    _ = run_command("export r.csv -o out")
+    for command in [
+      "compile r.csv --three-figures=true",
+      "export r.csv -o out --three-figures=3",
+      "show out/ford.dtb --three-figures",
+      "verify r.csv out --three-figures",
+      "bench r.csv --three-figures",
+      "bench --three-figures",
+    ] {
+      result = run_command(command)
+      expect result.exit_code == 2 and result.stdout == ""
+    }
+  })
+}
+
+test "the help describes --three-figures" with scenarios {
+  with_ratings("", () => {
+    help = run_command("{each("compile", "export")} --help").stdout
+    expect help.contains("--three-figures") and help.contains("three significant figures")
+  })
+}
+
+test "with three figures too, a station's file has the table that compile prints" (seed: Int)
+    with scenarios {
+  var rng = random.new(seed)
+  segments = if rng.chance(0.5) { odd_segments(seed) } else { coarse_segments(seed) }
+  options = "--three-figures --method {if rng.chance(0.5) { "direct" } else { "incremental" }}"
+  with_ratings(ratings_file([segments], false), () => {
+    compiled = run_command("compile r.csv {options}")
+    exported = run_command("export r.csv -o new {options}")
+    expect exported.exit_code == compiled.exit_code and exported.stderr == compiled.stderr
+    if compiled.exit_code == 0 {
+      expect run_command("show new/s0.dtb") == compiled
+      expect run_command("verify r.csv new") == CommandResult { stdout: "station,status\ns0,ok\n" }
+    } else {
+      expect read_file_bytes("new/s0.dtb") is none
+    }
+  })
+}

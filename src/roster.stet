@@ -1,4 +1,5 @@
 // Decides which stations get a logger's file, and what each file is called.
+import ./figures { Figures }
 import ./network { Invalid, Problem }
 import ./packed_network { Station }
 
@@ -16,8 +17,8 @@ pub type Roster { pub readonly stations: List<Station>, pub readonly problems: L
   }
 
 // Fails if no station can be trusted to be whole.
-pub fn Roster.new(ratings: Str) -> Roster {
-  survey = network.survey(ratings)
+pub fn Roster.new(ratings: Str, figures: Figures = :all) -> Roster {
+  survey = network.survey(ratings, figures)
   (withheld, file_problems) = check_file_names(survey.first_lines)
   problems = (survey.problems + file_problems).sorted_by(problem => problem.line)
   if survey.has_unowned_row { fail Invalid { problems } }
