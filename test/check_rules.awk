@@ -1,5 +1,6 @@
 # Checks tables against their ratings: awk -f check_rules.awk RATINGS TABLES
-# The ratings' columns have to be in the usual order, with no quoted cells.
+# The ratings' columns have to be in the usual order, with no quoted cells. With -v three=1,
+# no entry may have more than three significant figures.
 function mm(metres) { return metres < 0 ? int(metres * 1000 - 0.5) : int(metres * 1000 + 0.5) }
 function refuse(why) { print "line " FNR ": " why ": " $0; failed = 1; exit 1 }
 
@@ -28,6 +29,7 @@ NR == FNR {
 
   if ($4 != mark) refuse("the wrong mark")
   if ($3 < previous) refuse("a decrease")
+  if (three && $3 !~ /^[0-9][0-9]?[0-9]?0*$/) refuse("more than three figures")
   depth = stage / 1000 - a
   flow = depth > 0 ? 1000 * c * depth ^ b : 0
   error = $3 > flow ? $3 - flow : flow - $3
