@@ -7,7 +7,7 @@ import ./curve {
   used_share,
 }
 import ./direct
-import ./figures { Figures }
+import ./figures { Figures, is_close, is_rounded }
 import ./incremental
 import ./rating { Rating, Segment, covers, end_flow, follows_curves, last_stage, start_flow }
 
@@ -68,6 +68,9 @@ pub fn compile(rating: Rating, method: Method) -> Table {
   // only moved to stay level with the entry before, or under the ceiling.
   claim every i in 0..rating.segments.size { has_segment(result.entries, rating, method, i) }
 
+  // No entry has more figures than were asked for, even where the table is levelled.
+  claim every entry in result.entries { rating.figures.allow(entry) }
+
   // If the powers are accurate, every entry is within the tolerance of its own segment's curve,
   // even where the table is levelled across a drop.
   claim if has_accurate_powers(rating, method) {
@@ -89,6 +92,7 @@ pub fn compile(rating: Rating, method: Method) -> Table {
     // Ceilings only rise, so this keeps the next segment's floor under its ceiling.
     invariant i == 0 or entries[done - 1] <= rating.ceilings[i - 1]
     invariant every k in done..entries.size { entries[k] == 0 }
+    invariant every k in 0..done { rating.figures.allow(entries[k]) }
     invariant every k in 0..i { last_stage(rating.segments, k) - bottom < done }
 
     // Filling in this segment leaves the ones below it as they were.
@@ -98,9 +102,19 @@ pub fn compile(rating: Rating, method: Method) -> Table {
     end = last_stage(rating.segments, i) - bottom + 1
     floor = if start == 0 { 0 } else { entries[start - 1] }
     prove entries[start..end] == List.filled(end - start, u32(0))
-    fill(segment, method, rating.figures, edit entries[start..end])
+    fill(segment, method, edit entries[start..end])
+    prove entries[start..end] == powers(rating, method, i)
+    rating.figures.round(segment.curve, segment.from, edit entries[start..end])
     prove entries[start..end] == unlevelled(rating, method, i)
+    spec own = entries[start..end]
     level(edit entries[start..end], floor, rating.ceilings[i])
+    proof levelling_keeps_figures(
+      entries[start..end],
+      own,
+      floor,
+      rating.ceilings[i],
+      rating.figures,
+    )
     starts.push(start)
   }
 
@@ -111,24 +125,41 @@ pub fn compile(rating: Rating, method: Method) -> Table {
   Table { bottom, entries, starts }
 }
 
-inline fn fill(segment: Segment, method: Method, figures: Figures, edit entries: [u32]) {
+inline fn fill(segment: Segment, method: Method, edit entries: [u32]) {
   match method {
     :direct => direct.fill(segment.curve, segment.from, edit entries)
     :incremental => incremental.fill(segment.curve, segment.from, edit entries)
   }
-
-  figures.round(segment.curve, segment.from, edit entries)
 }
 
 // Returns what a compiler makes of one segment by itself. Only claims and tests need this.
-fn unlevelled(rating: Rating, method: Method, index: Size) -> List<u32> {
+fn powers(rating: Rating, method: Method, index: Size) -> List<u32> {
   require index < rating.segments.size
 
   claim result.size == last_stage(rating.segments, index) - rating.segments[index].from + 1
 
   segment = rating.segments[index]
   var entries = List.filled(last_stage(rating.segments, index) - segment.from + 1, u32(0))
-  fill(segment, method, rating.figures, edit entries)
+  fill(segment, method, edit entries)
+  entries
+}
+
+// Returns those powers, rounded to the rating's figures. Only claims and tests need this too.
+fn unlevelled(rating: Rating, method: Method, index: Size) -> List<u32> {
+  require index < rating.segments.size
+
+  spec own = powers(rating, method, index)
+  claim result.size == own.size
+  claim if rating.figures is :all {
+    result == own
+  } else {
+    every i, entry in result {
+      is_rounded(entry, own[i], rating.segments[index].curve.flow(rating.segments[index].from + i))
+    }
+  }
+
+  var entries = powers(rating, method, index)
+  rating.figures.round(rating.segments[index].curve, rating.segments[index].from, edit entries)
   entries
 }
 
@@ -146,10 +177,17 @@ spec fn has_segment(entries: [u32], rating: Rating, method: Method, index: Int) 
 }
 
 // What the proofs take on trust, since it turns on the accuracy of `pow`. Each curve rises, and
-// before a segment is levelled its entries are within the tolerance.
+// its powers are within the tolerance. Any that are to be rounded are closer still.
 pub spec fn has_accurate_powers(rating: Rating, method: Method) -> Bool {
   every i in 0..rating.segments.size {
-    is_accurate(rating.segments[i], unlevelled(rating, method, i))
+    is_accurate(rating.segments[i], powers(rating, method, i))
+      and (rating.figures is :all or are_close(rating.segments[i], powers(rating, method, i)))
+  }
+}
+
+spec fn are_close(segment: Segment, entries: [u32]) -> Bool {
+  segment.from + entries.size - 1 <= segment.to and every i, entry in entries {
+    entry < 1000 or is_close(entry, segment.curve.flow(segment.from + i))
   }
 }
 

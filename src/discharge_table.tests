@@ -120,7 +120,7 @@ test "a curve rises, and its powers are accurate before any levelling" (seed: In
   }
 
   for (method, drift) in [(Method.direct, 1e-12), (:incremental, 1.001e-4)] {
-    for i, entry in unlevelled(rating, method, 0) {
+    for i, entry in powers(rating, method, 0) {
       expect (F64(entry) - true_flows[i]).abs() <= 0.5 + drift * true_flows[i]
     }
   }
@@ -129,12 +129,14 @@ test "a curve rises, and its powers are accurate before any levelling" (seed: In
 // This tries the proof's condition itself, so that it can't be one that never holds. Testing that a
 // curve rises takes the square of its length, so it's only given the start of a segment.
 fn unlevelled_start(seed: Int, method: Method) -> (Segment, List<u32>)? {
-  tested claim if result is some((segment, entries)) { is_accurate(segment, entries) }
+  tested claim if result is some((segment, entries)) {
+    is_accurate(segment, entries) and are_close(segment, entries)
+  }
 
   whole = extreme_segment(seed)
   segment = Segment { ..whole, to: min(whole.to, whole.from + 40) }
   rating = Rating([segment]) catch _ { return none }
-  (segment, unlevelled(rating, method, 0))
+  (segment, powers(rating, method, 0))
 }
 
 test "the tolerance's proof has a condition that holds" (seed: Int, method: Method) {

@@ -19,6 +19,7 @@ pub type Rating {
   claim every i in 1..@segments.size { @segments[i].from == @segments[i - 1].to }
   claim every i in 1..@ceilings.size { @ceilings[i - 1] <= @ceilings[i] }
   claim are_ceilings(@segments, @figures, @ceilings)
+  claim every ceiling in @ceilings { @figures.allow(ceiling) }
 
 // `segment` is the position of the segment that's at fault.
 pub data Refusal { segment: Size, reason: Reason }
