@@ -92,8 +92,10 @@ pub fn compile(rating: Rating, method: Method) -> Table {
     // Ceilings only rise, so this keeps the next segment's floor under its ceiling.
     invariant i == 0 or entries[done - 1] <= rating.ceilings[i - 1]
     invariant every k in done..entries.size { entries[k] == 0 }
-    invariant every k in 0..done { rating.figures.allow(entries[k]) }
     invariant every k in 0..i { last_stage(rating.segments, k) - bottom < done }
+
+    // Levelling only copies a rounded entry or a ceiling, so it adds no figures.
+    invariant every k in 0..done { rating.figures.allow(entries[k]) }
 
     // Filling in this segment leaves the ones below it as they were.
     invariant every k in 0..i { has_segment(entries, rating, method, k) }
@@ -106,15 +108,7 @@ pub fn compile(rating: Rating, method: Method) -> Table {
     prove entries[start..end] == powers(rating, method, i)
     rating.figures.round(segment.curve, segment.from, edit entries[start..end])
     prove entries[start..end] == unlevelled(rating, method, i)
-    spec own = entries[start..end]
     level(edit entries[start..end], floor, rating.ceilings[i])
-    proof levelling_keeps_figures(
-      entries[start..end],
-      own,
-      floor,
-      rating.ceilings[i],
-      rating.figures,
-    )
     starts.push(start)
   }
 

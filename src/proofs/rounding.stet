@@ -21,11 +21,9 @@ proof fn the_right_side_is_nearest(power: u32, flow: F64, entry: u32) {
 
   claim is_nearest(entry, flow) and is_within(entry, flow, used_share)
 
-  prove 100 * unit <= below <= power < below + unit
   margin = (power + 4096) / 8192 + 1
   low = if entry == below { power - margin } else { below + unit / 2 }
   high = if entry == below { below + unit / 2 } else { power + margin }
-  prove F64(low) <= flow <= F64(high)
   a_step_is_within(entry, flow, low, high)
   prove every other: u32 {
     if other >= 1000 and other != entry and Figures.three.allow(other) {

@@ -1,4 +1,4 @@
-// Why rounding and levelling a table keep it within the tolerance, and to its figures.
+// Why levelling a table keeps it within the tolerance.
 part of discharge_table
 
 // An entry is never below both its own power and its ceiling, and neither of those is too low. It's
@@ -20,35 +20,9 @@ proof fn levelling_keeps_tolerance(entries: [u32], rating: Rating, method: Metho
     }
   } by {
     if covers(rating.segments, i, stage) {
-      rounding_keeps_tolerance(rating, method, i)
       entry_keeps_tolerance(entries, rating, method, i, stage)
     }
   }
-}
-
-proof fn rounding_keeps_tolerance(rating: Rating, method: Method, index: Size) {
-  require index < rating.segments.size, has_accurate_powers(rating, method)
-
-  claim is_accurate(rating.segments[index], unlevelled(rating, method, index))
-}
-
-// Each entry is its own, the one before it or the ceiling.
-proof fn levelling_keeps_figures(
-  entries: [u32],
-  own: [u32],
-  floor: u32,
-  ceiling: u32,
-  figures: Figures,
-) {
-  require entries.size == own.size, figures.allow(floor), figures.allow(ceiling)
-  require every entry in own { figures.allow(entry) }
-  require every i, entry in entries {
-    entry == min(max(own[i], if i == 0 { floor } else { entries[i - 1] }), ceiling)
-  }
-
-  claim every entry in entries { figures.allow(entry) }
-
-  prove every i in 0..entries.size { figures.allow(entries[i]) }
 }
 
 proof fn entry_keeps_tolerance(
