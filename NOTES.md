@@ -30,8 +30,8 @@
 - At a drop, the later segment's entries are held up to the level already reached. The earlier
   segment's last entries are lowered only if that isn't enough, and then as little as possible.
 - A drop that would need the last billionth of the tolerance is refused, to allow for rounding.
-- `--three-figures` rounds the curve's discharge, and not the whole litre, so 1,234.6 L/s reads 1230.
-  From 1,000 L/s up, both methods give the same entries.
+- `--three-figures` rounds the curve's discharge, and not its whole litre, so 1,234.6 L/s reads
+  1230. Above 1,000 L/s, the incremental compiler's drift makes no difference to an entry.
 - With it, a drop is levelled in the same way, at an entry of three figures. If none is within the
   tolerance on both sides, `compile` refuses the rating and `export` withholds the station, with a
   message that names three figures as the cause. `verify` still lists that station.

@@ -6,6 +6,7 @@ integer discharge, in litres per second, for every millimetre of stage.
     stet build -o tmp/discharge
     tmp/discharge compile examples/ratings.csv
     tmp/discharge compile examples/ratings.csv --method incremental -o tmp/tables.csv
+    tmp/discharge compile examples/ratings.csv --three-figures
     tmp/discharge export examples/ratings.csv -o tmp/loggers
     tmp/discharge show tmp/loggers/mill-weir.dtb
     tmp/discharge verify examples/ratings.csv tmp/loggers
@@ -45,12 +46,24 @@ another alphabet still makes another station. A name that's spelled one way is p
 The exit code is 1 for a refused rating, a withheld station or a file that isn't right, 2 for a
 wrong option or unreadable input, and 3 if the output can't be written.
 
+## Three significant figures
+
+`--three-figures` makes `compile` and `export` round each discharge to three significant figures,
+still in whole litres per second, by either method. So 1,996.2 L/s reads 2000, and 1,234,567 reads
+1230000. Entries under 1,000 don't change, and a discharge that's exactly halfway may go either way.
+
+The tables still never decrease, and stay within the tolerance. So a rating is refused if it has a
+drop that no entry of three figures can cross, such as from 1,006 L/s to 1,004, even though it's
+accepted without the option. Nothing in a logger's file says that the option was used, and `show`,
+`verify` and `bench` don't take it.
+
 ## A file for each logger
 
 `export RATINGS -o DIR` saves each station's table as a file in DIR, which it creates if needed, and
-prints `station,file,crc32` for each. It takes `-` and `--method` as `compile` does. Each file is
-replaced whole or not at all, and other files are left alone. A file's name is the station's, with
-each byte other than an ASCII letter, digit, `-` or `_` written as `%XX`, and then `.dtb`.
+prints `station,file,crc32` for each. It takes `-`, `--method` and `--three-figures` as `compile`
+does. Each file is replaced whole or not at all, and other files are left alone. A file's name is
+the station's, with each byte other than an ASCII letter, digit, `-` or `_` written as `%XX`, and
+then `.dtb`.
 
 A file has these parts, with no padding. Numbers are 32 bits, little-endian, and stages are signed
 millimetres.
@@ -71,8 +84,9 @@ it has exactly that layout, the right checksum, a name and stages that a rating 
 that never decrease, and segment starts that begin at the lowest stage, rise, and stay below the
 top.
 
-`verify RATINGS DIR` prints `station,status` for each station that `export` would save, and changes
-no file. It exits with 0 only if no station is withheld and every file is `ok`.
+`verify RATINGS DIR` prints `station,status` for each station that `export` would save without
+`--three-figures`, and changes no file. It exits with 0 only if no station is withheld and every
+file is `ok`.
 
 | Status | The station's file |
 |-|-|
@@ -106,6 +120,8 @@ that server. They're about the same by either method, and it takes 11 MB of memo
 | a pipe, or a file by `>` | 1.3 to 1.7 s | the system's copying |
 | a file by `-o`, which syncs it | 2.0 s | the disk |
 
+`--three-figures` makes the first of those about four times as long, and hardly changes the second.
+
 `export` takes about 6 s for that network, most of it in syncing 20,000 files, and `verify` under 1
 s.
 
@@ -117,7 +133,8 @@ Stet's own libraries as given.
 
 **Proved** of the ratings:
 - A rating whose segments join, and whose flows are within the limit, is refused only if no table
-  could keep the rules without the last billionth of the tolerance.
+  could keep the rules without the last billionth of the tolerance. With `--three-figures`, that's
+  no table of three figures.
 - Tables are only made for a network in which every rating has been accepted, and no two stations
   have names that are the same or look alike. That's by `names.appearance`, and it's only tested
   that this takes the three steps above.
@@ -126,9 +143,11 @@ Stet's own libraries as given.
 - Compiling an accepted rating always ends with a table, and never panics.
 - Entries never decrease as the stage rises.
 - There's exactly one entry for each millimetre of the rated range.
+- In a table of three figures, no entry has more than three significant figures, even at a drop.
 - Each segment is marked as starting at its declared breakpoint. From there on, and no sooner, its
-  entries are what the compiler makes of that segment's curve. An entry is only moved from that to
-  stay level with the one before it, or to let a later segment start within the tolerance.
+  entries are what the compiler makes of that segment's curve, with any rounding to three figures.
+  An entry is only moved from that to stay level with the one before it, or to let a later segment
+  start within the tolerance.
 
 **Proved** of the text:
 - What `-o` is given to save is the header, and then each station's table once, in order, however
@@ -151,12 +170,16 @@ Stet's own libraries as given.
   exactly at it.
 - `verify` changes no file.
 
-**Proved on a condition that's only tested.** The first three turn on the accuracy of `pow` and
+**Proved on a condition that's only tested.** The first four turn on the accuracy of `pow` and
 `ln`, which is beyond the prover.
 - Every entry is within half a percent, or one litre per second, of its own segment's curve, even
   where the table is levelled across a drop. *The condition* is that each curve rises, and that its
-  entries were within the tolerance before they were levelled. So the incremental compiler's drift
-  is only tested. Tests try both compilers on segments from all over the accepted ranges.
+  entries were within the tolerance before they were rounded to three figures or levelled. Those
+  that are so rounded also have to have been within half a litre plus 0.011%. So the incremental
+  compiler's drift is only tested. Tests try both compilers on segments from all over the accepted
+  ranges.
+- From 1,000 up, rounding to three figures gives the entry that's nearest the curve, before any
+  levelling. *The condition* is the same.
 - An exported file is `ok`. *The condition* is the same, and that the station's name is one that a
   file may have.
 - The direct compiler's entries are the same as if every power were raised in full. *The condition*
@@ -181,6 +204,8 @@ Stet's own libraries as given.
   `Sent.pass`, and stop before that hands it to Stet's writer.
 - That just the right stations are withheld, and the lines reported for them. That each of the
   others gets a file under the right name, and the rows that `export` and `verify` print.
+- That `--three-figures` is what asks for a table of three figures, in `compile` and `export` alike,
+  and that it changes no entry under 1,000 at a drop.
 - That the cores never wait for each other forever.
 - That `-o` leaves the old file or the whole new one, despite a kill, a power loss or a failing
   disk, for `compile` and for `export`.
