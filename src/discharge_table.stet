@@ -7,7 +7,7 @@ import ./curve {
   used_share,
 }
 import ./direct
-import ./figures { Figures, is_close, is_rounded }
+import ./figures { is_close, is_rounded }
 import ./incremental
 import ./rating { Rating, Segment, covers, end_flow, follows_curves, last_stage, start_flow }
 
