@@ -127,17 +127,28 @@ s.
 
 ## What's proved, and what's tested
 
-Here "the curve" is the flow that `Curve.flow` works out in floating point, from the offset rounded
-to the nanometre. That this is the power law, to twelve digits, is only tested. The proofs take
-Stet's own libraries as given.
+A table has to keep *four rules*:
+1. Entries never decrease as the stage rises.
+2. Every entry is within the *tolerance* of the curve: half a percent, or one litre per second if
+   that's more.
+3. There's exactly one entry for each millimetre of the rated range.
+4. Each segment's entries start at its declared breakpoint, and no sooner.
+
+The second is only partly proved, as set out below. Here "the curve" is the flow that `Curve.flow`
+works out in floating point, from the offset rounded to the nanometre. That this is the power law,
+to twelve digits, is only tested.
+
+The proofs take Stet's own libraries as given, and start from the segments as they were read. So
+they can't tell if a stray quote or a misspelled name has cost a station one of its segments, as in
+[REVIEWS.md](REVIEWS.md).
 
 **Proved** of the ratings:
 - A rating whose segments join, and whose flows are within the limit, is refused only if no table
-  could keep the rules without the last billionth of the tolerance. With `--three-figures`, that's
-  no table of three figures.
-- Tables are only made for a network in which every rating has been accepted, and no two stations
-  have names that are the same or look alike. That's by `names.appearance`, and it's only tested
-  that this takes the three steps above.
+  could keep the four rules without the last billionth of the tolerance. With `--three-figures`,
+  that's no table of three figures.
+- Only an accepted rating gets a table.
+- No two of the tables that `compile` writes have names that are the same or look alike. That the
+  program's idea of looking alike is the one described above is only tested.
 
 **Proved** of the tables, by either compiler:
 - Compiling an accepted rating always ends with a table, and never panics.
@@ -150,8 +161,7 @@ Stet's own libraries as given.
   start within the tolerance.
 
 **Proved** of the text:
-- What `-o` is given to save is the header, and then each station's table once, in order, however
-  the stations are cut into batches.
+- What `compile -o` saves is the header, and then each station's table once, in order.
 - A table's text has one row for each entry, in order, with the station's name, the stage, the entry
   and any segment's number. There's nothing else in it.
 - What `show` prints is the header, and then its file's table, in the same form.
@@ -160,37 +170,36 @@ Stet's own libraries as given.
 **Proved** of the loggers' files:
 - Whatever `export` saves at a station's path has exactly the layout above, with that station's name
   and the whole table that the compiler makes of its rating.
-- No two stations that it saves have files whose names differ only in case, or are the same, and no
-  file's name is over 200 bytes.
-- A file is read, as the name and table that it holds, just if it isn't damaged. Reading never
-  panics. Which names a rating could have is only tested.
+- The file names that it works out for those stations all differ, and by more than case. None is
+  over 200 bytes.
+- A damaged file is never read as a table, and any other is read as the name and table that it
+  holds. Reading never panics. Which names a rating could have is only tested.
 - A good file that's cut short, or has any one byte changed, is damaged.
-- A file is `ok` just if it isn't damaged, has the station's name, and keeps the four rules for its
-  rating. Here the tolerance is a trillionth wider, so that rounding can't fail an entry that's
-  exactly at it.
+- A file is judged `ok` if it isn't damaged, has the station's name, and keeps the four rules for
+  its rating, and never otherwise. Here the tolerance is a trillionth wider, so that rounding can't
+  fail an entry that's exactly at it.
 - `verify` changes no file.
 
-**Proved on a condition that's only tested.** The first four turn on the accuracy of `pow` and
-`ln`, which is beyond the prover.
-- Every entry is within half a percent, or one litre per second, of its own segment's curve, even
-  where the table is levelled across a drop. *The condition* is that each curve rises, and that its
-  entries were within the tolerance before they were rounded to three figures or levelled. Those
-  that are so rounded also have to have been within half a litre plus 0.011%. So the incremental
-  compiler's drift is only tested. Tests try both compilers on segments from all over the accepted
-  ranges.
+**Partly proved: the tolerance.** It's only tested that the powers are accurate, since that's beyond
+the prover. *Accurate* means that each curve rises, and that the entries which a compiler first
+works out, with any drift, are within the tolerance. Those that go on to be rounded to three figures
+have to be within half a litre plus 0.011%. Tests try both compilers on segments from all over the
+accepted ranges. If the powers are accurate, it's proved that:
+- Every entry stays within the tolerance of its own segment's curve, even where it's rounded to
+  three figures or the table is levelled across a drop.
 - From 1,000 up, rounding to three figures gives the entry that's nearest the curve, before any
-  levelling. *The condition* is the same.
-- An exported file is `ok`. *The condition* is the same, and that the station's name is one that a
-  file may have.
+  levelling.
+- An exported file is `ok`, if its station has a name that a rating could have.
+
+**Proved on other conditions, which are only tested:**
 - The direct compiler's entries are the same as if every power were raised in full. *The condition*
   is that each twelve-digit power is within its margin of the full one, and that rounding a flow
   gives the nearest litre. Tests check that on each entry, and compare the two results as well.
-- What's printed is the same text that's saved. *The condition* is that the core which writes gets
-  the pages as the other cores prepared them. It's proved that a core only hands in a page that has
-  its batch's text, and that the queue changes none, but not that those add up. A simulation tests
-  that, with the cores taking turns in many orders.
+- `compile` prints the same text that it would save with `-o`. *The condition* is that each batch of
+  tables reaches the core that prints it just as another core prepared it. A simulation tests that,
+  with the cores taking turns in many orders.
 
-**Checked as it runs:** before a batch is printed, that it's the next one.
+**Checked as it runs:** before a batch of tables is printed, that it's the next one.
 
 **Only tested:**
 - That each row of the file is read as the segment that it spells and given to its station, that no
@@ -198,12 +207,14 @@ Stet's own libraries as given.
   plain one, on good and damaged files, on every short cell of digits, signs and points, and on the
   national network. Of the quick reader, it's proved only that it takes one segment from each line
   that it passes, and that packing them loses none.
+- That a bad row, a refused rating or names that look alike make `compile` refuse the whole file.
 - That names are only refused if they do look alike, and which lines are reported for them.
 - That blank rows change nothing but the line numbers, in good and damaged files.
-- That the text reaches the file or standard output. The proofs only count what's given to
-  `Sent.pass`, and stop before that hands it to Stet's writer.
-- That just the right stations are withheld, and the lines reported for them. That each of the
-  others gets a file under the right name, and the rows that `export` and `verify` print.
+- That the text reaches the file or standard output. The proofs stop just before it's written.
+- That `export` withholds just the right stations, including both of two that look alike, and the
+  lines reported for them. That it saves each of the others under the name worked out for it.
+- That `verify` opens the right file for each station, and tells `stale`, `damaged` and `missing`
+  apart. The rows that it and `export` print.
 - That `--three-figures` is what asks for a table of three figures, in `compile` and `export` alike,
   and that it changes no entry under 1,000 at a drop.
 - That the cores never wait for each other forever.
