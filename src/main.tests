@@ -731,3 +731,34 @@ test "with three figures too, a station's file has the table that compile prints
     }
   })
 }
+
+const whole_mill =
+  header + "mill,0,0.002,100,0,1\nmill,0.002,0.004,100,0,1\nmill,0.004,0.006,100,0,1\n"
+
+// Each command has to report just this problem, and leave the files of an earlier export alone.
+fn expect_stopped(input: Str, problem: Str) {
+  refusal = CommandResult { exit_code: 1, stderr: "discharge: r.csv:{problem}\n" }
+  with_ratings(input, () => {
+    expect run_command("export - -o out", input: whole_mill).exit_code == 0
+    before = main_host().edit_disk(disk => copy disk.files)
+    for command in ["export r.csv -o out", "verify r.csv out", "compile r.csv"] {
+      expect run_command(command) == refusal
+    }
+
+    expect main_host().edit_disk(disk => copy disk.files) == before
+  })
+}
+
+const no_letter = "station has to be a name, with at least one letter or digit"
+
+test "a ditto mark that a spreadsheet has saved isn't a station's name" with scenarios {
+  expect_stopped(header + "mill,0,0.002,100,0,1\n\"\"\"\",0.002,0.004,100,0,1\n", "3: {no_letter}")
+}
+
+test "a logger's file for a ditto mark is damaged" with scenarios {
+  with_tool(() => {
+    write_file("%22.dtb", model.file_bytes("\"", 2, [200, 300, 400], [2]))
+    expect run_command("show %22.dtb")
+      == CommandResult { exit_code: 1, stderr: "discharge: %22.dtb is damaged\n" }
+  })
+}
