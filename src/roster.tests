@@ -1,4 +1,6 @@
-import random
+import random { Rng }
+import unicode
+import ./sheets { any_sheet, pick, problems_that_stop }
 
 const header = "station,from_m,to_m,coefficient,offset_m,exponent\n"
 
@@ -95,4 +97,61 @@ test "just the stations with a fault are withheld, and the others have all their
   for Station { name, rating } in roster.stations {
     expect rating.bottom() == 0 and rating.top() == 1000 * tops[name]
   }
+}
+
+// Draws a character from one of Unicode's general categories.
+fn any_char(edit rng: Rng, categories: [Text]) -> Char {
+  ranges = unicode.category_ranges(pick(edit rng, categories)) else panic("it's a category")
+  at = 2 * rng.below(ranges.size / 2)
+  Char.of(u32(rng.between(ranges[at], ranges[at + 1]))) else panic("it's a character")
+}
+
+// Makes up punctuation, symbols, accents and modifiers, of any script.
+fn any_marks(edit rng: Rng) -> Text {
+  dittos: List<Text> = [
+    "\"",
+    "''",
+    ",,",
+    "-",
+    "\u{3003}",
+    "\u{201d}",
+    "\u{2033}",
+    "\u{2ba}",
+    "\u{3164}",
+  ]
+  List
+    .filled_by(rng.between(1, 3), _ => {
+      if rng.chance(0.5) {
+        pick(edit rng, dittos)
+      } else {
+        "{any_char(edit rng, ["P", "S", "M", "Lm"])}"
+      }
+    })
+    .join(pick(edit rng, ["", " "]))
+}
+
+fn quoted(cell: Str) -> Text { "\"{cell.replace("\"", "\"\"")}\"" }
+
+test "any marks in place of names are reported, and no station is saved without those rows" (
+  seed: Int,
+) {
+  var rng = random.new(seed), sheet = any_sheet(edit rng, rng.below(3)), lines = List<Int>()
+  (first, column) = (rng.between(1, sheet.rows.size - 1), sheet.column("station"))
+  for row in first..sheet.rows.size {
+    if row > first and rng.chance(0.5) { continue }
+    sheet.rows[row][column] = quoted(any_marks(edit rng))
+    lines.push(row + 1)
+  }
+
+  expect problems_that_stop(sheet.text()).map(problem => problem.line) == lines
+}
+
+test "one letter or digit of any script makes a name, whatever marks it has" (seed: Int) {
+  var rng = random.new(seed)
+  letter = any_char(edit rng, ["LC", "Lo", "N"])
+
+  // It can't be seen, so it's no better than none.
+  if unicode.is_default_ignorable(letter) { return }
+  name = pick(edit rng, ["", any_marks(edit rng)]) + "{letter}" + pick(edit rng, ["", "\""])
+  expect roster_of([quoted(name)]).names() == [name]
 }
