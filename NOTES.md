@@ -47,7 +47,9 @@
   between them. Tables come out in the order that the stations first appear.
 - Columns may be in any order, and other columns are ignored, as are spaces around a cell.
   That's any Unicode space, but outside a cell's quotes it has to be a plain space or a tab.
-- A station's name can't be blank or have control characters, and its case matters.
+- A station's name can't have control characters, and its case matters. The letter or digit that it
+  needs may be any of Unicode's letters and numerals, such as `川` or `Ⅳ`. But invisible letters
+  don't count, and nor do modifier letters, since some are ditto marks, such as `ʺ` and `々`.
 - Each bad row is reported, and one problem for each station whose rows are all readable. A gap
   isn't reported across a bad row whose station can't be told, since that row may fill it.
 - Of names that look alike, each later spelling is reported once, at the line where it first

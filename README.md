@@ -46,6 +46,13 @@ another alphabet still makes another station. A name that's spelled one way is p
 The exit code is 1 for a refused rating, a withheld station or a file that isn't right, 2 for a
 wrong option or unreadable input, and 3 if the output can't be written.
 
+## Slips that stop everything
+
+These make a row bad, and its station can't be told. So `compile`, `export` and `verify` only report
+the problems, and no file is saved or replaced.
+- **A mark for a name.** A name needs at least one letter or digit, of any script. A logger's file
+  whose name has none is damaged.
+
 ## Three significant figures
 
 `--three-figures` makes `compile` and `export` round each discharge to three significant figures,

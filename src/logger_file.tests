@@ -77,11 +77,15 @@ test "segments start at the lowest stage, rise, and stay below the top" {
 }
 
 test "the name has to be one that a rating could have" {
-  for name in ["a b", "a,\"b\"", "\u{ad}", "a\u{200b}", "n".repeat(300)] {
+  for name in ["a b", "a,\"b\"", "7", "\u{5ddd}", "a\u{200b}", "n".repeat(300)] {
     expect decode(file_bytes(name, 0, [0, 0], [0])) is not none
   }
 
   for name in ["", " ", "\u{200b}", " a", "a\u{a0}", "a\nb", "a\u{0}", "a\u{200e}b"] {
+    expect decode(file_bytes(name, 0, [0, 0], [0])) is none
+  }
+
+  for name in ["\"", "--", "\u{3003}", "\u{2ba}", "\u{ad}", "\u{3164}"] {
     expect decode(file_bytes(name, 0, [0, 0], [0])) is none
   }
 
