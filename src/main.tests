@@ -762,3 +762,21 @@ test "a logger's file for a ditto mark is damaged" with scenarios {
       == CommandResult { exit_code: 1, stderr: "discharge: %22.dtb is damaged\n" }
   })
 }
+
+const rows_run_together = "quotes have run several rows into this one, as two ditto marks do"
+
+test "two bare ditto marks for a name don't cut a station short" with scenarios {
+  input = header + "mill,0,0.002,100,0,1\n\",0.002,0.004,100,0,1\n\",0.004,0.006,100,0,1\n"
+  expect_stopped(input.replace("\n", each("\n", "\r\n")), "3: {rows_run_together}")
+}
+
+test "two ditto marks in a note don't lose a segment" with scenarios {
+  input = """
+    station,from_m,to_m,coefficient,offset_m,exponent,note
+    mill,0,0.002,100,0,1,gauged
+    mill,0.002,0.004,100,0,1,"
+    mill,0.004,0.006,100,0,1,"
+
+    """
+  expect_stopped(input, "3: {rows_run_together}")
+}
