@@ -1,6 +1,6 @@
 import random { Rng }
 import unicode
-import ./sheets { any_sheet, pick, problems_that_stop }
+import ./sheets { any_sheet, number_headings, pick, problems_that_stop }
 
 const header = "station,from_m,to_m,coefficient,offset_m,exponent\n"
 
@@ -154,4 +154,60 @@ test "one letter or digit of any script makes a name, whatever marks it has" (se
   if unicode.is_default_ignorable(letter) { return }
   name = pick(edit rng, ["", any_marks(edit rng)]) + "{letter}" + pick(edit rng, ["", "\""])
   expect roster_of([quoted(name)]).names() == [name]
+}
+
+test "bare ditto marks in any cells stop everything, and the first is reported" (seed: Int) {
+  var rng = random.new(seed)
+  for _ in 0..10 {
+    var sheet = any_sheet(edit rng, rng.below(3)), column = rng.below(sheet.rows[0].size)
+    first = rng.between(1, sheet.rows.size - 1)
+    for row in first..sheet.rows.size {
+      // A mistyped number mustn't help the marks to get through.
+      if rng.chance(0.1) {
+        sheet.rows[row][sheet.column(pick(edit rng, number_headings))] = "x"
+      }
+
+      if row == first or rng.chance(0.6) {
+        sheet.rows[row][column] = pick(edit rng, ["\"", " \" "])
+      }
+
+      if rng.chance(0.1) { column = rng.below(sheet.rows[0].size) }
+    }
+
+    expect problems_that_stop(sheet.text())[0].line == first + 1
+  }
+}
+
+// Makes up a line that has a number in each number's column.
+fn row_of_numbers(edit rng: Rng, headings: [Text]) -> List<Text> {
+  headings.map(heading => {
+    if number_headings.has(heading) { pick(edit rng, ["1", " -0.5 ", "2e3"]) } else { "x" }
+  })
+}
+
+test "quotes around two rows stop everything, whichever cell they make" (seed: Int) {
+  var rng = random.new(seed), sheet = any_sheet(edit rng, rng.below(3))
+  (row, column) = (rng.between(1, sheet.rows.size - 1), rng.below(sheet.rows[0].size))
+  lines = List.filled_by(2, _ => row_of_numbers(edit rng, sheet.rows[0]).join(","))
+  sheet.rows[row][column] = quoted(["was", lines[0], "", lines[1], "end"].join(sheet.line_break))
+  expect problems_that_stop(sheet.text()).map(problem => problem.line) == [row + 1]
+}
+
+test "any other note of several lines changes nothing" (seed: Int) {
+  var rng = random.new(seed), sheet = any_sheet(edit rng, 1)
+  stations = Roster(sheet.text()).stations
+  prose: List<Text> = ["", ",,", "gauged 3, 4, 9 May,", "a 6\" pipe"]
+  for row in 1..sheet.rows.size {
+    var lines = List.filled_by(2, _ => pick(edit rng, prose))
+    for _ in 0..rng.below(3) {
+      var cells = row_of_numbers(edit rng, sheet.rows[0])
+      cells[sheet.column(pick(edit rng, number_headings))] = pick(edit rng, ["", "5 June", "1\""])
+      lines.insert(1, cells.join(","))
+    }
+
+    sheet.rows[row][sheet.column("note")] = quoted(lines.join(sheet.line_break))
+  }
+
+  roster = Roster(sheet.text())
+  expect roster.problems.is_empty() and roster.stations == stations
 }
