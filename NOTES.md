@@ -1,11 +1,11 @@
 # Notes
 
 ## Open questions
-- **What if no table of three figures can cross a drop?** Just above 1,000 L/s, 10,000 L/s and so
-  on, three figures are up to 1% apart. So where a segment ends at 1,006 L/s and the next starts at
-  1,004, only 1010 is within the tolerance of the first, and only 1000 of the second. For now,
-  `--three-figures` refuses that rating (rule 5), though it's accepted without the option. The other
-  ways are to allow a fourth figure there, or to go outside the tolerance.
+- **Should two bare ditto marks be refused where the test for five numbers misses them?** It misses
+  a row with a mistyped number, or with a name such as `"Usk, lower"`, whose comma moves the numbers
+  along. The ticket accepts every other note of several lines, but its logger would get a partial
+  table (rule 5). So for now a row is also bad if two of its lines are whole rows with a bare `"`
+  for a cell.
 
 ## Rules that must always hold
 1. A higher stage never reads a lower discharge.
@@ -58,6 +58,7 @@
 - A row is blank if all its cells are empty or only spaces, quoted or not, however many it has. It's
   skipped, before the header too, but counts for line numbers and can't fill a gap. Anything else
   in any cell, even a zero-width character in an ignored column, makes it not blank.
+- A header whose quotes have taken in rows is bad, as any other row would be.
 - A line inside a quoted cell belongs to that cell. But in a file that isn't valid CSV, any line
   that would be a blank row by itself is taken as one.
 - A file with no segments is refused, whatever blank rows it has.

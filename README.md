@@ -52,6 +52,12 @@ These make a row bad, and its station can't be told. So `compile`, `export` and 
 the problems, and no file is saved or replaced.
 - **A mark for a name.** A name needs at least one letter or digit, of any script. A logger's file
   whose name has none is damaged.
+- **Rows inside quotes.** CSV reads all that's between two bare ditto marks (`"`) as one cell. So a
+  row that spans several lines is bad if two or more of them, each split at every comma, have a
+  number in all five numbers' columns. It's also bad if two of them each have a bare mark for a
+  cell, and are otherwise whole rows. It's reported at its first line. Other notes of several lines
+  are accepted, so other stray quotes can still hide a row if its numbers, or those of the row that
+  takes it in, are mistyped, are quoted or come after a quoted comma.
 
 ## Three significant figures
 

@@ -36,6 +36,9 @@ pub fn CsvRows.next(edit self) -> Bool {
 
 pub fn CsvRows.cells(self) -> [Text] { @reader.row }
 
+// The row's lines, with their commas and quotes.
+pub fn CsvRows.source(self) -> Str { @reader.raw_lines().utf8() else panic("the text is UTF-8") }
+
 // The line that the row starts on.
 pub fn CsvRows.line(self) -> Int { @reader.line }
 
@@ -51,7 +54,7 @@ fn is_quoted_blank_row(line: Str) -> Bool {
 }
 
 // Returns none if the text isn't valid CSV.
-fn rows_of(text: Str) -> List<List<Text>>? {
+pub fn rows_of(text: Str) -> List<List<Text>>? {
   csv.rows(repaired(text), ',') catch _ { return none }
 }
 

@@ -1,7 +1,7 @@
 // Reads a network's ratings from CSV, which has a row for each segment.
 import csv
 import unicode
-import ./csv_rows { CsvRows }
+import ./csv_rows { CsvRows, rows_of }
 import ./curve { Curve, Offset, Positive, Stage }
 import ./figures { Figures }
 import ./names { appearance }
@@ -174,13 +174,14 @@ fn drafts_of(earlier: PackedNetwork) -> Map<Text, Draft> {
 
 fn read_drafts(text: Str, earlier: PackedNetwork) -> Reading {
   var reading = Reading { drafts: drafts_of(earlier) }, rows = CsvRows(text)
-  columns = read_header(if next_row(edit rows) { rows.cells() } else { [] }) catch e {
+  columns = read_first_row(edit rows) catch e {
     fail Invalid { problems: [Problem { line: max(rows.line(), 1), message: e.message }] }
   }
 
   loop {
     {
       if not next_row(edit rows) { return reading }
+      refuse_merged_rows(rows.source(), columns)
       reading.add_row(Row(rows.cells(), columns), rows.line())
     } catch e {
       reading.problems.push(Problem { line: rows.line(), message: e.message })
@@ -189,9 +190,41 @@ fn read_drafts(text: Str, earlier: PackedNetwork) -> Reading {
   }
 }
 
+fn read_first_row(edit rows: CsvRows) -> List<Column> {
+  columns = read_header(if next_row(edit rows) { rows.cells() } else { [] })
+  refuse_merged_rows(rows.source(), columns)
+  columns
+}
+
 fn next_row(edit rows: CsvRows) -> Bool {
   rows.next() catch kind { fail BadRow { message: "{kind.message()}" } }
 }
+
+// Two stray quotes, such as ditto marks, make one cell of all that's between them. That's valid
+// CSV, so only the look of its lines can tell it from a note.
+fn refuse_merged_rows(source: Str, columns: [Column]) {
+  if not source.trim().has('\n') { return }
+  lines = source.lines()
+  if lines.count(line => has_every_number(line, columns)) >= 2
+      or lines.count(line => is_row_with_ditto_mark(line, columns)) >= 2 {
+    fail BadRow { message: "quotes have run several rows into this one, as two ditto marks do" }
+  }
+}
+
+fn has_every_number(line: Str, columns: [Column]) -> Bool {
+  cells = line.split(',').list()
+  every i, column in columns {
+    column is :station | :other or (cells.get(i) is some(cell) and is_number(cell))
+  }
+}
+
+// This finds a row whose numbers are mistyped, quoted, or out of place after a quoted comma.
+fn is_row_with_ditto_mark(line: Str, columns: [Column]) -> Bool {
+  unmarked = line.split(',').map(cell => if cell.trim() == "\"" { "" } else { cell }).join(",")
+  unmarked != line and rows_of(unmarked) is some([cells]) and cells.size == columns.size
+}
+
+fn is_number(cell: Str) -> Bool { unicode.trim(cell).to_float() is not none }
 
 // Fails unless it's clear which station the row belongs to.
 fn Row.new(cells: [Text], columns: [Column]) -> Row {
@@ -261,7 +294,7 @@ fn Row.cell(self, column: Column) -> Str {
   unicode.trim(@cells[@columns.find(column) else panic("the header has every column")])
 }
 
-// Two stray quotes in a column, such as ditto marks, make one cell of all that's between them.
+// No number has a comma and a line break, so stray quotes may have taken in part of another row.
 fn Row.has_row_in_number(self) -> Bool {
   any i, cell in @cells {
     @columns[i] is not :other and cell.has('\n') and cell.has(',')

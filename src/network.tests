@@ -177,3 +177,22 @@ fn damage(edit cells: List<Text>, edit rng: random.Rng) {
     else => cells[at] = "1\r1"
   }
 }
+
+const merged = "quotes have run several rows into this one, as two ditto marks do"
+
+fn problem_with_notes(rows: Str) -> Text { problems_in("{header.trim()},note\n{rows}").join("; ") }
+
+test problem_with_notes {
+  "a,0,1,1,0,1,\"weir\nb,0,1,1,0,1,6\""            => "2: {merged}"
+  "a,0,1,1,0,1,\"\nb,0,1,1,0,1,\nc,0,1,1,0,1,\""   => "2: {merged}"
+  "\"a, b\",0,1,1,0,1,\"\nc,0,1,1,0,1,\""          => "2: {merged}"
+  "a,0,1,1,0,1,\"\nb,0,1,x,0,1,\""                 => "2: {merged}"
+  "a,0,1,1,0,1,\"\na,1,2,1,0,1,\"\na,2,3,1,0,1,\n" => "2: {merged}"
+  "a,0,1,1,0,1,\"was\na,0,1,x,0,1,before\""        => ""
+  "\"a, b\",0,1,1,0,1,\"was\na,0,1,2,0,1,before\"" => ""
+  "a,0,1,1,0,1,\"\n1,2,3,4,5\n\""                  => ""
+}
+
+test "a header can't take in rows either" {
+  expect problems_in("{header.trim()},\"\na,0,1,1,0,1,\"\na,1,2,1,0,1,\n") == ["1: {merged}"]
+}

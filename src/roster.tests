@@ -48,7 +48,8 @@ test "there's no roster if a bad row's station can't be told" {
 }
 
 test "a station isn't cut short by a row that stray quotes have taken into another station's" {
-  expect Roster(header + "b,0,1,1,0,1\na,0,1,1,0,\"\nb,1,2,1,0,\"\n") fails Invalid {
+  stray = each("\"", "1\"")
+  expect Roster(header + "b,0,1,1,0,1\na,0,1,1,0,\"\nb,1,2,1,0,{stray}\n") fails Invalid {
     problems: [Problem { line: 3, .. }],
   }
 }
