@@ -780,3 +780,12 @@ test "two ditto marks in a note don't lose a segment" with scenarios {
     """
   expect_stopped(input, "3: {rows_run_together}")
 }
+
+const second_header =
+  "this is a second header, and the rows below may have their columns in another order"
+
+test "joining two good files doesn't give a logger a wrong table" with scenarios {
+  ford = header + "ford,0,0.002,100,0,1\n"
+  mill = "station,from_m,to_m,coefficient,exponent,offset_m\nmill,0.3,0.9,2.147,1.5,0.2\n"
+  expect_stopped(ford + each("", "\u{feff}") + mill, "3: {second_header}")
+}
