@@ -212,3 +212,24 @@ test "any other note of several lines changes nothing" (seed: Int) {
   roster = Roster(sheet.text())
   expect roster.problems.is_empty() and roster.stations == stations
 }
+
+test "joining any two good files stops everything, with a warning at the second header" (
+  seed: Int,
+) {
+  var rng = random.new(seed)
+  first = any_sheet(edit rng, rng.below(3))
+  var second = if rng.chance(0.2) { copy first } else { any_sheet(edit rng, rng.below(3)) }
+  for edit heading in second.rows[0] {
+    if heading == "note" {
+      heading = pick(edit rng, ["note", "", "\"a, b\"", "\"two\nlines\""])
+    }
+
+    if not heading.has('"') {
+      heading = pick(edit rng, [heading, " {heading} ", quoted(heading)])
+    }
+  }
+
+  problems = problems_that_stop(first.text() + pick(edit rng, ["", "\u{feff}"]) + second.text())
+  expect problems[0].line == first.rows.size + 1
+  expect problems[0].message.contains("header") and problems[0].message.contains("another order")
+}
