@@ -3,7 +3,14 @@ import csv
 import system
 import unicode
 
-pub unique type CsvRows { text: Text, at: Size = 0, reader: csv.LineReader }
+pub unique type CsvRows {
+  text: Text,
+  reader: csv.LineReader,
+  // Where the row starts, and on which line.
+  start: Size = 0,
+  line: Int = 1,
+  at: Size = 0,
+}
 
 pub fn CsvRows.new(text: Str) -> CsvRows {
   // With this, a misplaced quote costs only the line that its row starts on.
@@ -24,23 +31,56 @@ pub fn CsvRows.new(text: Str) -> CsvRows {
 // Moves on to the next row, or returns false at the end. It fails if that row isn't valid CSV, and
 // can then be called again.
 pub fn CsvRows.next(edit self) -> Bool {
-  loop {
-    outcome = @read_line() else return false
-    match outcome {
+  while @at < @text.size {
+    match @read_row() {
       :row => if not is_blank_row(@reader.row) { return true }
       :invalid(kind) => fail kind
       :need_input => {}
     }
   }
+
+  false
 }
 
 pub fn CsvRows.cells(self) -> [Text] { @reader.row }
 
-// The row's lines, with their commas and quotes.
-pub fn CsvRows.source(self) -> Str { @reader.raw_lines().utf8() else panic("the text is UTF-8") }
-
 // The line that the row starts on.
-pub fn CsvRows.line(self) -> Int { @reader.line }
+pub fn CsvRows.line(self) -> Int { @line }
+
+// The row's lines as they're written, up to where its quotes pair up, even if it isn't valid CSV.
+pub fn CsvRows.source(self) -> Str {
+  var end = @start, quotes = 0
+  loop {
+    line = line_at(@text, end)
+    end += line.size
+    quotes += line.count("\"")
+    if quotes % 2 == 0 or end == @text.size { return @text[@start..end] }
+  }
+}
+
+fn CsvRows.read_row(edit self) -> csv.LineResult {
+  @line += @text[@start..@at].count("\n")
+  @start = @at
+  var outcome = @read_line()
+  while outcome is :need_input and @reader.is_mid_row() { outcome = @read_line() }
+
+  // After a misplaced quote, the reader has put back the row's later lines.
+  if @reader.is_mid_row() { @at = @start + line_at(@text, @start).size }
+  while @reader.is_mid_row() { _ = @reader.end() }
+  outcome
+}
+
+fn CsvRows.read_line(edit self) -> csv.LineResult {
+  line = line_at(@text, @at)
+  if line.is_empty() { return @reader.end() }
+  @at += line.size
+  @reader.add_line(line)
+}
+
+fn line_at(text: Str, start: Size) -> Str {
+  rest = text[start..]
+  rest.first_bytes(rest.bytes.find_or_end('\n') + 1)
+}
 
 // `Str.is_blank` won't do, since a zero-width character isn't a space.
 fn is_blank_row(cells: [Text]) -> Bool { cells.all(cell => unicode.trim(cell).is_empty()) }
@@ -60,16 +100,4 @@ pub fn rows_of(text: Str) -> List<List<Text>>? {
 
 fn repaired(text: Str) -> Text {
   csv.repair(text, ',', csv.Leniency { trim_around_quotes: true })
-}
-
-fn CsvRows.read_line(edit self) -> csv.LineResult? {
-  if @reader.reread_next() is some(outcome) { return outcome }
-  rest = @text.bytes[@at..]
-  if rest.is_empty() {
-    return if @reader.is_mid_row() { @reader.end() } else { none }
-  }
-
-  line = rest.first_items(rest.find_or_end('\n') + 1)
-  @at += line.size
-  @reader.add_line(line)
 }

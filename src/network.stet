@@ -175,7 +175,7 @@ fn drafts_of(earlier: PackedNetwork) -> Map<Text, Draft> {
 fn read_drafts(text: Str, earlier: PackedNetwork) -> Reading {
   var reading = Reading { drafts: drafts_of(earlier) }, rows = CsvRows(text)
   columns = read_first_row(edit rows) catch e {
-    fail Invalid { problems: [Problem { line: max(rows.line(), 1), message: e.message }] }
+    fail Invalid { problems: [Problem { line: rows.line(), message: e.message }] }
   }
 
   loop {
