@@ -58,6 +58,7 @@
 - A row is blank if all its cells are empty or only spaces, quoted or not, however many it has. It's
   skipped, before the header too, but counts for line numbers and can't fill a gap. Anything else
   in any cell, even a zero-width character in an ignored column, makes it not blank.
+- Rows below a second header are still read in the first one's order, to report their problems.
 - A header whose quotes have taken in rows is bad, as any other row would be.
 - A line inside a quoted cell belongs to that cell. But in a file that isn't valid CSV, any line
   that would be a blank row by itself is taken as one.

@@ -58,6 +58,10 @@ the problems, and no file is saved or replaced.
   cell, and are otherwise whole rows. It's reported at its first line. Other notes of several lines
   are accepted, so other stray quotes can still hide a row if its numbers, or those of the row that
   takes it in, are mistyped, are quoted or come after a quoted comma.
+- **A second header,** as joining two files leaves, since the rows below it may have their columns
+  in another order. That's any later row that has the six columns' names, in any order, with or
+  without a byte-order mark. A row that misspells one of them, or has it in another case, is just a
+  bad row. Rows that are added with no header are read by the first one's order.
 
 ## Three significant figures
 

@@ -10,6 +10,8 @@ import ./rating { Rating, Refusal, Segment }
 
 pub type Column = station | from_m | to_m | coefficient | offset_m | exponent | other
 
+const needed_columns: List<Column> = Column.all.filter(column => column is not :other)
+
 type Metres = Decimal(3)
 type FineMetres = Decimal(9)
 
@@ -180,8 +182,7 @@ fn read_drafts(text: Str, earlier: PackedNetwork) -> Reading {
 
   loop {
     {
-      if not next_row(edit rows) { return reading }
-      refuse_merged_rows(rows.source(), columns)
+      if not next_later_row(edit rows, columns) { return reading }
       reading.add_row(Row(rows.cells(), columns), rows.line())
     } catch e {
       reading.problems.push(Problem { line: rows.line(), message: e.message })
@@ -196,8 +197,37 @@ fn read_first_row(edit rows: CsvRows) -> List<Column> {
   columns
 }
 
+// Fails at a second header, even one that isn't valid CSV for its byte-order mark.
+fn next_later_row(edit rows: CsvRows, columns: [Column]) -> Bool {
+  is_row = next_row(edit rows) catch e {
+    refuse_second_header(rows.source())
+    fail e
+  }
+
+  if not is_row { return false }
+  source = rows.source()
+  refuse_second_header(source)
+  refuse_merged_rows(source, columns)
+  true
+}
+
 fn next_row(edit rows: CsvRows) -> Bool {
   rows.next() catch kind { fail BadRow { message: "{kind.message()}" } }
+}
+
+fn refuse_second_header(source: Str) {
+  if not has_column_names(source) { return }
+  fail BadRow {
+    message: "this is a second header, and the rows below may have their columns in another order",
+  }
+}
+
+// Returns true if this row, read as the start of a file, has a cell for each column's name.
+pub fn has_column_names(source: Str) -> Bool {
+  // Most rows needn't be parsed to tell.
+  needed_columns.all(column => source.contains(column.name))
+    and rows_of(source) is some([names])
+    and needed_columns.all(column => names.any(name => column_named(name) == column))
 }
 
 // Two stray quotes, such as ditto marks, make one cell of all that's between them. That's valid
@@ -263,19 +293,20 @@ fn Reading.may_lack_row(self, draft: Draft, segment: Size) -> Bool {
 pub fn read_header(names: [Text]) -> List<Column> {
   claim if succeeds { result.size == names.size and not result.is_empty() }
 
-  columns = names.map(name => Column.from_name(unicode.trim(name)) else :other)
-  needed = Column.all.filter(column => column is not :other)
-  if needed.any(column => columns.count(each => each == column) > 1) {
+  columns = names.map(name => column_named(name))
+  if needed_columns.any(column => columns.count(each => each == column) > 1) {
     fail BadRow { message: "two columns have the same name" }
   }
 
-  missing = needed.filter(column => not columns.has(column)).map(column => column.name)
+  missing = needed_columns.filter(column => not columns.has(column)).map(column => column.name)
   if not missing.is_empty() {
     fail BadRow { message: "the header lacks {missing.join(", ")}" }
   }
 
   columns
 }
+
+fn column_named(name: Str) -> Column { Column.from_name(unicode.trim(name)) else :other }
 
 fn read_segment(row: Row) -> Segment {
   (from, to) = (read_stage(row, :from_m), read_stage(row, :to_m))

@@ -196,3 +196,13 @@ test problem_with_notes {
 test "a header can't take in rows either" {
   expect problems_in("{header.trim()},\"\na,0,1,1,0,1,\"\na,1,2,1,0,1,\n") == ["1: {merged}"]
 }
+
+test "a second header may repeat a name, but has to have all six" {
+  expect problem_with("a,0,1,1,0,1\nto_m,{header}").starts_with("3: this is a second header")
+  expect problem_with("a,0,1,1,0,1\n{header.replace("to_m", "to_mm")}")
+    == "3: from_m has to be a number from -10000 to 10000, in whole millimetres"
+}
+
+test "a note that lists the columns isn't a header" {
+  expect problem_with_notes("station,0,1,1,0,1,\"{header.trim()}\"") == ""
+}

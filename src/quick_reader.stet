@@ -146,6 +146,7 @@ fn read_rows(lines: [u8], columns: [Column]) -> (PackedNetwork, Size) {
   while cursor.at < lines.size {
     start = cursor.at
     (name, segment) = cursor.row(columns) else return (packed, start)
+    if network.has_column_names(cursor.text[start..cursor.at]) { return (packed, start) }
     if latest != name {
       if not network.is_name(name) { return (packed, start) }
       packed.add_station(name)

@@ -328,6 +328,12 @@ test "a file with no rows, or no good header, is refused alike" {
   expect_same(each("", "\n", "station", header, header.trim(), "to_m," + header, "to_m ," + header))
 }
 
+test "a row with the six names is a second header, even if it has a segment too" {
+  text = "{header.trim()},,,,,\nstation,0,1,1,0,1,from_m,to_m,coefficient,offset_m,exponent\n"
+  expect read_plainly(text) is :refused([Problem { line: 2, .. }])
+  expect_same(text)
+}
+
 test "a refused rating is found among many" {
   var text: Text = header
   refused = each(0, ratings_per_check - 1, ratings_per_check)
