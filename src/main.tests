@@ -789,3 +789,11 @@ test "joining two good files doesn't give a logger a wrong table" with scenarios
   mill = "station,from_m,to_m,coefficient,exponent,offset_m\nmill,0.3,0.9,2.147,1.5,0.2\n"
   expect_stopped(ford + each("", "\u{feff}") + mill, "3: {second_header}")
 }
+
+test "a row whose cells have shifted left over its name doesn't cut a station short"
+    with scenarios {
+  expect_stopped(
+    header + "mill,0,0.002,100,0,1\n0.002,0.004,100,0,1,\n",
+    "3: coefficient has to be a number above 0",
+  )
+}
