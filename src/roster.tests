@@ -233,3 +233,38 @@ test "joining any two good files stops everything, with a warning at the second 
   expect problems[0].line == first.rows.size + 1
   expect problems[0].message.contains("header") and problems[0].message.contains("another order")
 }
+
+test "any rows whose numbers have shifted over their names stop everything, and leave no gap" (
+  seed: Int,
+) {
+  var rng = random.new(seed), sheet = any_sheet(edit rng, rng.below(3)), lines = List<Int>()
+  (first, column) = (rng.between(1, sheet.rows.size - 1), sheet.column("station"))
+  if not number_headings.has(sheet.rows[0].get(column + 1) else "") { return }
+  for row in first..sheet.rows.size {
+    if row > first and rng.chance(0.5) { continue }
+    _ = sheet.rows[row].remove(column)
+    sheet.rows[row].push("")
+    lines.push(row + 1)
+  }
+
+  expect problems_that_stop(sheet.text()).map(problem => problem.line) == lines
+}
+
+test "any other bad row withholds just its own station, even if that's named by a number" (
+  seed: Int,
+) {
+  var rng = random.new(seed), sheet = any_sheet(edit rng, rng.below(3))
+  (names, column) = (Roster(sheet.text()).names(), sheet.column("station"))
+  var bad = copy sheet.rows[rng.between(1, sheet.rows.size - 1)]
+  if rng.chance(0.3) {
+    bad[column] = pick(edit rng, ["bridge", "39001a", "Nan", "1 2"])
+  }
+
+  bad[sheet.column(pick(edit rng, number_headings))] = pick(edit rng, ["", "x"])
+  at = rng.between(1, sheet.rows.size)
+  sheet.rows.insert(at, bad)
+
+  roster = Roster(sheet.text())
+  expect roster.names() == names.filter(name => name != bad[column].trim_chars("\""))
+  expect roster.problems.map(problem => problem.line) == [at + 1]
+}
