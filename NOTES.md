@@ -74,8 +74,10 @@
   problem on that line. The other reasons to withhold a station get just `compile`'s messages.
 - A bad row's station can't be told if the row isn't valid CSV, has the wrong number of cells, or
   has no good name. Nor can it if quotes have taken a comma and a line break into one of its
-  numbers, since those may be another station's row. Then `export` and `verify` only report the
-  problems.
+  numbers, since those may be another station's row, or if it has one of README.md's slips. Then
+  `export` and `verify` only report the problems.
+- A name reads as a number if it's written as a number's cell could be, such as `-0.5` or `1e3`. A
+  good row only vouches for the same spelling, but does so even if its rating is refused.
 - If every station is withheld, `export` and `verify` still print their header.
 - `export` prints each row once its file is saved, so after an exit with 3 the files listed are new.
 - `export` doesn't save through a symbolic link in DIR. It exits with 2 if the link leads to the

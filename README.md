@@ -62,6 +62,11 @@ the problems, and no file is saved or replaced.
   in another order. That's any later row that has the six columns' names, in any order, with or
   without a byte-order mark. A row that misspells one of them, or has it in another case, is just a
   bad row. Rows that are added with no header are read by the first one's order.
+- **A row that has lost its name,** as when a spreadsheet shifts the cells left. That's a bad row
+  whose name reads as a number, and is on no good row. Numbers such as `39001` are still good names,
+  and any other bad row withholds just the station that it names. So a shifted row can still cut its
+  station short if what takes the name's place is a word or another station's number, or if numbers
+  from a later column make it a good row.
 
 ## Three significant figures
 

@@ -34,7 +34,7 @@ type Draft {
   first_line: Int,
   segments: List<Segment> = [],
   lines: List<Int> = [],
-  has_bad_row: Bool = false,
+  bad_lines: List<Int> = [],
 }
 
 // `unowned_lines` has the bad rows whose station can't be told, in order. `may_hide_row` is true if
@@ -104,7 +104,7 @@ pub fn survey(
     first_lines[name] = draft.first_line
 
     // Without a row that's bad, or is under another spelling, a station would seem to have a gap.
-    if draft.has_bad_row or alike.has(name) { continue }
+    if not draft.bad_lines.is_empty() or alike.has(name) { continue }
     rating = Rating(draft.segments, figures) catch refusal {
       if refusal.reason is :not_joined(_) and reading.may_lack_row(draft, refusal.segment) {
         continue
@@ -182,13 +182,16 @@ fn read_drafts(text: Str, earlier: PackedNetwork) -> Reading {
 
   loop {
     {
-      if not next_later_row(edit rows, columns) { return reading }
+      if not next_later_row(edit rows, columns) { break }
       reading.add_row(Row(rows.cells(), columns), rows.line())
     } catch e {
       reading.problems.push(Problem { line: rows.line(), message: e.message })
       reading.unowned_lines.push(rows.line())
     }
   }
+
+  reading.disown_shifted_rows()
+  reading
 }
 
 fn read_first_row(edit rows: CsvRows) -> List<Column> {
@@ -274,13 +277,23 @@ fn Reading.add_row(edit self, row: Row, line: Int) {
   edit draft = @drafts.get_or_insert(row.cell(:station), Draft { first_line: line })
   segment = read_segment(row) catch e {
     @problems.push(Problem { line, message: e.message })
-    draft.has_bad_row = true
+    draft.bad_lines.push(line)
     if row.has_row_in_number() { @may_hide_row = true }
     return
   }
 
   draft.segments.push(segment)
   draft.lines.push(line)
+}
+
+// Deleting a name in a spreadsheet shifts a number into its place. Only a good row can show that a
+// number really is a station's name.
+fn Reading.disown_shifted_rows(edit self) {
+  for name, draft in @drafts {
+    if draft.segments.is_empty() and is_number(name) { @unowned_lines.extend(draft.bad_lines) }
+  }
+
+  @unowned_lines.sort()
 }
 
 // Returns true if a row of no known station lies between this segment's and the one before it.

@@ -59,6 +59,11 @@ test "a note of several lines doesn't hide which station a bad row belongs to" {
   expect roster.names() == ["b"]
 }
 
+test "a good row vouches for a number as a name, even if its rating is refused" {
+  expect Roster(header + "7,0,1,x,0,1\n7,0,10,1,0,7\na,0,1,1,0,1\n").names() == ["a"]
+  expect Roster(header + "7,0,1,x,0,1\n7.0,0,1,1,0,1\na,0,1,1,0,1\n") fails Invalid { .. }
+}
+
 test "there's no roster without a good header and a segment" {
   expect Roster(each("", "station\na\n", header, header + ",,,\n")) fails Invalid {
     problems: [Problem { line: 1, .. }],
