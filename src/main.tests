@@ -797,3 +797,12 @@ test "a row whose cells have shifted left over its name doesn't cut a station sh
     "3: coefficient has to be a number above 0",
   )
 }
+
+test "a quote that isn't closed doesn't make a good row bad, with or without spaces"
+    with scenarios {
+  space = each("", " ")
+  expect_stopped(
+    "{header.trim()},note\nmill,0,0.002,100,0,1,{space}\"weir\nford,0,0.002,100,0,1,{space}\"riffle\"\n",
+    "2: there's text after a cell's closing quote",
+  )
+}
