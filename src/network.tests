@@ -1,4 +1,5 @@
 import random
+import ./sheets { any_sheet, pick }
 
 const header = "station,from_m,to_m,coefficient,offset_m,exponent\n"
 
@@ -162,7 +163,35 @@ test "the lines that are reported are exactly those with a fault, whatever the m
   }
 
   text = lines.join(if rng.chance(0.5) { "\n" } else { "\r\n" })
-  expect problems_in(text).filter_map(problem => problem.cut(':').0.to_int()) == faulty
+  expect lines_reported(text) == faulty
+}
+
+fn lines_reported(text: Str) -> List<Int> {
+  problems_in(text).filter_map(problem => problem.cut(':').0.to_int())
+}
+
+test "plain spaces around any cells don't change which lines are reported" (seed: Int) {
+  var rng = random.new(seed)
+  for _ in 0..10 {
+    var sheet = any_sheet(edit rng, rng.below(3))
+    for edit row in sheet.rows[1..] {
+      if rng.chance(0.3) {
+        row[rng.below(row.size)] = pick(edit rng, ["\"", "6\"", "\"a,\nb\""])
+      }
+
+      if rng.chance(0.3) { damage(edit row, edit rng) }
+    }
+
+    lines = lines_reported(sheet.text())
+    spaces: List<Text> = ["", " ", " \t "]
+    for edit row in sheet.rows {
+      for edit cell in row {
+        cell = pick(edit rng, spaces) + cell + pick(edit rng, spaces)
+      }
+    }
+
+    expect lines_reported(sheet.text()) == lines
+  }
 }
 
 fn damage(edit cells: List<Text>, edit rng: random.Rng) {
