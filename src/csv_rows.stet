@@ -22,10 +22,10 @@ pub fn CsvRows.new(text: Str) -> CsvRows {
   lines = text.split('\n').list()
   if lines.any(line => is_quoted_blank_row(line)) and rows_of(text) is none {
     emptied = lines.map(line => if is_quoted_blank_row(line) { "" } else { line })
-    return CsvRows { text: repaired(emptied.join("\n")), reader }
+    return CsvRows { text: emptied.join("\n"), reader }
   }
 
-  CsvRows { text: repaired(text), reader }
+  CsvRows { text, reader }
 }
 
 // Moves on to the next row, or returns false at the end. It fails if that row isn't valid CSV, and
@@ -74,7 +74,12 @@ fn CsvRows.read_line(edit self) -> csv.LineResult {
   line = line_at(@text, @at)
   if line.is_empty() { return @reader.end() }
   @at += line.size
-  @reader.add_line(line)
+  if not line.has('"') { return @reader.add_line(line) }
+
+  // Which spaces are outside quotes depends on where the row starts. A stray quote changes that, so
+  // each line is repaired as it's read, and not the whole text beforehand.
+  opening = if @reader.is_mid_row() { "\"" } else { "" }
+  @reader.add_line(repaired(opening + line)[opening.size..])
 }
 
 fn line_at(text: Str, start: Size) -> Str {
