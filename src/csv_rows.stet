@@ -74,12 +74,17 @@ fn CsvRows.read_line(edit self) -> csv.LineResult {
   line = line_at(@text, @at)
   if line.is_empty() { return @reader.end() }
   @at += line.size
-  if not line.has('"') { return @reader.add_line(line) }
+  if not has_space_by_quote(line) { return @reader.add_line(line) }
 
   // Which spaces are outside quotes depends on where the row starts. A stray quote changes that, so
   // each line is repaired as it's read, and not the whole text beforehand.
   opening = if @reader.is_mid_row() { "\"" } else { "" }
   @reader.add_line(repaired(opening + line)[opening.size..])
+}
+
+// Most lines don't, and needn't be repaired.
+fn has_space_by_quote(line: Str) -> Bool {
+  line.has('"') and [" \"", "\" ", "\t\"", "\"\t"].any(pair => line.contains(pair))
 }
 
 fn line_at(text: Str, start: Size) -> Str {

@@ -253,9 +253,12 @@ fn has_every_number(line: Str, columns: [Column]) -> Bool {
 
 // This finds a row whose numbers are mistyped, quoted, or out of place after a quoted comma.
 fn is_row_with_ditto_mark(line: Str, columns: [Column]) -> Bool {
-  unmarked = line.split(',').map(cell => if cell.trim() == "\"" { "" } else { cell }).join(",")
-  unmarked != line and rows_of(unmarked) is some([cells]) and cells.size == columns.size
+  if not line.split(',').any(cell => is_bare_mark(cell)) { return false }
+  unmarked = line.split(',').map(cell => if is_bare_mark(cell) { "" } else { cell }).join(",")
+  rows_of(unmarked) is some([cells]) and cells.size == columns.size
 }
+
+fn is_bare_mark(cell: Str) -> Bool { cell.trim() == "\"" }
 
 fn is_number(cell: Str) -> Bool { unicode.trim(cell).to_float() is not none }
 

@@ -183,7 +183,7 @@ test "plain spaces around any cells don't change which lines are reported" (seed
     }
 
     lines = lines_reported(sheet.text())
-    spaces: List<Text> = ["", " ", " \t "]
+    spaces: List<Text> = ["", "", " ", "\t", " \t "]
     for edit row in sheet.rows {
       for edit cell in row {
         cell = pick(edit rng, spaces) + cell + pick(edit rng, spaces)
