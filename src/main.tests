@@ -806,3 +806,44 @@ test "a quote that isn't closed doesn't make a good row bad, with or without spa
     "2: there's text after a cell's closing quote",
   )
 }
+
+test "notes of several lines, saved ditto marks in notes, and names of any script are still good"
+    with scenarios {
+  input = """
+    station,from_m,to_m,coefficient,offset_m,exponent,note
+    mill,0,0.002,100,0,1,"gauged 3, 4, 9 May,
+    and on 1,2,3,4,5 June"
+    mill,0.002,0.004,100,0,1,\"\"\"\"
+    mill,0.004,0.006,100,0,1,\"\"\"\"
+    39001,0,0.002,200,0,1,
+    利根川,0,0.002,300,0,1, "riffle"
+    ford,0,0.002,400,0,1,
+
+    """
+  stdout = """
+    station,file,crc32
+    mill,mill.dtb,30bd27a1
+    39001,39001.dtb,7b1f1408
+    利根川,%E5%88%A9%E6%A0%B9%E5%B7%9D.dtb,c78f8a2b
+    ford,ford.dtb,34e8cae4
+
+    """
+  with_ratings(input, () => {
+    expect run_command("export r.csv -o out") == CommandResult { stdout }
+    expect run_command("verify r.csv out")
+      == CommandResult { stdout: "station,status\nmill,ok\n39001,ok\n利根川,ok\nford,ok\n" }
+  })
+}
+
+test "a bad row of a numbered station, or with only a name, withholds just that station"
+    with scenarios {
+  rows = "39001,0,0.002,x,0,1\n39001,0.002,0.004,200,0,1\nbridge,,,,,\n39002,0,0.002,500,0,1\n"
+  with_ratings(header + rows, () => {
+    expect run_command("export r.csv -o out") == CommandResult {
+      exit_code: 1,
+      stdout: "station,file,crc32\n39002,39002.dtb,ec582683\n",
+      stderr: "discharge: r.csv:2: coefficient has to be a number above 0\n"
+        + "discharge: r.csv:4: from_m has to be a number from -10000 to 10000, in whole millimetres\n",
+    }
+  })
+}
