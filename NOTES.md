@@ -6,6 +6,10 @@
   along. The ticket accepts every other note of several lines, but its logger would get a partial
   table (rule 5). So for now a row is also bad if two of its lines are whole rows with a bare `"`
   for a cell.
+- **What if a shifted row's number is also a station's name?** In a network with a station called
+  `1`, a row that has lost its name and starts at 1 m looks just like a bad row of that station. For
+  now it's taken as one, as the ticket says, so `export` reports it but still saves its real station
+  without it. The other way is to stop everything at any bad row whose name is a number.
 
 ## Rules that must always hold
 1. A higher stage never reads a lower discharge.
@@ -22,6 +26,9 @@
 10. A file that's cut short, or has any one byte changed, is `damaged`.
 11. With `--three-figures`, no entry has more than three significant figures. The rules above hold
     with it too, and in rule 8 `compile` has the same options as `export`.
+12. No logger gets a wrong or partial table from a ditto mark, a second header, or a row that has
+    shifted over its name, within the limits that README.md gives.
+13. Plain spaces around a cell don't change which lines are reported.
 
 ## Other rules
 - The rated range includes its top millimetre: 0.100 m to 0.200 m has 101 entries.

@@ -51,7 +51,7 @@ wrong option or unreadable input, and 3 if the output can't be written.
 These make a row bad, and its station can't be told. So `compile`, `export` and `verify` only report
 the problems, and no file is saved or replaced.
 - **A mark for a name.** A name needs at least one letter or digit, of any script. A logger's file
-  whose name has none is damaged.
+  whose name has none is damaged. One is enough, so `-do-` is a name.
 - **Rows inside quotes.** CSV reads all that's between two bare ditto marks (`"`) as one cell. So a
   row that spans several lines is bad if two or more of them, each split at every comma, have a
   number in all five numbers' columns. It's also bad if two of them each have a bare mark for a
@@ -67,6 +67,19 @@ the problems, and no file is saved or replaced.
   and any other bad row withholds just the station that it names. So a shifted row can still cut its
   station short if what takes the name's place is a word or another station's number, or if numbers
   from a later column make it a good row.
+
+## What isn't noticed
+
+None of these gets a message of its own, so check for them by eye.
+- **A misspelled name, or a word such as "ditto",** makes another station. If that row was the top
+  or bottom segment, the real station gets a partial table.
+- **Ratings that are cut short.** A file that has lost its last rows, or the last digits of its last
+  number, is read as it stands.
+- **Ratings that never flow.** An offset that's typed in millimetres can give a table of zeros.
+- **A file left in DIR by a removed or renamed station.** `export` leaves it, and `verify` doesn't
+  list it. If only the name's case has changed, the two files can clash on a memory card.
+- **An unrounded file kept by a station that `--three-figures` withholds.** `export` reports the
+  station, but `verify` calls its old file `ok`, since it doesn't look at the figures.
 
 ## Three significant figures
 
@@ -161,8 +174,7 @@ works out in floating point, from the offset rounded to the nanometre. That this
 to twelve digits, is only tested.
 
 The proofs take Stet's own libraries as given, and start from the segments as they were read. So
-they can't tell if a stray quote or a misspelled name has cost a station one of its segments, as in
-[REVIEWS.md](REVIEWS.md).
+they can't tell if a stray quote or a misspelled name has cost a station one of its segments.
 
 **Proved** of the ratings:
 - A rating whose segments join, and whose flows are within the limit, is refused only if no table
@@ -231,7 +243,10 @@ accepted ranges. If the powers are accurate, it's proved that:
   that it passes, and that packing them loses none.
 - That a bad row, a refused rating or names that look alike make `compile` refuse the whole file.
 - That names are only refused if they do look alike, and which lines are reported for them.
-- That blank rows change nothing but the line numbers, in good and damaged files.
+- That blank rows change nothing but the line numbers, in good and damaged files, and that plain
+  spaces around cells don't change which lines are reported.
+- That ditto marks, a second header and a shifted row stop everything, and that other names, notes
+  and bad rows don't. Tests make those slips in generated files, and in the national network.
 - That the text reaches the file or standard output. The proofs stop just before it's written.
 - That `export` withholds just the right stations, including both of two that look alike, and the
   lines reported for them. That it saves each of the others under the name worked out for it.

@@ -1,5 +1,8 @@
 # Reviews
 
+The bugs below have since been fixed, and the owner has settled the questions. README.md has the
+rules, and what still isn't noticed.
+
 ## 2027-01-07, at 3f9c1ae
 
 One bug was found.
