@@ -92,6 +92,22 @@ fn expect_compiled(input: Str, rows: Str) {
   })
 }
 
+test "the table stays level across a small drop" with scenarios {
+  expect_compiled(
+    header + "weir,0,0.004,20,-0.5,1\nweir,0.004,0.006,40,-0.2455,1\n",
+    "weir,0,10000,1\nweir,1,10020,\nweir,2,10029,\nweir,3,10029,\nweir,4,10029,2\nweir,5,10029,\n"
+      + "weir,6,10060,\n",
+  )
+}
+
+test "a spreadsheet's export is compiled, from a dry bed below the datum" with scenarios {
+  expect_compiled(
+    "\u{feff}exponent,note,station,to_m,from_m,offset_m,coefficient\r\n"
+      + "1.5,new, tarn ,0.002,-0.003,-0.001,1500\r\n",
+    "tarn,-3,0,1\ntarn,-2,0,\ntarn,-1,0,\ntarn,0,47,\ntarn,1,134,\ntarn,2,246,\n",
+  )
+}
+
 test "a name that only looks like another doesn't cut a station in two" with scenarios {
   (first, later) = each(
     ("Mill Weir", "Mill\u{a0}Weir"),
@@ -376,6 +392,24 @@ test "a withheld station keeps its old file, and the others are still saved" wit
     expect read_file_bytes("out/mill.dtb") == mill
     expect run_command("show out/ford.dtb")
       == CommandResult { stdout: listing_header + "ford,0,0,1\nford,1,1000,\nford,2,2000,\n" }
+  })
+}
+
+test "a station is withheld if it's beyond a limit, and saved if it's just within" with scenarios {
+  rows = "flood,9999.999,10000,401,0,1\nhalf,0,0.0015,100,0,1\nhigh,9999.999,10000.001,1,0,1\n"
+    + "top,9999.999,10000,399,0,1\n"
+  bad_stage = "to_m has to be a number from -10000 to 10000, in whole millimetres"
+  with_ratings(header + rows, () => {
+    expect run_command("export r.csv -o out") == CommandResult {
+      exit_code: 1,
+      stdout: "station,file,crc32\ntop,top.dtb,ee9f427a\n",
+      stderr: "discharge: r.csv:2: station flood: this segment's discharge goes over 4000000 m3/s\n"
+        + "discharge: r.csv:3: {bad_stage}\ndischarge: r.csv:4: {bad_stage}\n",
+    }
+
+    expect run_command("show out/top.dtb") == CommandResult {
+      stdout: listing_header + "top,9999999,3989999601,1\ntop,10000000,3990000000,\n",
+    }
   })
 }
 
@@ -779,6 +813,24 @@ test "two ditto marks in a note don't lose a segment" with scenarios {
 
     """
   expect_stopped(input, "3: {rows_run_together}")
+}
+
+test "a quoted comma in a name doesn't let two ditto marks through" with scenarios {
+  input = """
+    station,from_m,to_m,coefficient,offset_m,exponent,note
+    "Usk, lower",0,0.002,100,0,1,gauged
+    "Usk, lower",0.002,0.004,100,0,1,"
+    ford,0,0.002,100,0,1,"
+
+    """
+  expect_stopped(input, "3: {rows_run_together}")
+}
+
+test "a row that quotes have taken into another station's number stops everything" with scenarios {
+  expect_stopped(
+    header + "mill,0,0.002,100,0,1\nford,0,0.002,100,0,\"\nmill,0.002,0.004,100,0,1\"\n",
+    "3: exponent has to be a number above 0",
+  )
 }
 
 const second_header =

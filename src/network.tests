@@ -141,6 +141,12 @@ test "a row that has lost its name isn't reported as a gap too" {
     == "3: station has to be a name, with no control characters"
 }
 
+test "a gap is reported across a row that may only hide another" {
+  expect problem_with("a,0,1,1,0,1\nb,0,1,1,0,\"\na,1,2,1,0,1\"\na,2,3,1,0,1")
+    == "3: exponent has to be a number above 0; "
+      + "5: station a: this segment starts at 2.000 m, but the one before it ends at 1.000 m"
+}
+
 test "the lines that are reported are exactly those with a fault, whatever the mix" (seed: Int) {
   var rng = random.new(seed), lines: List<Text> = [header.trim()], faulty = List<Int>()
   for station in 0..=rng.below(6) {
