@@ -1,6 +1,6 @@
 import ./curve
 import ./fixtures { line, odd_segments }
-import ./network
+import ./names
 import ./rating { Rating }
 
 fn written_in_pieces(name: Str, table: Table) -> List<u8> {
@@ -76,7 +76,7 @@ test "a table of many pieces reads back, with a mark at each breakpoint" {
 
 test "any name reads back from its rows" (name: Text, parts: List<u8>) {
   station = name + parts.map(part => [",", "\"", "=", " ", "â", "'"][part % 6]).join("")
-  if not network.is_name(station) { return }
+  if names.unmet_rule(station) is not none { return }
   table = discharge_table.compile(Rating([line(100, 140, 1000.0, 1.0)]), :direct)
   rows = csv.rows(written_in_pieces(station, table).utf8_lossy(), ',')
   expect rows.size == 41 and rows.all(row => row.size == 4 and row[0] == station)

@@ -2,10 +2,9 @@
 part proofs/logger_files
 
 import crc
-import unicode
 import ./curve { Stage, max_stage }
 import ./discharge_table { Table }
-import ./network
+import ./names { is_name }
 
 const magic = "DTB1"
 const head_bytes = 20
@@ -52,13 +51,13 @@ fn put_numbers(edit bytes: List<u8>, numbers: [u32]) {
 pub fn decode(bytes: [u8]) -> Contents? {
   claim never panics
   claim if result is some(contents) {
-    holds(bytes, contents.name, contents.table) and is_possible_name(contents.name)
+    holds(bytes, contents.name, contents.table) and is_name(contents.name)
   }
 
   // No good file is called damaged, or read as anything else.
   claim every name: Text {
     every table: Table {
-      if holds(bytes, name, table) and is_possible_name(name) {
+      if holds(bytes, name, table) and is_name(name) {
         result is some(contents) and contents.name == name and identical(contents.table, table)
       }
     }
@@ -70,7 +69,7 @@ pub fn decode(bytes: [u8]) -> Contents? {
   starts_at = head_bytes + 4 * entries.size
   starts = List.filled_by(bytes.load_le32(12), i => stage_at(bytes, starts_at + 4 * i) - bottom)
   name = try bytes[starts_at + 4 * starts.size..bytes.size - checksum_bytes].utf8()
-  if not is_possible_name(name) { return none }
+  if not is_name(name) { return none }
   Contents { name, table: try Table.of(bottom, entries, starts) }
 }
 
@@ -120,6 +119,3 @@ fn file_size(entries: Size, segments: Size, name_bytes: Size) -> Int {
 }
 
 fn stage_at(bytes: [u8], at: Int) -> Int { i32.wrap(bytes.load_le32(at)) }
-
-// A rating's name is read without the spaces around it.
-pub fn is_possible_name(name: Str) -> Bool { network.is_name(name) and unicode.trim(name) == name }

@@ -269,7 +269,7 @@ fn Row.new(cells: [Text], columns: [Column]) -> Row {
   }
 
   row = Row { cells, columns }
-  if unmet_name_rule(row.cell(:station)) is some(rule) {
+  if names.unmet_rule(row.cell(:station)) is some(rule) {
     fail BadRow { message: "station has to be a name, with {rule}" }
   }
 
@@ -358,27 +358,6 @@ fn read_stage(row: Row, column: Column) -> Stage {
 fn read_positive(row: Row, column: Column) -> Positive {
   if parse_positive(row.cell(column)) is some(positive) { return positive }
   fail BadRow { message: "{column.name} has to be a number above 0" }
-}
-
-pub fn is_name(text: Str) -> Bool { unmet_name_rule(text) is none }
-
-// Returns what a name has to have, if this text falls short of it.
-fn unmet_name_rule(text: Str) -> Str? {
-  if text.is_blank() or text.chars.any(c => c.is_unsafe_to_print()) {
-    return "no control characters"
-  }
-
-  if text.chars.any(c => is_letter_or_digit(c)) { none } else { "at least one letter or digit" }
-}
-
-// Unicode's modifier letters are left out, since some are ditto marks. So are its invisible ones.
-fn is_letter_or_digit(c: Char) -> Bool {
-  match unicode.category(c) {
-    :uppercase_letter | :lowercase_letter | :titlecase_letter => true
-    :other_letter => not unicode.is_default_ignorable(c)
-    :decimal_number | :letter_number | :other_number => true
-    else => false
-  }
 }
 
 // A breakpoint between two millimetres is refused, since rounding would move it.

@@ -9,7 +9,7 @@ import sorted/numbers
 import ./checked_network { CheckedNetwork, are_distinct, check_ratings }
 import ./curve { Curve, Offset, Positive, Stage }
 import ./figures { Figures }
-import ./names { appearance }
+import ./names { appearance, is_name }
 import ./network { Column }
 import ./packed_network { PackedNetwork }
 import ./rating { Segment }
@@ -148,7 +148,7 @@ fn read_rows(lines: [u8], columns: [Column]) -> (PackedNetwork, Size) {
     (name, segment) = cursor.row(columns) else return (packed, start)
     if network.has_column_names(cursor.text[start..cursor.at]) { return (packed, start) }
     if latest != name {
-      if not network.is_name(name) { return (packed, start) }
+      if not is_name(name) { return (packed, start) }
       packed.add_station(name)
       latest = name
     }

@@ -1,7 +1,8 @@
 // Says whether a logger's file is still right for a station, however its table was made.
 import ./curve { Curve, Stage, is_within, max_stage }
 import ./discharge_table { Method, Table, compile, has_accurate_powers }
-import ./logger_file { holds, is_possible_name }
+import ./logger_file { holds }
+import ./names { is_name }
 import ./packed_network { Station }
 import ./rating { Rating, follows_curves, last_stage }
 
@@ -21,7 +22,7 @@ pub fn status_of(file: [u8], station: Station) -> Status {
   // Any such file is ok.
   claim every table: Table {
     if holds(file, station.name, table)
-        and is_possible_name(station.name)
+        and is_name(station.name)
         and keeps_rules(table, station.rating) {
       result is :ok
     }
@@ -43,7 +44,7 @@ spec fn keeps_rules(table: Table, rating: Rating) -> Bool {
 
 // A file with the table that either compiler makes is ok, if the powers are accurate.
 pub proof fn an_exported_file_is_ok(file: [u8], station: Station, method: Method) {
-  require is_possible_name(station.name) and has_accurate_powers(station.rating, method)
+  require is_name(station.name) and has_accurate_powers(station.rating, method)
   require holds(file, station.name, compile(station.rating, method))
 
   claim status_of(file, station) is :ok
