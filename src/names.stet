@@ -1,4 +1,4 @@
-// What a station's name has to be, and when two names look alike.
+// What a station's name has to be, and when two names clash.
 import unicode
 
 // Returns true if a rating could have this name. A cell is read without the spaces around it.
@@ -38,4 +38,35 @@ fn is_plain(name: Str) -> Bool {
 fn normalize(name: Str) -> Text {
   visible = unicode.split_where(name, c => unicode.is_default_ignorable(c)).join("")
   unicode.words(unicode.nfc(visible)).join(" ")
+}
+
+// Two names that differ, but can't be told apart.
+pub data Clash { earliest: Text, later: Text }
+
+// Pairs each name with the earliest that has the same key, unless that's itself.
+pub fn find_clashes<V>(named: Map<Text, V>, key: pure fn(Str) -> Text uses nothing) -> List<Clash> {
+  claim every a, _ in named {
+    every b, _ in named {
+      if a != b and key(a) == key(b) { is_in_clash(a, result) }
+    }
+  }
+
+  var earliest_by_key = Map<Text, Text>(), clashes = List<Clash>()
+  for name, _ in named {
+    invariant every done, _ in named {
+      if not _rest.has(done) {
+        earliest_by_key.get(key(done)) is some(other)
+          and (other == done or (is_in_clash(other, clashes) and is_in_clash(done, clashes)))
+      }
+    }
+
+    earliest = earliest_by_key.get_or_insert(key(name), name)
+    if earliest != name { clashes.push(Clash { earliest, later: name }) }
+  }
+
+  clashes
+}
+
+spec fn is_in_clash(name: Str, clashes: [Clash]) -> Bool {
+  any clash in clashes { clash.earliest == name or clash.later == name }
 }

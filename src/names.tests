@@ -31,3 +31,12 @@ test "nor does it for any short name, with any ASCII character in it" {
     expect appearance(name) == normalize(name)
   }
 }
+
+test "each later name clashes with the earliest that has its key" {
+  named = Map.of(["b", "Ab", "B", "c", "aB", "ab"], name => (copy name, 0))
+  expect find_clashes(named, name => name.lower_ascii()) == [
+    Clash { earliest: "b", later: "B" },
+    Clash { earliest: "Ab", later: "aB" },
+    Clash { earliest: "Ab", later: "ab" },
+  ]
+}

@@ -4,7 +4,7 @@ import unicode
 import ./csv_rows { CsvRows, rows_of }
 import ./curve { Curve, Offset, Positive, Stage }
 import ./figures { Figures }
-import ./names { appearance }
+import ./names { Clash, appearance, find_clashes }
 import ./packed_network { PackedNetwork, Station }
 import ./rating { Rating, Refusal, Segment }
 
@@ -140,21 +140,13 @@ fn find_look_alikes(drafts: Map<Text, Draft>) -> (Set<Text>, List<Problem>) {
 
   claim result.0.is_empty() == result.1.is_empty()
 
-  var earliest = Map<Text, Text>(), alike = Set<Text>(), problems = List<Problem>()
-  for name, draft in drafts {
-    invariant every done, _ in drafts {
-      if not _rest.has(done) {
-        earliest.get(appearance(done)) is some(other)
-          and (other == done or (alike.has(other) and alike.has(done)))
-      }
-    }
-
-    first = earliest.get_or_insert(appearance(name), name)
-    if first == name { continue }
-    message = "station {name}: this name and the one on line {drafts[first].first_line} look alike"
-    problems.push(Problem { line: draft.first_line, message })
-    alike.add(first)
-    alike.add(name)
+  var alike = Set<Text>(), problems = List<Problem>()
+  for Clash { earliest, later } in find_clashes(drafts, name => appearance(name)) {
+    message =
+      "station {later}: this name and the one on line {drafts[earliest].first_line} look alike"
+    problems.push(Problem { line: drafts[later].first_line, message })
+    alike.add(earliest)
+    alike.add(later)
   }
 
   (alike, problems)

@@ -1,5 +1,6 @@
 // Decides which stations get a logger's file, and what each file is called.
 import ./figures { Figures }
+import ./names { Clash, find_clashes }
 import ./network { Invalid, Problem }
 import ./packed_network { Station }
 
@@ -64,19 +65,10 @@ fn find_rivals(first_lines: Map<Text, Int>) -> Map<Text, Text> {
     }
   }
 
-  var earliest = Map<Text, Text>(), rivals = Map<Text, Text>()
-  for name, _ in first_lines {
-    invariant every done, _ in first_lines {
-      if not _rest.has(done) {
-        earliest.get(card_name(done)) is some(other)
-          and (other == done or (rivals.has(other) and rivals.has(done)))
-      }
-    }
-
-    first = earliest.get_or_insert(card_name(name), name)
-    if first == name { continue }
-    rivals[name] = first
-    if not rivals.has(first) { rivals[first] = name }
+  var rivals = Map<Text, Text>()
+  for Clash { earliest, later } in find_clashes(first_lines, name => card_name(name)) {
+    rivals[later] = earliest
+    if not rivals.has(earliest) { rivals[earliest] = later }
   }
 
   rivals
