@@ -10,8 +10,8 @@ import ./discharge_table { Method }
 import ./figures { Figures }
 import ./logger_file
 import ./logger_folder
-import ./network
 import ./output
+import ./problems { Invalid, Problem }
 import ./quick_reader { NotUtf8, QuickReader }
 import ./roster { Roster }
 import ./sample_networks { Kind }
@@ -43,7 +43,7 @@ Compile is cli.Cli { out as "-o --out", method as "--method" }
 Export is cli.Cli { out as "-o --out", method as "--method" }
 
 type Failure =
-  | refused(source: Text, List<network.Problem>)
+  | refused(source: Text, List<Problem>)
   | damaged(file: Text)
   | bad_input(Text)
   | write_failed(io.Error)
@@ -62,7 +62,7 @@ fn read_network(file: cli.FileOrDash, figures: Figures) -> CheckedNetwork {
     fail match failure {
       io.Error(e) => Failure.bad_input("{e}")
       NotUtf8(_) => Failure.bad_input("{file.text()} isn't UTF-8")
-      network.Invalid(e) => Failure.refused(file.text(), e.problems)
+      Invalid(e) => Failure.refused(file.text(), e.problems)
     }
   }
 }
@@ -167,7 +167,7 @@ fn report(exit_code: u8, message: Str) -> u8 {
   io.report(exit_code, "discharge: {system.unquoted_line(message)}")
 }
 
-fn report_problems(source: Str, problems: [network.Problem]) {
+fn report_problems(source: Str, problems: [Problem]) {
   for problem in problems { _ = report(1, "{source}:{problem.line}: {problem.message}") }
 }
 

@@ -1,22 +1,13 @@
 // Reads a network's ratings from CSV, which has a row for each segment.
-import csv
-import unicode
+import ./cells { is_number }
+import ./columns { Column, has_column_names, read_header }
 import ./csv_rows { CsvRows, rows_of }
-import ./curve { Curve, Offset, Positive, Stage }
 import ./figures { Figures }
 import ./names { Clash, appearance, find_clashes }
 import ./packed_network { PackedNetwork, Station }
-import ./rating { Rating, Refusal, Segment }
-
-pub type Column = station | from_m | to_m | coefficient | offset_m | exponent | other
-
-const needed_columns: List<Column> = Column.all.filter(column => column is not :other)
-
-type Metres = Decimal(3)
-type FineMetres = Decimal(9)
-
-pub data Problem { line: Int, message: Text }
-pub data Invalid { problems: List<Problem> }
+import ./problems { BadRow, Invalid, Problem, explain }
+import ./rating { Rating, Segment }
+import ./row { Row }
 
 // What a file has, station by station. Each part is in the order of the lines.
 pub data Survey {
@@ -45,10 +36,6 @@ type Reading {
   unowned_lines: List<Int> = [],
   may_hide_row: Bool = false,
 }
-
-pub data BadRow { message: Text }
-
-type Row { cells: [Text], columns: [Column] } where cells.size == columns.size
 
 // Returns the stations in the order that they first appear, or fails with what's wrong with each.
 // `earlier` has any rows that were already read from the lines right after the header, one to a
@@ -217,14 +204,6 @@ fn refuse_second_header(source: Str) {
   }
 }
 
-// Returns true if this row, read as the start of a file, has a cell for each column's name.
-pub fn has_column_names(source: Str) -> Bool {
-  // Most rows needn't be parsed to tell.
-  needed_columns.all(column => source.contains(column.name))
-    and rows_of(source) is some([names])
-    and needed_columns.all(column => names.any(name => column_named(name) == column))
-}
-
 // Two stray quotes, such as ditto marks, make one cell of all that's between them. That's valid
 // CSV, so only the look of its lines can tell it from a note.
 fn refuse_merged_rows(source: Str, columns: [Column]) {
@@ -252,25 +231,9 @@ fn is_row_with_ditto_mark(line: Str, columns: [Column]) -> Bool {
 
 fn is_bare_mark(cell: Str) -> Bool { cell.trim() == "\"" }
 
-fn is_number(cell: Str) -> Bool { unicode.trim(cell).to_float() is not none }
-
-// Fails unless it's clear which station the row belongs to.
-fn Row.new(cells: [Text], columns: [Column]) -> Row {
-  if cells.size != columns.size {
-    fail BadRow { message: "{csv.ErrorKind.wrong_cell_count.message()}" }
-  }
-
-  row = Row { cells, columns }
-  if names.unmet_rule(row.cell(:station)) is some(rule) {
-    fail BadRow { message: "station has to be a name, with {rule}" }
-  }
-
-  row
-}
-
 fn Reading.add_row(edit self, row: Row, line: Int) {
-  edit draft = @drafts.get_or_insert(row.cell(:station), Draft { first_line: line })
-  segment = read_segment(row) catch e {
+  edit draft = @drafts.get_or_insert(row.station(), Draft { first_line: line })
+  segment = row.segment() catch e {
     @problems.push(Problem { line, message: e.message })
     draft.bad_lines.push(line)
     if row.has_row_in_number() { @may_hide_row = true }
@@ -295,83 +258,4 @@ fn Reading.disown_shifted_rows(edit self) {
 fn Reading.may_lack_row(self, draft: Draft, segment: Size) -> Bool {
   next = @unowned_lines.partition_point(line => line < draft.lines[segment - 1])
   @unowned_lines.get(next) is some(line) and line < draft.lines[segment]
-}
-
-// Returns what each column holds. Only those that are ignored may share a name.
-pub fn read_header(names: [Text]) -> List<Column> {
-  claim if succeeds { result.size == names.size and not result.is_empty() }
-
-  columns = names.map(name => column_named(name))
-  if needed_columns.any(column => columns.count(each => each == column) > 1) {
-    fail BadRow { message: "two columns have the same name" }
-  }
-
-  missing = needed_columns.filter(column => not columns.has(column)).map(column => column.name)
-  if not missing.is_empty() {
-    fail BadRow { message: "the header lacks {missing.join(", ")}" }
-  }
-
-  columns
-}
-
-fn column_named(name: Str) -> Column { Column.from_name(unicode.trim(name)) else :other }
-
-fn read_segment(row: Row) -> Segment {
-  (from, to) = (read_stage(row, :from_m), read_stage(row, :to_m))
-  if from >= to { fail BadRow { message: "to_m has to be above from_m" } }
-  curve = Curve {
-    coefficient: read_positive(row, :coefficient),
-    offset: parse_offset(row.cell(:offset_m))
-      else fail BadRow { message: "offset_m has to be a number from -10000 to 10000" },
-    exponent: read_positive(row, :exponent),
-  }
-
-  Segment { from, to, curve }
-}
-
-fn Row.cell(self, column: Column) -> Str {
-  unicode.trim(@cells[@columns.find(column) else panic("the header has every column")])
-}
-
-// No number has a comma and a line break, so stray quotes may have taken in part of another row.
-fn Row.has_row_in_number(self) -> Bool {
-  any i, cell in @cells {
-    @columns[i] is not :other and cell.has('\n') and cell.has(',')
-  }
-}
-
-fn read_stage(row: Row, column: Column) -> Stage {
-  if parse_stage(row.cell(column)) is some(stage) { return stage }
-  fail BadRow {
-    message: "{column.name} has to be a number from -10000 to 10000, in whole millimetres",
-  }
-}
-
-fn read_positive(row: Row, column: Column) -> Positive {
-  if parse_positive(row.cell(column)) is some(positive) { return positive }
-  fail BadRow { message: "{column.name} has to be a number above 0" }
-}
-
-// A breakpoint between two millimetres is refused, since rounding would move it.
-pub fn parse_stage(text: Str) -> Stage? { Stage.of((try Metres.read(text)).units) }
-
-pub fn parse_positive(text: Str) -> Positive? { Positive.of(try text.to_float()) }
-
-// A fitted offset may have any number of digits, so this rounds it to the nanometre.
-pub fn parse_offset(text: Str) -> Offset? {
-  metres = try FineMetres.from_float(try text.to_float(), :half_even)
-  Offset.of(metres.units)
-}
-
-fn explain(refusal: Refusal, segments: [Segment]) -> Text {
-  start = Metres.units(segments[refusal.segment].from)
-  match refusal.reason {
-    :not_joined(previous_end) => "this segment starts at {start} m, but the one before it ends at {Metres.units(previous_end)} m"
-    :too_much_flow => "this segment's discharge goes over 4000000 m3/s"
-    :drops(from, to, figures) => {
-      kind = if figures is :three { "a table of three figures" } else { "a table" }
-      "discharge drops from {from.to_fixed(1)} L/s to {to.to_fixed(1)} L/s at {start} m, "
-        + "which is too far for {kind} that never decreases"
-    }
-  }
 }

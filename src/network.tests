@@ -1,4 +1,5 @@
 import random
+import ./curve { Curve }
 import ./sheets { any_sheet, pick }
 
 const header = "station,from_m,to_m,coefficient,offset_m,exponent\n"

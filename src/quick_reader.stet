@@ -6,11 +6,13 @@ import csv
 import parallel
 import unicode
 import sorted/numbers
+import ./cells { parse_offset, parse_positive, parse_stage }
 import ./checked_network { CheckedNetwork, are_distinct, check_ratings }
+import ./columns { Column, has_column_names, read_header }
 import ./curve { Curve, Offset, Positive, Stage }
 import ./figures { Figures }
 import ./names { appearance, is_name }
-import ./network { Column }
+import ./network
 import ./packed_network { PackedNetwork }
 import ./rating { Segment }
 
@@ -146,7 +148,7 @@ fn read_rows(lines: [u8], columns: [Column]) -> (PackedNetwork, Size) {
   while cursor.at < lines.size {
     start = cursor.at
     (name, segment) = cursor.row(columns) else return (packed, start)
-    if network.has_column_names(cursor.text[start..cursor.at]) { return (packed, start) }
+    if has_column_names(cursor.text[start..cursor.at]) { return (packed, start) }
     if latest != name {
       if not is_name(name) { return (packed, start) }
       packed.add_station(name)
@@ -164,7 +166,7 @@ fn read_columns(header: Str) -> List<Column>? {
 
   var reader = csv.reader(header, ',')
   _ = reader.next() catch _ { return none }
-  network.read_header(reader.row) catch _ { return none }
+  read_header(reader.row) catch _ { return none }
 }
 
 fn are_blank_lines(text: Str) -> Bool {
@@ -266,14 +268,14 @@ fn Cursor.cell(edit self) -> Str? {
 inline fn Cursor.stage(edit self) -> Stage? {
   claim @is_on_line_of(old self)
 
-  (digits, places) = @decimal(3) else return network.parse_stage(try @cell())
+  (digits, places) = @decimal(3) else return parse_stage(try @cell())
   Stage.of(digits * powers_of_ten[3 - places])
 }
 
 inline fn Cursor.offset(edit self) -> Offset? {
   claim @is_on_line_of(old self)
 
-  (digits, places) = @decimal(9) else return network.parse_offset(try @cell())
+  (digits, places) = @decimal(9) else return parse_offset(try @cell())
   Offset.of(try digits.checked_mul(powers_of_ten[9 - places]))
 }
 
@@ -281,7 +283,7 @@ inline fn Cursor.offset(edit self) -> Offset? {
 inline fn Cursor.positive(edit self) -> Positive? {
   claim @is_on_line_of(old self)
 
-  (digits, places) = @decimal(max_digits) else return network.parse_positive(try @cell())
+  (digits, places) = @decimal(max_digits) else return parse_positive(try @cell())
   Positive.of(F64(digits) / F64(powers_of_ten[places]))
 }
 

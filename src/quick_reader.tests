@@ -1,6 +1,6 @@
 import random { Rng }
 import ./checked_network { ratings_per_check }
-import ./network { Invalid, Problem }
+import ./problems { Invalid, Problem }
 
 const header = "station,from_m,to_m,coefficient,offset_m,exponent\n"
 
@@ -267,11 +267,11 @@ test "a number is read alike however it's spelled" {
 fn expect_same_number(cell: Str) {
   line = "{cell},\n"
   var cursor = Cursor { text: line }
-  expect cursor.stage() == network.parse_stage(cell.trim()) and cursor.at == cell.size
+  expect cursor.stage() == parse_stage(cell.trim()) and cursor.at == cell.size
   cursor.at = 0
-  expect cursor.offset() == network.parse_offset(cell.trim()) and cursor.at == cell.size
+  expect cursor.offset() == parse_offset(cell.trim()) and cursor.at == cell.size
   cursor.at = 0
-  expect cursor.positive() == network.parse_positive(cell.trim()) and cursor.at == cell.size
+  expect cursor.positive() == parse_positive(cell.trim()) and cursor.at == cell.size
 }
 
 test "every short cell is read as the same number, or refused alike" {

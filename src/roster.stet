@@ -1,8 +1,9 @@
 // Decides which stations get a logger's file, and what each file is called.
 import ./figures { Figures }
 import ./names { Clash, find_clashes }
-import ./network { Invalid, Problem }
+import ./network
 import ./packed_network { Station }
+import ./problems { Invalid, Problem }
 
 const max_file_name_bytes = 200
 const unescaped = ascii_set_where(c => c is 'a'..='z' | 'A'..='Z' | '0'..='9' | '-' | '_')

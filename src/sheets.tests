@@ -1,6 +1,6 @@
 // Good files of ratings, cell by cell, for tests to make a hydrographer's slips in.
 import random { Rng }
-import ./network { Invalid, Problem }
+import ./problems { Invalid, Problem }
 import ./quick_reader { QuickReader }
 import ./roster { Roster }
 
