@@ -1,13 +1,14 @@
 // Reads a network's ratings from CSV, which has a row for each segment.
 import ./cells { is_number }
-import ./columns { Column, has_column_names, read_header }
-import ./csv_rows { CsvRows, rows_of }
+import ./columns { Column, read_header }
+import ./csv_rows { CsvRows }
 import ./figures { Figures }
 import ./names { Clash, appearance, find_clashes }
 import ./packed_network { PackedNetwork, Station }
 import ./problems { BadRow, Invalid, Problem, explain }
 import ./rating { Rating, Segment }
 import ./row { Row }
+import ./slips { find_swallowed, refuse_second_header, rows_run_together }
 
 // What a file has, station by station. Each part is in the order of the lines.
 pub data Survey {
@@ -161,8 +162,8 @@ fn read_drafts(text: Str, earlier: PackedNetwork) -> Reading {
 
   loop {
     {
-      if not next_later_row(edit rows, columns) { break }
-      reading.add_row(Row(rows.cells(), columns), rows.line())
+      if not next_later_row(edit rows) { break }
+      reading.add_row(rows, columns)
     } catch e {
       reading.problems.push(Problem { line: rows.line(), message: e.message })
       reading.unowned_lines.push(rows.line())
@@ -175,68 +176,35 @@ fn read_drafts(text: Str, earlier: PackedNetwork) -> Reading {
 
 fn read_first_row(edit rows: CsvRows) -> List<Column> {
   columns = read_header(if next_row(edit rows) { rows.cells() } else { [] })
-  refuse_merged_rows(rows.source(), columns)
+  if find_swallowed(rows, columns) is :whole_rows { fail rows_run_together }
   columns
 }
 
 // Fails at a second header, even one that isn't valid CSV for its byte-order mark.
-fn next_later_row(edit rows: CsvRows, columns: [Column]) -> Bool {
+fn next_later_row(edit rows: CsvRows) -> Bool {
   is_row = next_row(edit rows) catch e {
     refuse_second_header(rows.source())
     fail e
   }
 
-  if not is_row { return false }
-  source = rows.source()
-  refuse_second_header(source)
-  refuse_merged_rows(source, columns)
-  true
+  if is_row { refuse_second_header(rows.source()) }
+  is_row
 }
 
 fn next_row(edit rows: CsvRows) -> Bool {
   rows.next() catch kind { fail BadRow { message: "{kind.message()}" } }
 }
 
-fn refuse_second_header(source: Str) {
-  if not has_column_names(source) { return }
-  fail BadRow {
-    message: "this is a second header, and the rows below may have their columns in another order",
-  }
-}
-
-// Two stray quotes, such as ditto marks, make one cell of all that's between them. That's valid
-// CSV, so only the look of its lines can tell it from a note.
-fn refuse_merged_rows(source: Str, columns: [Column]) {
-  if not source.trim().has('\n') { return }
-  lines = source.lines()
-  if lines.count(line => has_every_number(line, columns)) >= 2
-      or lines.count(line => is_row_with_ditto_mark(line, columns)) >= 2 {
-    fail BadRow { message: "quotes have run several rows into this one, as two ditto marks do" }
-  }
-}
-
-fn has_every_number(line: Str, columns: [Column]) -> Bool {
-  cells = line.split(',').list()
-  every i, column in columns {
-    column is :station | :other or (cells.get(i) is some(cell) and is_number(cell))
-  }
-}
-
-// This finds a row whose numbers are mistyped, quoted, or out of place after a quoted comma.
-fn is_row_with_ditto_mark(line: Str, columns: [Column]) -> Bool {
-  if not line.split(',').any(cell => is_bare_mark(cell)) { return false }
-  unmarked = line.split(',').map(cell => if is_bare_mark(cell) { "" } else { cell }).join(",")
-  rows_of(unmarked) is some([cells]) and cells.size == columns.size
-}
-
-fn is_bare_mark(cell: Str) -> Bool { cell.trim() == "\"" }
-
-fn Reading.add_row(edit self, row: Row, line: Int) {
+// Fails if the row names no station.
+fn Reading.add_row(edit self, rows: CsvRows, columns: [Column]) {
+  swallowed = find_swallowed(rows, columns)
+  if swallowed is :whole_rows { fail rows_run_together }
+  (row, line) = (Row(rows.cells(), columns), rows.line())
   edit draft = @drafts.get_or_insert(row.station(), Draft { first_line: line })
   segment = row.segment() catch e {
     @problems.push(Problem { line, message: e.message })
     draft.bad_lines.push(line)
-    if row.has_row_in_number() { @may_hide_row = true }
+    if swallowed is :part_of_row { @may_hide_row = true }
     return
   }
 

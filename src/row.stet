@@ -54,10 +54,3 @@ fn Row.positive(self, column: Column) -> Positive {
 fn Row.cell(self, column: Column) -> Str {
   unicode.trim(@cells[@columns.find(column) else panic("the header has every column")])
 }
-
-// No number has a comma and a line break, so stray quotes may have taken in part of another row.
-pub fn Row.has_row_in_number(self) -> Bool {
-  any i, cell in @cells {
-    @columns[i] is not :other and cell.has('\n') and cell.has(',')
-  }
-}
