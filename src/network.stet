@@ -1,14 +1,10 @@
-// Reads a network's ratings from CSV, which has a row for each segment.
-import ./cells { is_number }
-import ./columns { Column, read_header }
-import ./csv_rows { CsvRows }
+// Reads a network's ratings from CSV, and decides which stations' ratings are accepted.
 import ./figures { Figures }
 import ./names { Clash, appearance, find_clashes }
 import ./packed_network { PackedNetwork, Station }
-import ./problems { BadRow, Invalid, Problem, explain }
-import ./rating { Rating, Segment }
-import ./row { Row }
-import ./slips { find_swallowed, refuse_second_header, rows_run_together }
+import ./problems { Invalid, Problem, explain }
+import ./rating { Rating }
+import ./reading { Draft, Reading }
 
 // What a file has, station by station. Each part is in the order of the lines.
 pub data Survey {
@@ -19,23 +15,6 @@ pub data Survey {
   problems: List<Problem>,
   // If a bad row's station can't be told, even an accepted one may lack a segment.
   has_unowned_row: Bool,
-}
-
-// What has been read of one station. `lines` has the line that each segment came from.
-type Draft {
-  first_line: Int,
-  segments: List<Segment> = [],
-  lines: List<Int> = [],
-  bad_lines: List<Int> = [],
-}
-
-// `unowned_lines` has the bad rows whose station can't be told, in order. `may_hide_row` is true if
-// a bad row's quotes seem to have taken in another row.
-type Reading {
-  drafts: Map<Text, Draft>,
-  problems: List<Problem> = [],
-  unowned_lines: List<Int> = [],
-  may_hide_row: Bool = false,
 }
 
 // Returns the stations in the order that they first appear, or fails with what's wrong with each.
@@ -80,10 +59,14 @@ pub fn survey(
     }
   }
 
-  reading = read_drafts(text, earlier)
+  reading = Reading(text, earlier)
   (alike, name_problems) = find_look_alikes(reading.drafts)
-  var problems = reading.problems + name_problems, stations = List<Station>()
-  var first_lines = Map<Text, Int>()
+  gap_fillers = reading.faults.filter_map(fault => {
+    if reading.owner(fault).may_fill_gap { fault.problem.line } else { none }
+  })
+
+  var problems = reading.faults.map(fault => fault.problem) + name_problems
+  var stations = List<Station>(), first_lines = Map<Text, Int>()
   for name, draft in reading.drafts {
     invariant every station in stations {
       reading.drafts.has(station.name) and not _rest.has(station.name)
@@ -92,9 +75,9 @@ pub fn survey(
     first_lines[name] = draft.first_line
 
     // Without a row that's bad, or is under another spelling, a station would seem to have a gap.
-    if not draft.bad_lines.is_empty() or alike.has(name) { continue }
+    if draft.has_bad_row or alike.has(name) { continue }
     rating = Rating(draft.segments, figures) catch refusal {
-      if refusal.reason is :not_joined(_) and reading.may_lack_row(draft, refusal.segment) {
+      if refusal.reason is :not_joined(_) and has_line_in_gap(draft, refusal.segment, gap_fillers) {
         continue
       }
 
@@ -114,8 +97,14 @@ pub fn survey(
     accepted: stations,
     first_lines,
     problems: problems.sorted_by(each => each.line),
-    has_unowned_row: not reading.unowned_lines.is_empty() or reading.may_hide_row,
+    has_unowned_row: reading.faults.any(fault => not reading.owner(fault).can_be_told),
   }
+}
+
+// Returns true if one of these sorted lines lies between this segment's row and the one before it.
+fn has_line_in_gap(draft: Draft, segment: Size, lines: [Int]) -> Bool {
+  next = lines.partition_point(line => line < draft.lines[segment - 1])
+  lines.get(next) is some(line) and line < draft.lines[segment]
 }
 
 // Returns every name that looks like another, and a problem for each but the earliest of its kind.
@@ -138,92 +127,4 @@ fn find_look_alikes(drafts: Map<Text, Draft>) -> (Set<Text>, List<Problem>) {
   }
 
   (alike, problems)
-}
-
-fn drafts_of(earlier: PackedNetwork) -> Map<Text, Draft> {
-  var drafts = Map<Text, Draft>(), line = 1
-  for station in 0..earlier.station_count() {
-    edit draft = drafts.get_or_insert(earlier.name(station), Draft { first_line: line + 1 })
-    for segment in earlier.segments(station) {
-      line += 1
-      draft.segments.push(segment)
-      draft.lines.push(line)
-    }
-  }
-
-  drafts
-}
-
-fn read_drafts(text: Str, earlier: PackedNetwork) -> Reading {
-  var reading = Reading { drafts: drafts_of(earlier) }, rows = CsvRows(text)
-  columns = read_first_row(edit rows) catch e {
-    fail Invalid { problems: [Problem { line: rows.line(), message: e.message }] }
-  }
-
-  loop {
-    {
-      if not next_later_row(edit rows) { break }
-      reading.add_row(rows, columns)
-    } catch e {
-      reading.problems.push(Problem { line: rows.line(), message: e.message })
-      reading.unowned_lines.push(rows.line())
-    }
-  }
-
-  reading.disown_shifted_rows()
-  reading
-}
-
-fn read_first_row(edit rows: CsvRows) -> List<Column> {
-  columns = read_header(if next_row(edit rows) { rows.cells() } else { [] })
-  if find_swallowed(rows, columns) is :whole_rows { fail rows_run_together }
-  columns
-}
-
-// Fails at a second header, even one that isn't valid CSV for its byte-order mark.
-fn next_later_row(edit rows: CsvRows) -> Bool {
-  is_row = next_row(edit rows) catch e {
-    refuse_second_header(rows.source())
-    fail e
-  }
-
-  if is_row { refuse_second_header(rows.source()) }
-  is_row
-}
-
-fn next_row(edit rows: CsvRows) -> Bool {
-  rows.next() catch kind { fail BadRow { message: "{kind.message()}" } }
-}
-
-// Fails if the row names no station.
-fn Reading.add_row(edit self, rows: CsvRows, columns: [Column]) {
-  swallowed = find_swallowed(rows, columns)
-  if swallowed is :whole_rows { fail rows_run_together }
-  (row, line) = (Row(rows.cells(), columns), rows.line())
-  edit draft = @drafts.get_or_insert(row.station(), Draft { first_line: line })
-  segment = row.segment() catch e {
-    @problems.push(Problem { line, message: e.message })
-    draft.bad_lines.push(line)
-    if swallowed is :part_of_row { @may_hide_row = true }
-    return
-  }
-
-  draft.segments.push(segment)
-  draft.lines.push(line)
-}
-
-// Deleting a name in a spreadsheet shifts a number into its place. Only a good row can show that a
-// number really is a station's name.
-fn Reading.disown_shifted_rows(edit self) {
-  for name, draft in @drafts {
-    if draft.segments.is_empty() and is_number(name) { @unowned_lines.extend(draft.bad_lines) }
-  }
-
-  @unowned_lines.sort()
-}
-
-// Returns true if a row of no known station lies between this segment's and the one before it.
-fn Reading.may_lack_row(self, draft: Draft, segment: Size) -> Bool {
-  next = @unowned_lines.partition_point(line => line < draft.lines[segment - 1])
-  @unowned_lines.get(next) is some(line) and line < draft.lines[segment]
 }

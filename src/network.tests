@@ -1,5 +1,6 @@
 import random
 import ./curve { Curve }
+import ./rating { Segment }
 import ./sheets { any_sheet, pick }
 
 const header = "station,from_m,to_m,coefficient,offset_m,exponent\n"
