@@ -96,7 +96,7 @@ fn read_first_row(edit rows: CsvRows) -> List<Column> {
 // Fails at a second header, even one that isn't valid CSV for its byte-order mark.
 fn next_later_row(edit rows: CsvRows) -> Bool {
   is_row = next_row(edit rows) catch e {
-    refuse_second_header(rows.source())
+    refuse_second_header(rows.intended_source())
     fail e
   }
 

@@ -14,9 +14,8 @@ pub const rows_run_together = BadRow {
 // Two stray quotes, such as ditto marks, make one cell of all that's between them. That's valid
 // CSV, so only its look can tell it from a note of several lines.
 pub fn find_swallowed(row: CsvRows, columns: [Column]) -> Swallowed {
-  source = row.source()
-  if not source.trim().has('\n') { return :nothing }
-  lines = source.lines()
+  lines = row.source()
+  if lines.size < 2 { return :nothing }
 
   // This finds rows between any stray quotes, even one in `6" pipe`, if their numbers are in place.
   if lines.count(line => has_every_number(line, columns)) >= 2 { return :whole_rows }
@@ -51,8 +50,8 @@ fn has_row_in_needed_cell(cells: [Text], columns: [Column]) -> Bool {
   }
 }
 
-pub fn refuse_second_header(source: Str) {
-  if not has_column_names(source) { return }
+pub fn refuse_second_header(lines: [Str]) {
+  if not has_column_names(lines.join("")) { return }
   fail BadRow {
     message: "this is a second header, and the rows below may have their columns in another order",
   }
