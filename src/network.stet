@@ -59,18 +59,20 @@ pub fn survey(
     }
   }
 
-  reading = Reading(text, earlier)
-  (alike, name_problems) = find_look_alikes(reading.drafts)
-  gap_fillers = reading.faults.filter_map(fault => {
-    if reading.owner(fault).may_fill_gap { fault.problem.line } else { none }
-  })
+  Reading { drafts, faults } = take Reading(text, earlier)
+  var problems = List<Problem>(), gap_fillers = List<Int>(), has_unowned_row = false
+  for fault in take faults {
+    owner = fault.owner(drafts)
+    if owner.may_fill_gap { gap_fillers.push(fault.problem.line) }
+    if not owner.can_be_told { has_unowned_row = true }
+    problems.push(take fault.problem)
+  }
 
-  var problems = reading.faults.map(fault => fault.problem) + name_problems
+  (alike, name_problems) = find_look_alikes(drafts)
+  problems.append(name_problems)
   var stations = List<Station>(), first_lines = Map<Text, Int>()
-  for name, draft in reading.drafts {
-    invariant every station in stations {
-      reading.drafts.has(station.name) and not _rest.has(station.name)
-    }
+  for name, draft in drafts {
+    invariant every station in stations { drafts.has(station.name) and not _rest.has(station.name) }
 
     first_lines[name] = draft.first_line
 
@@ -93,12 +95,8 @@ pub fn survey(
     fail Invalid { problems: [Problem { line: 1, message: "there are no segments" }] }
   }
 
-  Survey {
-    accepted: stations,
-    first_lines,
-    problems: problems.sorted_by(each => each.line),
-    has_unowned_row: reading.faults.any(fault => not reading.owner(fault).can_be_told),
-  }
+  problems.sort_by(each => each.line)
+  Survey { accepted: stations, first_lines, problems, has_unowned_row }
 }
 
 // Returns true if one of these sorted lines lies between this segment's row and the one before it.

@@ -47,13 +47,14 @@ pub fn Reading.new(text: Str, earlier: PackedNetwork) -> Reading {
   }
 }
 
-pub fn Reading.owner(self, fault: Fault) -> Owner {
-  name = fault.name else return :anyone
+// `drafts` has to be of the whole file.
+pub fn Fault.owner(self, drafts: Map<Text, Draft>) -> Owner {
+  name = @name else return :anyone
 
   // Deleting a name in a spreadsheet shifts a number into its place. Only a good row can show that
   // a number really is a station's name.
-  if @drafts[name].segments.is_empty() and is_number(name) { return :anyone }
-  if fault.swallowed is :nothing { :named } else { :named_and_more }
+  if is_number(name) and drafts[name].segments.is_empty() { return :anyone }
+  if @swallowed is :nothing { :named } else { :named_and_more }
 }
 
 // Fails if the row names no station.
