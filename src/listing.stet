@@ -3,19 +3,18 @@
 // Neighbouring rows differ only in a few digits, so a table is cut into runs, whose rows have the
 // same layout. A run's first row is written cell by cell. The rest are stamped out from it, with
 // their own digits masked in.
+//
+// This file has the pages and the runs. listing/text.stet says what the text has to be,
+// listing/stamping.stet stamps out a run, and listing/spelling.stet turns numbers into digits.
+part listing/text, listing/stamping, listing/spelling
 part proofs/digits, proofs/runs, proofs/stamps
 
 import csv
 import ./curve { Stage, max_stage }
 import ./discharge_table { Table }
 
-pub const header = "station,stage_mm,discharge_lps,starts_segment\n"
-
 // About how much text `Page.write_table` passes on at a time.
 const piece_bytes = 1 << 18
-
-// A stamp covers this many bytes. It may run past the end of its row, where the next one goes.
-const stamp_bytes = 32
 
 // The most that a row takes after its first cell, with room for a store that runs past its end.
 const row_bytes = 48
@@ -24,29 +23,12 @@ const row_bytes = 48
 const stage_period = 10_000
 const flow_period = 100_000_000
 
-// Rows are stamped this many at a time. A shorter run is written cell by cell.
-const block_rows = 16
-const slot_bytes = 8 * block_rows
-
-// The four digits of each number from -9,999 to 9,999, with padding for a stamp's loads.
-const four_digits: List<u8> = concat([
-  [0; stamp_bytes],
-  List.filled_by(2 * stage_period - 1, i => (i - stage_period + 1).abs().zero_pad(4)).join(""),
-  [0; stamp_bytes],
-])
-
 // Text that's waiting to be written. It keeps its memory when it's cleared.
 pub type Page { bytes: List<u8> = [], size: Size = 0 } where size <= bytes.size
 
 // A record, for proofs, of the text that has been passed on. It costs nothing at run time, and is
 // only complete if every piece goes through `pass`.
 pub type Sent { pub readonly text: ProofOnly<List<u8>> }
-
-// Where a row's cells end, counted from its start. The numbers' starts leave out any sign.
-data Layout { stage_start: Size, stage_end: Size, flow_end: Size, width: Size }
-
-// The end of a row without the digits that change in its run, and masks of where those go.
-data Stamp { fixed: [u8; stamp_bytes], stage_mask: [u8; stamp_bytes], flow_mask: [u8; stamp_bytes] }
 
 // Room that isn't used costs nothing, whereas growing leaves old copies behind.
 pub fn Page.new() -> Page {
@@ -105,37 +87,9 @@ pub fn Page.write_table<E>(
   }
 }
 
-// What a table's text has to be: a row for each of its entries, in order, and nothing else.
-pub spec fn table_text(station: Str, table: Table) -> [u8] {
-  rows_text(first_cell(station), table, 0, table.entries.size)
-}
-
-spec fn rows_text(prefix: [u8], table: Table, from: Int, to: Int) -> [u8] {
-  range_list(from, to).flat_map(at => entry_text(prefix, table, at))
-}
-
-spec fn entry_text(prefix: [u8], table: Table, at: Int) -> [u8] {
-  entry = table.entries.get(at) else return []
-  mark = if table.starts.find_where(start => start == at) is some(segment) {
-    signed_decimal(segment + 1)
-  } else {
-    []
-  }
-
-  row_text(prefix, table.bottom + at, entry, mark)
-}
-
-// `prefix` is the station's cell and its comma.
-spec fn row_text(prefix: [u8], stage: Int, entry: Int, mark: [u8]) -> [u8] {
-  prefix + signed_decimal(stage) + "," + signed_decimal(entry) + "," + mark + "\n"
-}
-
-spec fn mark_text(mark: Int?) -> [u8] {
-  if mark is some(number) { signed_decimal(number) } else { [] }
-}
-
-// A guess, for sharing out the work.
-pub fn typical_row_bytes(station: Str) -> Int { station.size + 14 }
+// A guess, for sharing out the work. After its name, a usual row has a stage of four digits, a
+// discharge of six, three commas and a line break. The national network's rows average that too.
+pub fn typical_row_bytes(station: Str) -> Int { station.size + ",1234,123456,\n".size }
 
 fn Page.add_rows(edit self, prefix: [u8], table: Table, from: Size, to: Size) {
   proved require from <= to <= table.entries.size
@@ -234,248 +188,6 @@ inline fn next_layout(number: Int, period: Int) -> Int {
   limit
 }
 
-// Copies the row at the start of `rows` for each entry, with that entry's own digits.
-simd fn stamp_rows(edit rows: [u8], layout: Layout, first_stage: Int, entries: [u32]) {
-  require entries.size >= block_rows
-  proved require layout.is_valid() and entries.size * layout.width + stamp_bytes <= rows.size
-  proved require first_stage % stage_period + entries.size <= stage_period
-  proved require layout.stage_end >= 4 or first_stage % stage_period + entries.size <= 1000
-  proved require entries[0] >= flow_period or every entry in entries { entry < flow_period }
-
-  spec model = (old rows)[..layout.width]
-  spec first_group = first_stage % stage_period
-  claim never panics
-  claim are_stamped(rows, model, layout, first_group, entries, 0)
-
-  // A long name doesn't fit in the stamp, which then covers the end of the row.
-  width = layout.width
-  left = max(width - stamp_bytes, 0)
-  if left > 0 { copy_heads(edit rows, width, entries.size) }
-  stamp = Stamp(rows[left..left + stamp_bytes], layout, left)
-
-  (stage_end, flow_end) = (layout.stage_end - left, layout.flow_end - left)
-  run_stages = four_digits[group_start(first_stage % stage_period) + 4 - stage_end..]
-
-  // Discharges are spelled two blocks ahead, in four slots that take turns. That keeps the
-  // processor busy while it stores rows, and a load doesn't have to wait for the digits' stores.
-  var digits = [u8(0); 4 * slot_bytes + 2 * stamp_bytes]
-  spell(entries, 0, edit digits)
-  spell(entries, 1, edit digits)
-  for block in 0..entries.size.ceil_div(block_rows) {
-    // Spelling ahead doesn't disturb a slot that's still needed, nor stamping a long name's start.
-    invariant is_spelled(digits, entries, block) and is_spelled(digits, entries, block + 1)
-    invariant have_heads(rows, model, entries.size)
-    invariant are_stamped(
-      rows,
-      model,
-      layout,
-      first_group,
-      entries[..min(block * block_rows, entries.size)],
-      left,
-    )
-
-    spell(entries, block + 2, edit digits)
-    prove is_spelled(digits, entries, block) and is_spelled(digits, entries, block + 1)
-
-    // These are lined up so that the digits of the block's first row come under the masks.
-    at = block_start(block, entries.size)
-    stages = run_stages[4 * at..][..4 * block_rows + stamp_bytes]
-    flows = digits[slot_start(block) + 8 - flow_end..][..8 * (block_rows - 1) + stamp_bytes]
-    spec before = rows
-    edit out = rows[left + at * width..][..(block_rows - 1) * width + stamp_bytes]
-    stamp_block(edit out, width, stamp, stages, flows)
-    proof block_keeps_heads(rows, before, model, entries.size, at, stamp, stages, flows)
-    prove every i in 0..at + block_rows {
-      has_bytes(rows, i * width, stamped(model, layout, first_group + i, entries[i]), left, width)
-    } by {
-      if i >= at {
-        prove stamp.is_at(rows, left + i * width, width - left, stages, flows, i - at)
-        prove has_digits(digits, slot_start(block) + 8 * (i - at), entries[i])
-        stage_digits_line_up(stages, first_group + at, stage_end, i - at)
-        row_is_stamped(
-          rows,
-          i * width,
-          model,
-          layout,
-          first_group + i,
-          entries[i],
-          stamp,
-          stages,
-          flows,
-          i - at,
-        )
-      }
-    }
-  }
-}
-
-// Copies what's left of the stamp from the first row to each of the others.
-inline fn copy_heads(edit rows: [u8], width: Size, count: Size) {
-  proved require width > stamp_bytes and count >= 1 and count * width <= rows.size
-
-  spec model = (old rows)[..width]
-  claim rows[..width] == model
-  claim have_heads(rows, model, count)
-
-  for i in 1..count {
-    invariant rows[..width] == model
-
-    spec before = rows
-    for at in 0..width - stamp_bytes by stamp_bytes {
-      invariant i * width <= rows.size and rows[..i * width] == before[..i * width]
-      invariant has_bytes(rows, i * width, model, 0, at)
-
-      rows.copy32(at, i * width + at)
-    }
-  }
-}
-
-// `cells` is a row from `left` on.
-inline fn Stamp.new(cells: [u8], layout: Layout, left: Size) -> Stamp {
-  proved require layout.is_valid() and cells.size == stamp_bytes
-
-  claim every k in 0..stamp_bytes {
-    result.stage_mask[k] == (if layout.is_stage_digit(left + k) { 0xff } else { 0 })
-      and result.flow_mask[k] == (if layout.is_flow_digit(left + k) { 0xff } else { 0 })
-      and result.fixed[k]
-        == if layout.is_stage_digit(left + k) or layout.is_flow_digit(left + k) {
-          0
-        } else {
-          cells[k]
-        }
-  }
-
-  (stage_end, flow_end) = (layout.stage_end - left, layout.flow_end - left)
-  stage_mask = mask(max(layout.stage_start - left, stage_end - 4), stage_end)
-  flow_mask = mask(max(stage_end + 1, flow_end - 8), flow_end)
-  var fixed = [u8(0); stamp_bytes]
-  for k in 0..stamp_bytes { fixed[k] = cells[k] & ~(stage_mask[k] | flow_mask[k]) }
-  Stamp { fixed, stage_mask, flow_mask }
-}
-
-// Stamps a block's rows, which are `width` bytes apart.
-inline fn stamp_block(edit out: [u8], width: Size, stamp: Stamp, stages: [u8], flows: [u8]) {
-  proved require width > 0 and out.size == (block_rows - 1) * width + stamp_bytes
-  proved require stages.size == 4 * block_rows + stamp_bytes
-    and flows.size == 8 * (block_rows - 1) + stamp_bytes
-
-  claim is_block_at(out, old out, 0, width, stamp, stages, flows)
-
-  for i in 0..block_rows {
-    // A stamp may spill into the rows after it, but those are stamped later.
-    invariant every j in 0..i {
-      stamp.is_at(out, j * width, min(width, stamp_bytes), stages, flows, j)
-    }
-
-    out.prefetch(i * width + 512)
-    var row = [u8(0); stamp_bytes]
-    for k in 0..stamp_bytes {
-      row[k] = stamp.fixed[k]
-        | (stages[4 * i + k] & stamp.stage_mask[k])
-        | (flows[8 * i + k] & stamp.flow_mask[k])
-    }
-
-    for k in 0..stamp_bytes { out[i * width + k] = row[k] }
-  }
-}
-
-// A run's last block overlaps the one before it, so that every block is whole.
-inline fn block_start(block: Int, run_size: Size) -> Int {
-  min(block * block_rows, run_size - block_rows)
-}
-
-inline fn slot_start(block: Int) -> Int { stamp_bytes + (block & 3) * slot_bytes }
-
-// Returns a mask of the bytes in `from..to`.
-inline fn mask(from: Int, to: Int) -> [u8; stamp_bytes] {
-  claim every k in 0..stamp_bytes {
-    result[k] == if from <= k < to { 0xff } else { 0 }
-  }
-
-  (low, high) = (u8(from), u8(to))
-  var bytes = [u8(0); stamp_bytes]
-  for k in 0..stamp_bytes {
-    bytes[k] = if low <= u8(k) and u8(k) < high { 0xff } else { 0 }
-  }
-
-  bytes
-}
-
-// Writes the last eight digits of each of a block's entries in its slot.
-inline fn spell(entries: [u32], block: Int, edit digits: [u8]) {
-  proved require entries.size >= block_rows and block >= 0
-  proved require entries[0] >= flow_period or every entry in entries { entry < flow_period }
-
-  claim is_spelled(digits, entries, block)
-  claim is_kept(digits, old digits, 0, slot_start(block))
-  claim is_kept(digits, old digits, slot_start(block) + slot_bytes, digits.size)
-
-  at = block_start(block, entries.size)
-  var numbers = [u32(0); block_rows]
-  for k in 0..block_rows { numbers[k] = entries[at + k] }
-  if entries[0] >= flow_period {
-    for k in 0..block_rows { numbers[k] %= flow_period }
-  }
-
-  groups = split_in_groups(numbers)
-  spell_groups(groups, edit digits[slot_start(block)..][..slot_bytes])
-  prove every k in 0..block_rows {
-    has_digits(digits, slot_start(block) + 8 * k, entries[at + k])
-  } by {
-    two_groups(digits, slot_start(block) + 8 * k, entries[at + k])
-  }
-}
-
-// Returns the first and the last four digits of each number, as two u16s.
-inline fn split_in_groups(numbers: [u32; block_rows]) -> [u8; 4 * block_rows] {
-  proved require every number in numbers { number < flow_period }
-
-  claim every k in 0..block_rows {
-    group_at(result, 2 * k) == numbers[k] / 10_000
-      and group_at(result, 2 * k + 1) == numbers[k] % 10_000
-  }
-
-  var groups = [u8(0); 4 * block_rows]
-  for k in 0..block_rows {
-    groups.store_le32(4 * k, (numbers[k] / 10_000) | ((numbers[k] % 10_000) << 16))
-  }
-
-  groups
-}
-
-inline fn spell_groups(groups: [u8; 4 * block_rows], edit slot: [u8]) {
-  claim every k in 0..2 * block_rows {
-    if group_at(groups, k) < 10_000 { has_group(slot, 4 * k, group_at(groups, k)) }
-  }
-
-  var first = [u16(0); 2 * block_rows], second = [u16(0); 2 * block_rows]
-  for k in 0..2 * block_rows {
-    invariant every j in 0..k {
-      if group_at(groups, j) < 10_000 {
-        first[j] == pair_of(group_at(groups, j) / 100)
-          and second[j] == pair_of(group_at(groups, j) % 100)
-      }
-    }
-
-    group = groups.load_le16(2 * k)
-    hundreds = u16((u32(group >> 2) * 5243) >> 16) >> 1  // This divides by 100.
-    first[k] = digit_pair(hundreds)
-    second[k] = digit_pair(group - hundreds * 100)
-  }
-
-  for k in 0..2 * block_rows {
-    slot.store_le32(4 * k, u32(first[k]) | (u32(second[k]) << 16))
-  }
-}
-
-// Returns the two digits of a number below 100. The product divides by ten in one instruction.
-inline fn digit_pair(n: u16) -> u16 {
-  claim if n < 100 { result == pair_of(n) }
-
-  tens = u16((u32(n) * 6554) >> 16)
-  tens | ((n - tens * 10) << 8) | 0x3030
-}
-
 fn Page.add_row(edit self, prefix: [u8], stage: Stage, entry: u32, mark: Size?) -> Layout {
   proved require (mark else 0) <= 2 * max_stage + 1
 
@@ -495,61 +207,6 @@ fn Page.add_row(edit self, prefix: [u8], stage: Stage, entry: u32, mark: Size?) 
   @size += end + 1
   Layout { stage_start: prefix.size + Int(stage < 0), stage_end, flow_end, width: end + 1 }
 }
-
-// Writes a number at `start`, and returns where it ends. It may overwrite three bytes after that.
-inline fn put_number(edit row: [u8], start: Int, number: Int) -> Int {
-  require -1_000_000_000_000 < number < 1_000_000_000_000
-
-  claim 0 <= start <= result <= row.size
-  claim row[..result] == (old row)[..start] + signed_decimal(number)
-
-  if number < 0 { row[start] = '-' }
-  at = start + Int(number < 0)
-  n = number.abs()
-  if n < 10_000 { return put_first_group(edit row, at, n) }
-  proof last_group(n)
-  end = if n < 100_000_000 {
-    put_first_group(edit row, at, n / 10_000)
-  } else {
-    middle = put_first_group(edit row, at, n / 100_000_000)
-    put_group(edit row, middle, n / 10_000 % 10_000)
-  }
-
-  put_group(edit row, end, n % 10_000)
-}
-
-inline fn put_group(edit row: [u8], at: Int, n: Int) -> Int {
-  proved require 0 <= n < 10_000
-
-  claim 0 <= at and result == at + 4 <= row.size
-  claim row[..result] == (old row)[..at] + group_text(n)
-
-  row.store_le32(at, digit_group(n))
-  at + 4
-}
-
-inline fn put_first_group(edit row: [u8], at: Int, n: Int) -> Int {
-  proved require 0 <= n < 10_000
-
-  claim 0 <= at < result <= row.size
-  claim row[..result] == (old row)[..at] + decimal(n)
-
-  proof first_group(n)
-  zeros = if n >= 1000 { 0 } else if n >= 100 { 1 } else if n >= 10 { 2 } else { 3 }
-  row.store_le32(at, digit_group(n) >> (8 * zeros))
-  at + 4 - zeros
-}
-
-inline fn digit_group(n: Int) -> u32 {
-  proved require 0 <= n < 10_000
-
-  claim result == digit(n, 3) + (digit(n, 2) << 8) + (digit(n, 1) << 16) + (digit(n, 0) << 24)
-
-  proof group_in_table(n)
-  four_digits.load_le32(group_start(n))
-}
-
-inline fn group_start(n: Int) -> Int { stamp_bytes + 4 * (n + stage_period - 1) }
 
 // Returns the name, quoted if it has to be, and the comma after it.
 fn first_cell(station: Str) -> Text {
