@@ -1,16 +1,13 @@
 // Writes a network's tables in order, while several cores compile them.
 import cores
 import io
-import tasks
 import ./batches { Batches, batches_have_every_table, tables_text }
+import ./board { Board, Job, Work, bell, pages_per_core, writer }
 import ./discharge_table { Table }
 import ./listing { Page, Sent, table_text }
 
 // One core does all the writing, and it can't keep up with more than this.
 const max_cores = 8
-
-// A core fills one page while its other waits to be written.
-const pages_per_core = 2
 
 // A write that's quicker than this can't have read its text, so that needn't be fetched.
 const slow_write = 10us
@@ -153,84 +150,4 @@ fn prepare_one(batches: Batches, core: Size) -> Bool {
   batches.prepare(job.batch, edit job.page)
   Work.finish(job)
   true
-}
-
-const writer = 0
-const bells = tasks.Notify.new()
-
-// Wakes one core.
-fn bell(core: Size) -> tasks.Notify { bells.derive(core) }
-
-// A page goes back to the core that filled it, whose cache still holds it.
-data Job { batch: Size, core: Size, page: Page }
-
-// Batches are started in order, so the next to be written is never left without a page.
-type Board {
-  batch_count: Size,
-  started: Size = 0,
-  taken: Size = 0,
-  free_pages: List<List<Page>>,
-  finished: List<Job> = [],
-}
-  // Only `finish` adds a job, and none is changed while it waits.
-  claim every method except [finish] {
-    every job in @finished {
-      any kept in old @finished { identical(kept, job) }
-    }
-  }
-
-locked port Work = Board { need_not_wait, start, finish, is_next_ready, take_next, give_back }
-
-fn Board.new(batch_count: Size, core_count: Size) -> Board {
-  Board {
-    batch_count,
-    free_pages: List.filled_by(core_count, _ => List.filled_by(pages_per_core, _ => Page())),
-  }
-}
-
-fn Board.need_not_wait(self, core: Size) -> Bool {
-  @started == @batch_count or not @free_pages[core].is_empty()
-}
-
-fn Board.start(edit self, core: Size) -> Job? {
-  claim if result is some(job) {
-    job.batch == old @started and @started == job.batch + 1
-  } else {
-    @started == old @started
-  }
-
-  if @started == @batch_count { return none }
-  page = try @free_pages[core].pop()
-  @started += 1
-  Job { batch: @started - 1, core, page }
-}
-
-fn Board.finish(edit self, take job: Job) {
-  claim identical(@finished, old @finished + [job])
-
-  if job.batch == @taken { bell(writer).wake_all() }
-  @finished.push(job)
-}
-
-fn Board.is_next_ready(self) -> Bool { @finished.any(job => job.batch == @taken) }
-
-fn Board.take_next(edit self) -> Job? {
-  claim if result is some(job) {
-    job.batch == old @taken and @taken == job.batch + 1
-  } else {
-    @taken == old @taken
-  }
-
-  claim if result is some(job) {
-    any kept in old @finished { identical(kept, job) }
-  }
-
-  at = try @finished.find_where(job => job.batch == @taken)
-  @taken += 1
-  @finished.swap_remove(at)
-}
-
-fn Board.give_back(edit self, take job: Job) {
-  bell(job.core).wake_all()
-  @free_pages[job.core].push(take job.page)
 }
