@@ -61,8 +61,8 @@ pub fn fill(curve: Curve, first: Stage, edit entries: [u32]) {
 
   // The prover can't show how accurate `pow`, `ln` and the polynomial are, so that's tested. It's
   // proved that nothing else can make an entry differ from `plain_fill`'s.
-  tested claim has_close_estimates(curve, first, entries.size)
-  claim if has_close_estimates(curve, first, entries.size) { are_nearest(curve, first, entries) }
+  tested claim keeps_margin(curve, first, entries.size)
+  claim if keeps_margin(curve, first, entries.size) { are_nearest(curve, first, entries) }
   tested claim same as plain_fill
 
   dry = dry_count(curve, first, entries.size)
@@ -119,7 +119,7 @@ inline fn quick_curve(curve: Curve, first: Int, size: Size) -> QuickCurve? {
 simd fn quick_fill(curve: Curve, first: Stage, quick: QuickCurve, edit entries: [u32]) {
   require entries.size >= lanes, first + entries.size - 1 <= max_stage
 
-  spec is_accurate = are_close(curve, first, quick, (old entries).size)
+  spec is_accurate = are_blocks_within_margin(curve, first, quick, (old entries).size)
   claim if is_accurate { are_nearest(curve, first, entries) }
 
   doubtful = u32(2 * quick.margin)
@@ -136,7 +136,10 @@ simd fn quick_fill(curve: Curve, first: Stage, quick: QuickCurve, edit entries: 
     for k in 0..lanes { entries[at + k] = litres_of(estimates[k]) }
     for k in 0..lanes { fractions[k] = fraction_of(estimates[k]) }
     prove at % lanes == 0 or at == entries.size - lanes
-    prove if is_accurate { is_close_block(estimates, quick.margin, curve, first + at) }
+    prove if is_accurate {
+      is_block_within_margin(estimates, quick.margin, curve, first + at)
+    }
+
     prove every k in 0..lanes {
       if is_accurate and fractions[k] > doubtful {
         entries[at + k] == nearest_entry(curve.flow(first + at + k))
@@ -214,29 +217,34 @@ spec fn are_nearest(curve: Curve, first: Stage, entries: [u32]) -> Bool {
   every i, entry in entries { entry == nearest_entry(curve.flow(first + i)) }
 }
 
-// Says that each estimate which `fill` would make is close.
-spec fn has_close_estimates(curve: Curve, first: Stage, size: Size) -> Bool {
+// Says that each estimate which `fill` would make is within its margin.
+spec fn keeps_margin(curve: Curve, first: Stage, size: Size) -> Bool {
   require first + size - 1 <= max_stage
 
   dry = dry_count(curve, first, size)
   if quick_curve(curve, first + dry, size - dry) is some(quick) {
-    are_close(curve, first + dry, quick, size - dry)
+    are_blocks_within_margin(curve, first + dry, quick, size - dry)
   } else {
     true
   }
 }
 
-spec fn are_close(curve: Curve, first: Stage, quick: QuickCurve, size: Size) -> Bool {
+spec fn are_blocks_within_margin(
+  curve: Curve,
+  first: Stage,
+  quick: QuickCurve,
+  size: Size,
+) -> Bool {
   require size >= lanes, first + size - 1 <= max_stage
 
   every at in 0..=size - lanes {
     if at % lanes == 0 or at == size - lanes {
-      is_close_block(quick.estimates(at), quick.margin, curve, first + at)
+      is_block_within_margin(quick.estimates(at), quick.margin, curve, first + at)
     }
   }
 }
 
-spec fn is_close_block(
+spec fn is_block_within_margin(
   estimates: [u64; lanes],
   margin: Margin,
   curve: Curve,
@@ -244,12 +252,14 @@ spec fn is_close_block(
 ) -> Bool {
   require first + lanes - 1 <= max_stage
 
-  every k in 0..lanes { is_close(estimates[k], margin, curve.flow(first + k)) }
+  every k in 0..lanes {
+    is_within_margin(estimates[k], margin, curve.flow(first + k))
+  }
 }
 
 // Says that an estimate, less what was added for rounding, is within the margin of the full flow,
 // and that `nearest_entry` is within half a litre of it.
-spec fn is_close(estimate: u64, margin: Margin, flow: F64) -> Bool {
+spec fn is_within_margin(estimate: u64, margin: Margin, flow: F64) -> Bool {
   half = 1 << (fraction_bits - 1)
   quick_ticks = Int(estimate % (1 << 52)) - half - margin
   (flow * ticks_per_litre).to_int() is some(ticks)

@@ -7,7 +7,7 @@ import ./curve {
   used_share,
 }
 import ./direct
-import ./figures { is_close, is_rounded }
+import ./figures { is_within_drift, is_rounded }
 import ./incremental
 import ./rating { Rating, Segment, covers, end_flow, follows_curves, last_stage, start_flow }
 
@@ -175,13 +175,14 @@ spec fn has_segment(entries: [u32], rating: Rating, method: Method, index: Int) 
 pub spec fn has_accurate_powers(rating: Rating, method: Method) -> Bool {
   every i in 0..rating.segments.size {
     is_accurate(rating.segments[i], powers(rating, method, i))
-      and (rating.figures is :all or are_close(rating.segments[i], powers(rating, method, i)))
+      and (rating.figures is :all
+        or are_within_drift(rating.segments[i], powers(rating, method, i)))
   }
 }
 
-spec fn are_close(segment: Segment, entries: [u32]) -> Bool {
+spec fn are_within_drift(segment: Segment, entries: [u32]) -> Bool {
   segment.from + entries.size - 1 <= segment.to and every i, entry in entries {
-    entry < 1000 or is_close(entry, segment.curve.flow(segment.from + i))
+    entry < 1000 or is_within_drift(entry, segment.curve.flow(segment.from + i))
   }
 }
 

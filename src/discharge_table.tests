@@ -128,9 +128,9 @@ test "a curve rises, and its powers are accurate before any levelling" (seed: In
 
 // This tries the proof's condition itself, so that it can't be one that never holds. Testing that a
 // curve rises takes the square of its length, so it's only given the start of a segment.
-fn unlevelled_start(seed: Int, method: Method) -> (Segment, List<u32>)? {
+fn first_powers(seed: Int, method: Method) -> (Segment, List<u32>)? {
   tested claim if result is some((segment, entries)) {
-    is_accurate(segment, entries) and are_close(segment, entries)
+    is_accurate(segment, entries) and are_within_drift(segment, entries)
   }
 
   whole = extreme_segment(seed)
@@ -140,5 +140,5 @@ fn unlevelled_start(seed: Int, method: Method) -> (Segment, List<u32>)? {
 }
 
 test "the tolerance's proof has a condition that holds" (seed: Int, method: Method) {
-  expect unlevelled_start(seed, method) is not none or not model.has_table([extreme_segment(seed)])
+  expect first_powers(seed, method) is not none or not model.has_table([extreme_segment(seed)])
 }

@@ -46,14 +46,14 @@ pub fn Figures.round(self, law: Curve, first: Stage, edit entries: [u32]) {
 }
 
 // Says that `entry` is what a compiler's `power` has to become. Under 1,000 it stays as it is. From
-// there up, if it was close to the flow, no other three figures are nearer the flow.
+// there up, if it was within the drift, no other three figures are nearer the flow.
 pub spec fn is_rounded(entry: u32, power: u32, flow: F64) -> Bool {
   Figures.three.allow(entry)
     and if power < 1000 {
       entry == power
     } else {
       entry >= 1000
-        and if is_close(power, flow) {
+        and if is_within_drift(power, flow) {
           is_within(entry, flow, used_share) and is_nearest(entry, flow)
         }
     }
@@ -70,7 +70,7 @@ spec fn is_nearest(entry: u32, flow: F64) -> Bool {
 }
 
 // Says that an entry is off by no more than its rounding to the litre, and a compiler's drift.
-pub spec fn is_close(entry: u32, flow: F64) -> Bool {
+pub spec fn is_within_drift(entry: u32, flow: F64) -> Bool {
   0.0 <= flow <= 4.1e9 and (F64(entry) - flow).abs() <= 0.5 + 1.1e-4 * F64(entry)
 }
 
@@ -92,8 +92,8 @@ inline fn rounded(entry: u32, law: Curve, stage: Stage) -> u32 {
   is_in_doubt = (halfway - entry).abs() <= doubt and halfway <= u32.max_value()
   is_above = if is_in_doubt { law.flow(stage) >= F64(halfway) } else { entry > halfway }
   nearest = if is_above { below + unit } else { below }
-  proof if is_close(entry, law.flow(stage)) {
-    a_close_flow_is_near(entry, law.flow(stage))
+  proof if is_within_drift(entry, law.flow(stage)) {
+    drift_leaves_a_flow_near(entry, law.flow(stage))
     the_right_side_is_nearest(entry, law.flow(stage), nearest)
   }
 

@@ -17,7 +17,7 @@ fn power_of_zero(exponent: curve.Positive) -> F64 {
 }
 
 proof fn sure_estimate_is_nearest(estimate: u64, margin: Margin, flow: F64) {
-  require is_close(estimate, margin, flow)
+  require is_within_margin(estimate, margin, flow)
 
   claim fraction_of(estimate) <= 2 * margin or litres_of(estimate) == nearest_entry(flow)
 }

@@ -6,8 +6,8 @@ spec fn is_near(entry: u32, flow: F64, litres: u32) -> Bool {
   F64(entry - litres) < flow < F64(entry + litres)
 }
 
-proof fn a_close_flow_is_near(entry: u32, flow: F64) {
-  require entry >= 1000, is_close(entry, flow)
+proof fn drift_leaves_a_flow_near(entry: u32, flow: F64) {
+  require entry >= 1000, is_within_drift(entry, flow)
 
   claim is_near(entry, flow, (entry + 4096) / 8192 + 1)
 }
