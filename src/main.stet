@@ -69,7 +69,6 @@ fn read_network(file: cli.FileOrDash, figures: Figures) -> CheckedNetwork {
 
 // Reports the stations that are withheld, and returns the roster for a command to list.
 fn read_roster(file: cli.FileOrDash, figures: Figures) -> Roster {
-  protect_ratings(file, "/dev/stdout")
   bytes = io.reader_or_stdin(file.path()).read_all() catch e { fail Failure.bad_input("{e}") }
   text = bytes.utf8() else fail Failure.bad_input("{file.text()} isn't UTF-8")
   roster = Roster(text, figures) catch e { fail Failure.refused(file.text(), e.problems) }
@@ -115,6 +114,7 @@ fn time_compilers(file: cli.FileOrDash?) {
 
 // Returns true if no station is withheld.
 fn export(file: cli.FileOrDash, options: Export) -> Bool {
+  protect_ratings(file, "/dev/stdout")
   (roster, folder) = (read_roster(file, figures_for(options.three_figures)), options.out.path())
 
   // A link is only followed here, to see whether it leads to the ratings.
@@ -143,6 +143,7 @@ fn show(file: cli.File) {
 fn verify(file: cli.FileOrDash, folder: cli.File) -> Bool {
   claim never uses files except [files.read]
 
+  protect_ratings(file, "/dev/stdout")
   roster = read_roster(file, :all)
   statuses = logger_folder.statuses(roster, folder.path()) catch e { fail Failure.bad_input("{e}") }
   logger_folder.print_statuses(roster, statuses) catch e { fail Failure.write_failed(e) }
@@ -162,27 +163,35 @@ fn run(command: Command) -> Bool {
   true
 }
 
-// Prints the message on standard error, with any control characters escaped, and returns the code.
-fn report(exit_code: u8, message: Str) -> u8 {
-  io.report(exit_code, "discharge: {system.unquoted_line(message)}")
-}
+// Prints the message on standard error, with any control characters escaped.
+fn report(message: Str) { Log.line("discharge: {system.unquoted_line(message)}") }
 
 fn report_problems(source: Str, problems: [Problem]) {
-  for problem in problems { _ = report(1, "{source}:{problem.line}: {problem.message}") }
+  for problem in problems { report("{source}:{problem.line}: {problem.message}") }
+}
+
+fn report_failure(failure: Failure) {
+  match failure {
+    :refused(source, problems) => report_problems(source, problems)
+    :damaged(file) => report("{file} is damaged")
+    :bad_input(message) => report(message)
+    :write_failed(e) => report("the output couldn't be written: {e}")
+  }
+}
+
+fn exit_code(failure: Failure) -> u8 {
+  match failure {
+    :refused(_, _) | :damaged(_) => 1
+    :bad_input(_) => 2
+    :write_failed(_) => 3
+  }
 }
 
 fn main() -> u8 {
   command = cli.read<Command>("discharge") catch e { return cli.report(e) }
   is_all_well = run(command) catch failure {
-    return match failure {
-      :refused(source, problems) => {
-        report_problems(source, problems)
-        1
-      }
-      :damaged(file) => report(1, "{file} is damaged")
-      :bad_input(message) => report(2, message)
-      :write_failed(e) => report(3, "the output couldn't be written: {e}")
-    }
+    report_failure(failure)
+    return exit_code(failure)
   }
 
   if is_all_well { 0 } else { 1 }
