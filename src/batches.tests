@@ -1,6 +1,5 @@
 import ./checked_network { CheckedNetwork }
 import ./fixtures { line }
-import ./packed_network { Station }
 import ./rating { Rating }
 
 test "the batches have every station's table, in order, however they're cut" (
@@ -8,11 +7,11 @@ test "the batches have every station's table, in order, however they're cut" (
   usual: u16,
   most: u16,
 ) {
-  var stations = List<Station>(), expected = Page()
+  var stations = List<rating.Station>(), expected = Page()
   for i, range in ranges.first_items(20) {
     rating = Rating([line(-5, Int(range), 100.0, F64(i + 1))])
     expected.add_table("s{i}", discharge_table.compile(rating, :direct))
-    stations.push(Station { name: "s{i}", rating })
+    stations.push(rating.Station { name: "s{i}", rating })
   }
 
   limits = BatchBytes { usual: usual % 5000, most: usual % 5000 + most % 2000 }
@@ -27,7 +26,7 @@ test "the batches have every station's table, in order, however they're cut" (
 }
 
 test "small stations share a batch, and one that's too large has its own" {
-  stations = [10, 10, 10, 60, 10, 500, 10].map(entries => Station {
+  stations = [10, 10, 10, 60, 10, 500, 10].map(entries => rating.Station {
     name: "a",
     rating: Rating([line(1, entries, 1.0, 1.0)]),
   })

@@ -2,8 +2,6 @@
 import ./curve { Curve, max_stage }
 import ./rating { Rating, Segment }
 
-pub data Station { name: Text, rating: Rating }
-
 pub type PackedNetwork { names: Text = "", rows: List<Row> = [], starts: List<Start> = [] }
   claim if @starts.first() is some(start) { start.row == 0 } else { @rows.is_empty() }
   claim every start in @starts { start.row <= @rows.size and start.name <= @names.size }
@@ -21,7 +19,7 @@ data Start { name: Size, row: Size }
 
 pub fn PackedNetwork.new() -> PackedNetwork { PackedNetwork {} }
 
-pub fn PackedNetwork.of(stations: [Station]) -> PackedNetwork {
+pub fn PackedNetwork.of(stations: [rating.Station]) -> PackedNetwork {
   claim result.station_count() == stations.size
   claim every i, station in stations {
     result.has_station(i, station.name, station.rating.segments)

@@ -21,6 +21,9 @@ pub type Rating {
   claim are_ceilings(@segments, @figures, @ceilings)
   claim every ceiling in @ceilings { @figures.allow(ceiling) }
 
+// A river gauge whose rating has been accepted.
+pub data Station { name: Text, rating: Rating }
+
 // `segment` is the position of the segment that's at fault.
 pub data Refusal { segment: Size, reason: Reason }
 

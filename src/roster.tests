@@ -1,6 +1,7 @@
 import random { Rng }
 import unicode
 import ./sheets { any_sheet, number_headings, pick, problems_that_stop }
+import ./rating
 
 const header = "station,from_m,to_m,coefficient,offset_m,exponent\n"
 
@@ -100,7 +101,7 @@ test "just the stations with a fault are withheld, and the others have all their
   expect roster.names() == tops.keys().filter(name => not faulty.has(name))
   expect roster.problems.is_empty() == faulty.is_empty()
   expect roster.problems.map(problem => problem.line).is_sorted()
-  for Station { name, rating } in roster.stations {
+  for rating.Station { name, rating } in roster.stations {
     expect rating.bottom() == 0 and rating.top() == 1000 * tops[name]
   }
 }
