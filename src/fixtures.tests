@@ -1,6 +1,6 @@
-// Segments for the tests to share.
+// Curves and segments for the tests to share.
 import random
-import ./curve { Curve, Stage, max_stage }
+import ./curve { Curve, Offset, Stage, max_stage }
 import ./rating { Segment }
 
 // A straight line that gives `flow` litres per second at `from`, and gains `slope` a millimetre.
@@ -11,6 +11,12 @@ pub fn line(from: Stage, to: Stage, flow: F64, slope: F64) -> Segment {
     to,
     curve: Curve { coefficient: slope, offset: from * 1_000_000 - depth, exponent: 1.0 },
   }
+}
+
+// Returns the curve that has this flow at this stage.
+pub fn curve_through(stage: Stage, flow: F64, offset: Offset, exponent: F64) -> Curve {
+  unit = Curve { coefficient: 1.0, offset, exponent }
+  Curve { ..unit, coefficient: flow / unit.flow(stage) }
 }
 
 // Makes up segments that join, with odd exponents, offsets and flows. Each starts near the flow
@@ -73,4 +79,4 @@ pub fn extreme_segment(seed: Int) -> Segment {
   Segment { from, to: from + size, curve: Curve { ..unit, coefficient } }
 }
 
-fn pick<T: Copy>(edit rng: random.Rng, choices: [T]) -> T { choices[rng.below(choices.size)] }
+pub fn pick<T: Copy>(edit rng: random.Rng, choices: [T]) -> T { choices[rng.below(choices.size)] }

@@ -1,3 +1,7 @@
+// The curves here reach the largest flow, so that rounding can't hide any drift.
+import ./curve { max_flow }
+import ./fixtures { curve_through }
+
 // Expects the two compilers to differ by no more than the drift and their rounding.
 fn expect_near_direct(curve: Curve, first: Stage, size: Size) {
   var exact = List.filled(size, u32(0)), advanced = List.filled(size, u32(0))
@@ -8,15 +12,9 @@ fn expect_near_direct(curve: Curve, first: Stage, size: Size) {
   }
 }
 
-// Scales the curve to the largest flow at `last`, so that rounding can't hide any drift.
-fn largest_curve(offset: curve.Offset, exponent: F64, last: Stage) -> Curve {
-  unit = Curve { coefficient: 1.0, offset, exponent }
-  Curve { ..unit, coefficient: curve.max_flow / unit.flow(last) }
-}
-
 test "the drift stays within its bound, from a dry bed up" {
   exponent = each(1e-300, 0.01, 0.5, 1.0, 1.5, 2.0, 2.000_001, 2.5, 3.0, 3.5, 4.0, 7.3, 60.0)
-  expect_near_direct(largest_curve(each(0, 123_456), exponent, 2979), -20, 3000)
+  expect_near_direct(curve_through(2979, max_flow, each(0, 123_456), exponent), -20, 3000)
 }
 
 test "the drift stays within its bound for any exponent, depth and length" (
@@ -25,7 +23,8 @@ test "the drift stays within its bound for any exponent, depth and length" (
   size: u8,
 ) {
   exponent = F64(Int(thousandths) % 20_000 + 1) / 1000.0
-  expect_near_direct(largest_curve(-Int(depth) * 100_000 - 1, exponent, size), 0, Int(size) + 1)
+  law = curve_through(size, max_flow, -Int(depth) * 100_000 - 1, exponent)
+  expect_near_direct(law, 0, Int(size) + 1)
 }
 
 test "a whole power comes out exactly" {
@@ -78,7 +77,7 @@ test "the entries are the same as when runs are taken one at a time" (
 ) {
   exponent = F64(Int(thousandths) % 8000 + 1) / 1000.0
   count = Int(size) % 2000
-  law = largest_curve(-Int(depth) * each(1000, 100_000), exponent, 4000)
+  law = curve_through(4000, max_flow, -Int(depth) * each(1000, 100_000), exponent)
   var entries = List.filled(count, u32(0)), expected = List.filled(count, u32(0))
   fill(law, 0, edit entries)
   plain_fill(law, 0, edit expected)

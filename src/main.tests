@@ -10,6 +10,7 @@ import ./figures { Figures }
 import ./fixtures { coarse_segments, odd_segments }
 import ./model
 import ./rating { Segment }
+import ./sheets { header }
 
 const ratings = """
   station,from_m,to_m,coefficient,offset_m,exponent
@@ -72,7 +73,6 @@ test "if any station is refused, no table is written" with scenarios {
   })
 }
 
-const header = "station,from_m,to_m,coefficient,offset_m,exponent\n"
 const listing_header = "station,stage_mm,discharge_lps,starts_segment\n"
 
 // Each command has to report just these problems in the file, and write no table.
@@ -218,7 +218,7 @@ test "a wrong option exits with 2" with scenarios {
 
 // Names this long make a batch of each station, and one station's text too large to hold.
 fn large_network() -> (Text, Text) {
-  var input: Text = "station,from_m,to_m,coefficient,offset_m,exponent\n"
+  var input: Text = header
   var expected: Text = "station,stage_mm,discharge_lps,starts_segment\n"
   for i in 1..=20 {
     name = "{i}".pad_end(50_000, 'n')
@@ -253,8 +253,7 @@ fn ratings_file(stations: [List<Segment>], is_interleaved: Bool) -> Text {
     }
   }
 
-  "station,from_m,to_m,coefficient,offset_m,exponent\n"
-    + rows.sorted_by(row => row.0).map(row => row.1).join("")
+  header + rows.sorted_by(row => row.0).map(row => row.1).join("")
 }
 
 fn expect_tables(stations: [List<Segment>], text: Str, figures: Figures = :all) {

@@ -1,9 +1,8 @@
 import random
 import ./curve { Curve }
+import ./fixtures { pick }
 import ./rating { Segment }
-import ./sheets { any_sheet, pick }
-
-const header = "station,from_m,to_m,coefficient,offset_m,exponent\n"
+import ./sheets { any_sheet, header }
 
 fn problems_in(text: Str) -> List<Text> {
   _ = read(text) catch e { return e.problems.map(each => "{each.line}: {each.message}") }

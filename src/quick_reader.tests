@@ -1,8 +1,7 @@
 import random { Rng }
 import ./checked_network { ratings_per_check }
 import ./problems { Invalid, Problem }
-
-const header = "station,from_m,to_m,coefficient,offset_m,exponent\n"
+import ./sheets { header }
 
 type Outcome = stations(List<(Text, List<Segment>)>) | refused(List<Problem>) | not_utf8
 

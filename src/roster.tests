@@ -1,9 +1,8 @@
 import random { Rng }
 import unicode
-import ./sheets { any_sheet, number_headings, pick, problems_that_stop }
+import ./fixtures { pick }
+import ./sheets { any_sheet, header, number_headings, problems_that_stop }
 import ./rating
-
-const header = "station,from_m,to_m,coefficient,offset_m,exponent\n"
 
 test file_name {
   "weir_2-A"          => "weir_2-A.dtb"

@@ -1,9 +1,11 @@
 // Good files of ratings, cell by cell, for tests to make a hydrographer's slips in.
 import random { Rng }
+import ./fixtures { pick }
 import ./problems { Invalid, Problem }
 import ./quick_reader { QuickReader }
 import ./roster { Roster }
 
+pub const header = "station,from_m,to_m,coefficient,offset_m,exponent\n"
 pub const number_headings: List<Text> = ["from_m", "to_m", "coefficient", "offset_m", "exponent"]
 
 // Each cell is as it's typed, with any quotes. The header comes first, so row i is on line i + 1.
@@ -56,5 +58,3 @@ pub fn problems_that_stop(text: Str) -> List<Problem> {
 
   []
 }
-
-pub fn pick(edit rng: Rng, choices: [Text]) -> Text { choices[rng.below(choices.size)] }
