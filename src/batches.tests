@@ -1,17 +1,17 @@
 import ./checked_network { CheckedNetwork }
 import ./fixtures { line }
-import ./rating { Rating }
+import ./rating { Rating, Station }
 
 test "the batches have every station's table, in order, however they're cut" (
   ranges: List<u8>,
   usual: u16,
   most: u16,
 ) {
-  var stations = List<rating.Station>(), expected = Page()
+  var stations = List<Station>(), expected = Page()
   for i, range in ranges.first_items(20) {
     rating = Rating([line(-5, Int(range), 100.0, F64(i + 1))])
     expected.add_table("s{i}", discharge_table.compile(rating, :direct))
-    stations.push(rating.Station { name: "s{i}", rating })
+    stations.push(Station { name: "s{i}", rating })
   }
 
   limits = BatchBytes { usual: usual % 5000, most: usual % 5000 + most % 2000 }
@@ -26,7 +26,7 @@ test "the batches have every station's table, in order, however they're cut" (
 }
 
 test "small stations share a batch, and one that's too large has its own" {
-  stations = [10, 10, 10, 60, 10, 500, 10].map(entries => rating.Station {
+  stations = [10, 10, 10, 60, 10, 500, 10].map(entries => Station {
     name: "a",
     rating: Rating([line(1, entries, 1.0, 1.0)]),
   })

@@ -2,7 +2,7 @@
 import extra/timing { Case, Report }
 import ./discharge_table { Method, compile }
 import ./listing { Page, Sent }
-import ./rating
+import ./rating { Station }
 
 // The incremental compiler has to save this share of the whole job to be worth its drift.
 const worthwhile_saving = 0.1
@@ -17,14 +17,14 @@ table Job  | title: Str {
 // difference beyond the litre that rounding can explain, as a share of the entry.
 data Differences { entries: Int = 0, differing: Int = 0, largest: F64 = 0.0 }
 
-pub fn run(title: Str, stations: [rating.Station]) -> Text {
+pub fn run(title: Str, stations: [Station]) -> Text {
   require stations.size >= 1
 
   summary(title, stations.size, compare(stations), measure(stations))
 }
 
 // A call handles one station and drops its table, as the compile command does.
-fn measure(stations: [rating.Station]) -> Report {
+fn measure(stations: [Station]) -> Report {
   require stations.size >= 1
 
   inputs = timing.inputs(stations)
@@ -44,7 +44,7 @@ fn measure(stations: [rating.Station]) -> Report {
 fn case_name(job: Job, method: Method) -> Text { "{job.name} {method.name}" }
 
 // Returns the last byte, so that the text counts as used.
-fn write_text(station: rating.Station, method: Method, edit page: Page) -> u8? {
+fn write_text(station: Station, method: Method, edit page: Page) -> u8? {
   var last: u8? = none, sent = Sent()
   page.write_table(station.name, compile(station.rating, method), edit sent, piece => {
     last = piece.last()
@@ -53,7 +53,7 @@ fn write_text(station: rating.Station, method: Method, edit page: Page) -> u8? {
   last
 }
 
-fn compare(stations: [rating.Station]) -> Differences {
+fn compare(stations: [Station]) -> Differences {
   var found = Differences {}
   for station in stations {
     advanced = compile(station.rating, :incremental)

@@ -35,7 +35,7 @@ test verdict {
 }
 
 test "the compilers agree on a straight line, and drift apart on a river" {
-  straight = rating.Station { name: "a", rating: Rating([line(0, 500, 0.0, 3.0)]) }
+  straight = Station { name: "a", rating: Rating([line(0, 500, 0.0, 3.0)]) }
   expect compare([straight, straight]) == Differences { entries: 1002 }
 
   river = compare(sample_networks.stations(:lowland, 1))

@@ -5,7 +5,7 @@ import ./curve
 import ./figures { Figures }
 import ./names { appearance }
 import ./packed_network { PackedNetwork }
-import ./rating { Rating, is_acceptable }
+import ./rating { Rating, Station, is_acceptable }
 
 // This many ratings are worth a thread's while to check.
 pub const ratings_per_check = 512
@@ -36,7 +36,7 @@ pub fn CheckedNetwork.new(take packed: PackedNetwork, figures: Figures) -> Check
   CheckedNetwork { packed, figures }
 }
 
-pub fn CheckedNetwork.of(stations: [rating.Station], figures: Figures = :all) -> CheckedNetwork {
+pub fn CheckedNetwork.of(stations: [Station], figures: Figures = :all) -> CheckedNetwork {
   proved require every station in stations { station.rating.figures == figures }
   proved require every j in 0..stations.size {
     every i in 0..j { appearance(stations[i].name) != appearance(stations[j].name) }
@@ -110,8 +110,8 @@ pub fn CheckedNetwork.entry_count(self, station: Size) -> Int {
   @packed.entry_count(station)
 }
 
-pub fn CheckedNetwork.stations(self) -> List<rating.Station> {
-  List.filled_by(@packed.station_count(), i => rating.Station {
+pub fn CheckedNetwork.stations(self) -> List<Station> {
+  List.filled_by(@packed.station_count(), i => Station {
     name: @packed.name(i),
     rating: @rating(i),
   })

@@ -6,11 +6,9 @@ import ./discharge_table { Method }
 import ./logger_file
 import ./roster { Roster, file_name }
 import ./verdict { Status }
-import ./rating
+import ./rating { Station }
 
-pub fn path_of(folder: Path, station: rating.Station) -> Path {
-  "{folder}/{file_name(station.name)}"
-}
+pub fn path_of(folder: Path, station: Station) -> Path { "{folder}/{file_name(station.name)}" }
 
 // Saves each station's file, and prints its row once it's saved.
 pub fn export(roster: Roster, method: Method, folder: Path) {
@@ -33,7 +31,7 @@ pub fn export(roster: Roster, method: Method, folder: Path) {
   }
 }
 
-fn file_of(station: rating.Station, method: Method) -> List<u8> {
+fn file_of(station: Station, method: Method) -> List<u8> {
   logger_file.encode(station.name, discharge_table.compile(station.rating, method))
 }
 
@@ -42,7 +40,7 @@ pub fn statuses(roster: Roster, folder: Path) -> List<Status> {
   cores.map(roster.stations, station => status_in(folder, station))
 }
 
-fn status_in(folder: Path, station: rating.Station) -> Status {
+fn status_in(folder: Path, station: Station) -> Status {
   file = io.read(path_of(folder, station), logger_file.max_bytes) catch e {
     if e.reason is :missing { return :missing }
     if e.reason is :too_large { return :damaged }

@@ -3,13 +3,13 @@ import ./figures { Figures }
 import ./names { Clash, appearance, find_clashes }
 import ./packed_network { PackedNetwork }
 import ./problems { Invalid, Problem, explain }
-import ./rating { Rating }
+import ./rating { Rating, Station }
 import ./reading { Draft, Reading }
 
 // What a file has, station by station. Each part is in the order of the lines.
 pub data Survey {
   // The stations with no bad row, whose rating is accepted, and whose name looks like no other.
-  accepted: List<rating.Station>,
+  accepted: List<Station>,
   // Every station's name and first line, whether it's accepted or not.
   first_lines: Map<Text, Int>,
   problems: List<Problem>,
@@ -24,7 +24,7 @@ pub fn read(
   text: Str,
   figures: Figures = :all,
   earlier: PackedNetwork = PackedNetwork(),
-) -> List<rating.Station> {
+) -> List<Station> {
   claim if succeeds { not result.is_empty() }
   claim if succeeds { look_different(result) }
   claim if succeeds {
@@ -36,7 +36,7 @@ pub fn read(
   accepted
 }
 
-pub spec fn look_different(stations: [rating.Station]) -> Bool {
+pub spec fn look_different(stations: [Station]) -> Bool {
   every j in 0..stations.size {
     every i in 0..j { appearance(stations[i].name) != appearance(stations[j].name) }
   }
@@ -70,7 +70,7 @@ pub fn survey(
 
   (alike, name_problems) = find_look_alikes(drafts)
   problems.append(name_problems)
-  var stations = List<rating.Station>(), first_lines = Map<Text, Int>()
+  var stations = List<Station>(), first_lines = Map<Text, Int>()
   for name, draft in drafts {
     invariant every station in stations { drafts.has(station.name) and not _rest.has(station.name) }
 
@@ -88,7 +88,7 @@ pub fn survey(
       continue
     }
 
-    stations.push(rating.Station { name, rating })
+    stations.push(Station { name, rating })
   }
 
   if stations.is_empty() and problems.is_empty() {

@@ -2,13 +2,13 @@ import system { FakeStdout }
 import ./batches { BatchBytes }
 import ./checked_network { CheckedNetwork }
 import ./fixtures { line }
-import ./rating { Rating }
+import ./rating { Rating, Station }
 
 test "the batches are printed in order, however the cores take turns" {
-  var stations = List<rating.Station>(), expected: Text = listing.header
+  var stations = List<Station>(), expected: Text = listing.header
   for i in 1..=12 {
     top = if i == 7 { 9 } else { 1 }
-    stations.push(rating.Station { name: "s{i}", rating: Rating([line(0, top, 0.0, F64(i))]) })
+    stations.push(Station { name: "s{i}", rating: Rating([line(0, top, 0.0, F64(i))]) })
     for stage in 0..=top {
       expected.add("s{i},{stage},{i * stage},{if stage == 0 { "1" } else { "" }}\n")
     }

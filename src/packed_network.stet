@@ -1,6 +1,6 @@
 // Keeps a network's names and segments in three flat lists, with nothing allocated per station.
 import ./curve { Curve, max_stage }
-import ./rating { Rating, Segment }
+import ./rating { Rating, Segment, Station }
 
 pub type PackedNetwork { names: Text = "", rows: List<Row> = [], starts: List<Start> = [] }
   claim if @starts.first() is some(start) { start.row == 0 } else { @rows.is_empty() }
@@ -19,7 +19,7 @@ data Start { name: Size, row: Size }
 
 pub fn PackedNetwork.new() -> PackedNetwork { PackedNetwork {} }
 
-pub fn PackedNetwork.of(stations: [rating.Station]) -> PackedNetwork {
+pub fn PackedNetwork.of(stations: [Station]) -> PackedNetwork {
   claim result.station_count() == stations.size
   claim every i, station in stations {
     result.has_station(i, station.name, station.rating.segments)

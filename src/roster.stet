@@ -3,16 +3,13 @@ import ./figures { Figures }
 import ./names { Clash, find_clashes }
 import ./network
 import ./problems { Invalid, Problem }
-import ./rating
+import ./rating { Station }
 
 const max_file_name_bytes = 200
 const unescaped = ascii_set_where(c => c is 'a'..='z' | 'A'..='Z' | '0'..='9' | '-' | '_')
 
 // The stations that aren't withheld, and what's wrong with the others, in the order of the lines.
-pub type Roster {
-  pub readonly stations: List<rating.Station>,
-  pub readonly problems: List<Problem>,
-}
+pub type Roster { pub readonly stations: List<Station>, pub readonly problems: List<Problem> }
   claim every station in @stations { file_name(station.name).size <= 200 }
   // No station's file can replace another's, even where case is ignored.
   claim every j in 0..@stations.size {

@@ -2,7 +2,6 @@ import random { Rng }
 import unicode
 import ./fixtures { pick }
 import ./sheets { any_sheet, header, number_headings, problems_that_stop }
-import ./rating
 
 test file_name {
   "weir_2-A"          => "weir_2-A.dtb"
@@ -100,7 +99,7 @@ test "just the stations with a fault are withheld, and the others have all their
   expect roster.names() == tops.keys().filter(name => not faulty.has(name))
   expect roster.problems.is_empty() == faulty.is_empty()
   expect roster.problems.map(problem => problem.line).is_sorted()
-  for rating.Station { name, rating } in roster.stations {
+  for Station { name, rating } in roster.stations {
     expect rating.bottom() == 0 and rating.top() == 1000 * tops[name]
   }
 }

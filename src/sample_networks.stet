@@ -1,7 +1,7 @@
 // Makes up networks of realistic stations. A kind of network is the same on every run.
 import random { Rng }
 import ./curve { Curve, Stage, nanometres_per_millimetre }
-import ./rating { Rating, Segment }
+import ./rating { Rating, Segment, Station }
 
 // A station's range, in millimetres, and its first coefficient are from half to twice these.
 pub table Kind | title: Str       | range: Int | coefficient: F64 | max_segments: Int {
@@ -10,11 +10,11 @@ pub table Kind | title: Str       | range: Int | coefficient: F64 | max_segments
   large        | "large rivers"   | 10_000     | 100.0            | 5
 }
 
-pub fn stations(kind: Kind, count: Size) -> List<rating.Station> {
+pub fn stations(kind: Kind, count: Size) -> List<Station> {
   var rng = random.new(Int(kind))
   List.filled_by(count, i => {
     rating = Rating(segments(kind, edit rng)) catch e { panic("a sample was refused: {e.reason}") }
-    rating.Station { name: "{kind.name}-{(i + 1).zero_pad(3)}", rating }
+    Station { name: "{kind.name}-{(i + 1).zero_pad(3)}", rating }
   })
 }
 

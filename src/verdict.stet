@@ -3,14 +3,14 @@ import ./curve { Curve, Stage, is_within, max_stage }
 import ./discharge_table { Method, Table, compile, has_accurate_powers }
 import ./logger_file { holds }
 import ./names { is_name }
-import ./rating { Rating, follows_curves, last_stage }
+import ./rating { Rating, Station, follows_curves, last_stage }
 
 pub type Status = ok | stale | damaged | missing
 
 // An entry that's exactly at the tolerance is within it, whichever way its flow was rounded.
 const accepted_share = 1.000_000_000_001
 
-pub fn status_of(file: [u8], station: rating.Station) -> Status {
+pub fn status_of(file: [u8], station: Station) -> Status {
   // A file is only ok if it has this station's name, and a table that keeps the four rules.
   claim if result is :ok {
     any table: Table {
@@ -42,7 +42,7 @@ spec fn keeps_rules(table: Table, rating: Rating) -> Bool {
 }
 
 // A file with the table that either compiler makes is ok, if the powers are accurate.
-pub proof fn an_exported_file_is_ok(file: [u8], station: rating.Station, method: Method) {
+pub proof fn an_exported_file_is_ok(file: [u8], station: Station, method: Method) {
   require is_name(station.name) and has_accurate_powers(station.rating, method)
   require holds(file, station.name, compile(station.rating, method))
 

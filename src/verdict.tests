@@ -5,7 +5,7 @@ import ./model { file_bytes }
 import ./rating { Segment }
 
 fn status_for(segments: [Segment], file: [u8]) -> Status {
-  status_of(file, rating.Station { name: "a", rating: Rating(segments) })
+  status_of(file, Station { name: "a", rating: Rating(segments) })
 }
 
 test "a file is stale unless it has the station's name, range and breakpoints" {
