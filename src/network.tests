@@ -177,10 +177,13 @@ fn lines_reported(text: Str) -> List<Int> {
   problems_in(text).filter_map(problem => problem.cut(':').0.to_int())
 }
 
+fn names_in(text: Str) -> List<Text> { Reading(text, PackedNetwork()).drafts.keys() }
+
 test "plain spaces around any cells don't change which lines are reported" (seed: Int) {
   var rng = random.new(seed)
   for _ in 0..10 {
     var sheet = any_sheet(edit rng, rng.below(3))
+    good_names = names_in(sheet.text())
     for edit row in sheet.rows[1..] {
       if rng.chance(0.3) {
         row[rng.below(row.size)] = pick(edit rng, ["\"", "6\"", "\"a,\nb\""])
@@ -190,7 +193,11 @@ test "plain spaces around any cells don't change which lines are reported" (seed
     }
 
     lines = lines_reported(sheet.text())
-    spaces: List<Text> = ["", "", " ", "\t", " \t "]
+
+    // Stray quotes can make one name of several cells. A tab would then be inside it, as below.
+    is_run_on = names_in(sheet.text()).any(name => name.has(',') and not good_names.has(name))
+    tab = if is_run_on { " " } else { "\t" }
+    spaces: List<Text> = ["", "", " ", tab, " {tab} "]
     for edit row in sheet.rows {
       for edit cell in row {
         cell = pick(edit rng, spaces) + cell + pick(edit rng, spaces)
@@ -199,6 +206,12 @@ test "plain spaces around any cells don't change which lines are reported" (seed
 
     expect lines_reported(sheet.text()) == lines
   }
+}
+
+test "a tab isn't around a cell if stray quotes have put it inside a name" {
+  expect problem_with("\"1, 0,1,1,0,1\n\",\"1\",2,1,0,1") == ""
+  expect problem_with("\"1,\t0,1,1,0,1\n\",\"1\",2,1,0,1")
+    == "2: station has to be a name, with no control characters"
 }
 
 fn damage(edit cells: List<Text>, edit rng: random.Rng) {

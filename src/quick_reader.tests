@@ -1,7 +1,7 @@
 import random { Rng }
 import ./checked_network { ratings_per_check }
 import ./problems { Invalid, Problem }
-import ./sheets { header }
+import ./sheets { any_sheet, header, quoted }
 
 type Outcome = stations(List<(Text, List<Segment>)>) | refused(List<Problem>) | not_utf8
 
@@ -34,29 +34,8 @@ fn expect_same(bytes: [u8]) {
   }
 }
 
-// Makes up a good file, whose columns are in any order.
-fn any_file(edit rng: Rng) -> Text {
-  var order = [0, 1, 2, 3, 4, 5, 6]
-  rng.shuffle(edit order)
-  var rows: List<List<Text>> = [
-    ["station", "from_m", "to_m", "coefficient", "offset_m", "exponent", "note"],
-  ]
-  for station in 0..=rng.below(3) {
-    name = ["s{station}", "\"Tâf, {station}\"", " s {station} "][rng.below(3)]
-    for n in 0..=rng.below(3) {
-      coefficient = (F64(n + 1) + rng.float()).to_fixed(u8(rng.below(18)))
-      offset = (-1.0 - F64(n) - rng.float()).to_fixed(u8(rng.below(18)))
-      rows.push([name, "{n - 1}.25", "{n}.250", coefficient, offset, "1.5", "x"])
-    }
-  }
-
-  line_break = if rng.chance(0.5) { "\n" } else { "\r\n" }
-  rows.map(row => order.map(i => row[i]).join(",")).join(line_break)
-    + line_break.repeat(rng.below(3))
-}
-
 test "any file is read as the plain reader reads it, and so is a damaged one" (seed: Int) {
-  var rng = random.new(seed), bytes = any_file(edit rng).into_bytes()
+  var rng = random.new(seed), bytes = any_sheet(edit rng, 1).text(rng.below(3)).into_bytes()
   expect_same(bytes)
   damage = concat([",\"\r\n\n -+.e0159s\t", [0, 0xff]])
   for _ in 0..3 {
@@ -79,13 +58,13 @@ fn padded(text: Str, choices: Str, edit rng: Rng) -> Text {
 
 test "spaces around any cell, or around its quotes, change nothing that's read" (seed: Int) {
   var rng = random.new(seed), spaced = ""
-  text = any_file(edit rng)
+  text = any_sheet(edit rng, 1).text(rng.below(3))
   for row in csv.rows(text, ',') {
     var cells = List<Text>()
     for cell in row {
       inner = padded(cell, spaces, edit rng)
-      is_quoted = cell.has(',') or rng.chance(0.05)
-      cells.push(if is_quoted { padded("\"{inner}\"", " \t", edit rng) } else { inner })
+      is_quoted = cell.has(',') or cell.has('"') or rng.chance(0.05)
+      cells.push(if is_quoted { padded(quoted(inner), " \t", edit rng) } else { inner })
     }
 
     spaced.add(cells.join(",") + "\n")
@@ -100,7 +79,7 @@ test "other columns change nothing that's read, whatever they're called and hold
   note: Text,
 ) {
   var rng = random.new(seed)
-  text = any_file(edit rng)
+  text = any_sheet(edit rng, 1).text(rng.below(3))
   var rows = csv.rows(text, ','), writer = csv.Writer.for_programs(',')
   headings = ["note", " note", "other", "", " ", "Station", "to, m", "two\nlines"]
   for _ in 0..=rng.below(5) {
@@ -198,7 +177,7 @@ fn blank_row(edit rng: Rng) -> Text {
 // Half of the files have faults: a gap, a name that looks like another, or a stray character.
 test "blank rows anywhere in any file change nothing but the line numbers" (seed: Int) {
   // Quotes on two empty lines would make an empty cell, and what's put between them isn't a row.
-  var rng = random.new(seed), lines = any_file(edit rng).trim().lines().map(line => "{line}\n")
+  var rng = random.new(seed), lines = any_sheet(edit rng, 1).text().lines().map(line => "{line}\n")
   while rng.chance(0.5) and not lines.is_empty() {
     at = rng.below(lines.size)
     match rng.below(4) {

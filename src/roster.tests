@@ -1,7 +1,7 @@
 import random { Rng }
 import unicode
 import ./fixtures { pick }
-import ./sheets { any_sheet, header, number_headings, problems_that_stop }
+import ./sheets { any_sheet, header, number_headings, problems_that_stop, quoted }
 
 test file_name {
   "weir_2-A"          => "weir_2-A.dtb"
@@ -135,8 +135,6 @@ fn any_marks(edit rng: Rng) -> Text {
     .join(pick(edit rng, ["", " "]))
 }
 
-fn quoted(cell: Str) -> Text { "\"{cell.replace("\"", "\"\"")}\"" }
-
 test "any marks in place of names are reported, and no station is saved without those rows" (
   seed: Int,
 ) {
@@ -269,6 +267,6 @@ test "any other bad row withholds just its own station, even if that's named by 
   sheet.rows.insert(at, bad)
 
   roster = Roster(sheet.text())
-  expect roster.names() == names.filter(name => name != bad[column].trim_chars("\""))
+  expect roster.names() == names.filter(name => name != bad[column].trim_chars("\"").trim())
   expect roster.problems.map(problem => problem.line) == [at + 1]
 }
