@@ -1,8 +1,6 @@
 // Good files of ratings, cell by cell, for tests to make a hydrographer's slips in.
 import random { Rng }
 import ./fixtures { pick }
-import ./problems { Invalid, Problem }
-import ./quick_reader { QuickReader }
 import ./roster { Roster }
 
 pub const header = "station,from_m,to_m,coefficient,offset_m,exponent\n"
@@ -90,17 +88,29 @@ pub fn Sheet.column(self, heading: Str) -> Size {
   @rows[0].find_where(cell => cell == heading) else panic("the header has that column")
 }
 
-// Expects that no station gets a logger's file or a table, and returns what's reported.
-pub fn problems_that_stop(text: Str) -> List<Problem> {
-  expect Roster(text) fails Invalid { .. }
-  _ = Roster(text) catch e {
-    var reader = QuickReader()
-    reader.add(text)
-    expect reader.finish() fails Invalid { problems } and problems == e.problems
-    return e.problems
-  }
+pub fn quoted(cell: Str) -> Text { "\"{cell.replace("\"", "\"\"")}\"" }
 
-  []
+pub const spaces = " \t\u{a0}\u{1680}\u{2002}\u{2003}\u{2007}\u{2009}\u{202f}\u{205f}\u{3000}"
+
+// Puts some of these characters on either side of the text, or none.
+pub fn padded(text: Str, choices: Str, edit rng: Rng) -> Text {
+  var longer = copy text
+  chars = choices.char_list()
+  while rng.chance(0.3) { longer.insert(0, "{chars[rng.below(chars.size)]}") }
+  while rng.chance(0.3) { longer.push_char(chars[rng.below(chars.size)]) }
+  longer
 }
 
-pub fn quoted(cell: Str) -> Text { "\"{cell.replace("\"", "\"\"")}\"" }
+// Gives a row one fault.
+pub fn damage(edit cells: List<Text>, edit rng: Rng) {
+  at = rng.below(cells.size)
+  match rng.below(7) {
+    0 => _ = cells.remove(at)
+    1 => cells.insert(at, "1")
+    2 => cells[at] = ""
+    3 => cells[at] = "1\"1"
+    4 => cells[at] = "\"1\"1"
+    5 => cells[at] = "\"1"
+    else => cells[at] = "1\r1"
+  }
+}
