@@ -12,6 +12,52 @@ import ./model
 import ./rating { Segment }
 import ./sheets { header }
 
+const listing_header = "station,stage_mm,discharge_lps,starts_segment\n"
+
+// Starts the tool on a machine whose only file is r.csv, which has this text.
+fn with_ratings(input: Str, scene: fn()) {
+  scenarios.run(main, autostart: false, files: [("r.csv", input)], scene)
+}
+
+fn expect_compiled(input: Str, rows: Str) {
+  stdout = listing_header + rows
+  with_ratings(input, () => {
+    expect run_command("compile r.csv") == CommandResult { stdout }
+  })
+}
+
+// Each command has to report just these problems in the file, and write no table.
+fn expect_refused(input: Str, problems: [Str]) {
+  stderr = problems.map(problem => "discharge: r.csv:{problem}\n").join("")
+  with_ratings(input, () => {
+    for command in ["compile r.csv", "compile r.csv --method incremental", "bench r.csv"] {
+      expect run_command(command) == CommandResult { exit_code: 1, stderr }
+    }
+  })
+}
+
+const whole_mill =
+  header + "mill,0,0.002,100,0,1\nmill,0.002,0.004,100,0,1\nmill,0.004,0.006,100,0,1\n"
+
+// Each command has to report just this problem, and leave the files of an earlier export alone.
+fn expect_stopped(input: Str, problem: Str) {
+  refusal = CommandResult { exit_code: 1, stderr: "discharge: r.csv:{problem}\n" }
+  with_ratings(input, () => {
+    expect run_command("export - -o out", input: whole_mill).exit_code == 0
+    before = main_host().edit_disk(disk => copy disk.files)
+    for command in ["export r.csv -o out", "verify r.csv out", "compile r.csv"] {
+      expect run_command(command) == refusal
+    }
+
+    expect main_host().edit_disk(disk => copy disk.files) == before
+  })
+}
+
+fn files_in(folder: Str) -> List<Text> {
+  paths = main_host().edit_disk(disk => disk.files.keys())
+  paths.filter_map(path => path.strip_prefix("{folder}/").map(name => copy name)).sorted()
+}
+
 const ratings = """
   station,from_m,to_m,coefficient,offset_m,exponent
   weir,0.098,0.102,1000,0.1,2
@@ -35,24 +81,14 @@ const tables = """
 
   """
 
-fn with_tool(scene: fn()) {
-  other = ratings.replace("ford", "bridge")
-  bad = ratings + "ford,0.002,1,2,-4,1.5\nmill,0,1,1,0,0\n"
-  scenarios.run(
-    main,
-    autostart: false,
-    files: [("in", ratings), ("other", other), ("bad", bad), ("out", "old")],
-    scene,
-  )
-}
-
 test "a network is compiled from a file or standard input, to a file or standard output"
     with scenarios {
-  with_tool(() => {
-    expect run_command("compile in") == CommandResult { stdout: tables }
-    expect run_command("compile in --method incremental") == CommandResult { stdout: tables }
+  with_ratings(ratings, () => {
+    write_file("out", "old")
+    expect run_command("compile r.csv") == CommandResult { stdout: tables }
+    expect run_command("compile r.csv --method incremental") == CommandResult { stdout: tables }
     expect run_command("compile -", input: ratings) == CommandResult { stdout: tables }
-    expect run_command("compile in -o out") == CommandResult {}
+    expect run_command("compile r.csv -o out") == CommandResult {}
     expect read_file("out") == tables
   })
 }
@@ -60,35 +96,17 @@ test "a network is compiled from a file or standard input, to a file or standard
 test "if any station is refused, no table is written" with scenarios {
   refusal = CommandResult {
     exit_code: 1,
-    stderr: "discharge: bad:5: station ford: this segment starts at 0.002 m, "
+    stderr: "discharge: r.csv:5: station ford: this segment starts at 0.002 m, "
       + "but the one before it ends at 0.001 m\n"
-      + "discharge: bad:6: exponent has to be a number above 0\n",
+      + "discharge: r.csv:6: exponent has to be a number above 0\n",
   }
 
-  with_tool(() => {
-    expect run_command("compile bad") == refusal
-    expect run_command("bench bad") == refusal
-    expect run_command("compile bad -o out") == refusal
+  with_ratings(ratings + "ford,0.002,1,2,-4,1.5\nmill,0,1,1,0,0\n", () => {
+    write_file("out", "old")
+    expect run_command("compile r.csv") == refusal
+    expect run_command("bench r.csv") == refusal
+    expect run_command("compile r.csv -o out") == refusal
     expect read_file("out") == "old"
-  })
-}
-
-const listing_header = "station,stage_mm,discharge_lps,starts_segment\n"
-
-// Each command has to report just these problems in the file, and write no table.
-fn expect_refused(input: Str, problems: [Str]) {
-  stderr = problems.map(problem => "discharge: r.csv:{problem}\n").join("")
-  scenarios.run(main, autostart: false, files: [("r.csv", input)], () => {
-    for command in ["compile r.csv", "compile r.csv --method incremental", "bench r.csv"] {
-      expect run_command(command) == CommandResult { exit_code: 1, stderr }
-    }
-  })
-}
-
-fn expect_compiled(input: Str, rows: Str) {
-  stdout = "station,stage_mm,discharge_lps,starts_segment\n{rows}"
-  scenarios.run(main, autostart: false, files: [("r.csv", input)], () => {
-    expect run_command("compile r.csv") == CommandResult { stdout }
   })
 }
 
@@ -168,32 +186,39 @@ test "a header and blank rows have no segments" with scenarios {
 }
 
 test "files that can't be used" with scenarios {
-  with_tool(() => {
+  with_ratings(ratings, () => {
     expect run_command("compile x")
       == CommandResult { exit_code: 2, stderr: "discharge: \"x\": no such file or folder\n" }
     expect run_command("compile -", input: [0xff])
       == CommandResult { exit_code: 2, stderr: "discharge: - isn't UTF-8\n" }
-    expect run_command("compile in -o ./in") == CommandResult {
+    expect run_command("compile r.csv -o ./r.csv") == CommandResult {
       exit_code: 2,
       stderr: "discharge: the tables would overwrite the ratings\n",
     }
 
-    expect read_file("in") == ratings
-    expect run_command("compile in -o x/out").exit_code == 3
+    expect read_file("r.csv") == ratings
+    expect run_command("compile r.csv -o x/out").exit_code == 3
   })
 }
 
 test "whatever fails, the output file is the old one or the whole new one" with scenarios {
-  with_tool(() => check_all_or_nothing("compile in -o out"))
+  with_ratings(ratings, () => {
+    write_file("out", "old")
+    check_all_or_nothing("compile r.csv -o out")
+  })
 }
 
 test "two runs that save to one file act as if one ran after the other" with scenarios {
-  with_tool(() => check_concurrent("compile in -o out", "compile other -o out"))
+  with_ratings(ratings, () => {
+    write_file("out", "old")
+    write_file("other.csv", ratings.replace("ford", "bridge"))
+    check_concurrent("compile r.csv -o out", "compile other.csv -o out")
+  })
 }
 
 test "a reader that goes away ends the tool with 141" with scenarios {
-  with_tool(() => {
-    process = start_command("compile in")
+  with_ratings(ratings, () => {
+    process = start_command("compile r.csv")
     process.close_output()
     expect process.wait_for_exit(1m) == 141
   })
@@ -201,17 +226,17 @@ test "a reader that goes away ends the tool with 141" with scenarios {
 
 test "bench times the stations in a file, and gives no verdict on a clock that stands still"
     with scenarios {
-  with_tool(() => {
-    result = run_command("bench in")
+  with_ratings(ratings, () => {
+    result = run_command("bench r.csv")
     expect result.exit_code == 0
-    expect result.stdout.starts_with("in: 2 stations, 10 entries\n")
+    expect result.stdout.starts_with("r.csv: 2 stations, 10 entries\n")
     expect result.stdout.contains("unclear")
   })
 }
 
 test "a wrong option exits with 2" with scenarios {
-  with_tool(() => {
-    result = run_command("compile in --method fast")
+  with_ratings(ratings, () => {
+    result = run_command("compile r.csv --method fast")
     expect result.exit_code == 2 and result.stdout == ""
   })
 }
@@ -219,7 +244,7 @@ test "a wrong option exits with 2" with scenarios {
 // Names this long make a batch of each station, and one station's text too large to hold.
 fn large_network() -> (Text, Text) {
   var input: Text = header
-  var expected: Text = "station,stage_mm,discharge_lps,starts_segment\n"
+  var expected: Text = listing_header
   for i in 1..=20 {
     name = "{i}".pad_end(50_000, 'n')
     top = if i == 12 { 99 } else { 4 + i % 3 }
@@ -234,9 +259,9 @@ fn large_network() -> (Text, Text) {
 
 test "the tables of many batches come out in order" with scenarios {
   (input, expected) = large_network()
-  scenarios.run(main, autostart: false, files: [("in", input)], () => {
-    expect run_command("compile in") == CommandResult { stdout: expected }
-    expect run_command("compile in -o out") == CommandResult {}
+  with_ratings(input, () => {
+    expect run_command("compile r.csv") == CommandResult { stdout: expected }
+    expect run_command("compile r.csv -o out") == CommandResult {}
     expect read_file("out") == expected
   })
 }
@@ -282,8 +307,8 @@ test "any network gets tables that keep the rules, or none at all if a station c
   stations = List.filled_by(rng.between(1, 3), _ => odd_segments(rng.below(1 << 40)))
   input = ratings_file(stations, rng.chance(0.5))
   method = if rng.chance(0.5) { "direct" } else { "incremental" }
-  scenarios.run(main, autostart: false, files: [("in", input)], () => {
-    result = run_command("compile in --method {method}")
+  with_ratings(input, () => {
+    result = run_command("compile r.csv --method {method}")
     if result.exit_code == 0 {
       expect_tables(stations, result.stdout)
     } else {
@@ -294,11 +319,8 @@ test "any network gets tables that keep the rules, or none at all if a station c
 }
 
 test "show prints a file's table as compile prints that station alone" with scenarios {
-  with_tool(() => {
-    write_file(
-      "r.csv",
-      header + "\"a, \"\"b\"\"\",-0.001,0,2,-1,1\n\"a, \"\"b\"\"\",0,0.001,3,-1,1\n",
-    )
+  input = header + "\"a, \"\"b\"\"\",-0.001,0,2,-1,1\n\"a, \"\"b\"\"\",0,0.001,3,-1,1\n"
+  with_ratings(input, () => {
     write_file("f.dtb", model.file_bytes("a, \"b\"", -1, [1998, 3000, 3003], [-1, 0]))
     expect run_command("show f.dtb")
       == CommandResult { stdout: run_command("compile r.csv").stdout }
@@ -306,8 +328,8 @@ test "show prints a file's table as compile prints that station alone" with scen
 }
 
 test "show prints no table for a file that's damaged, or can't be read" with scenarios {
-  with_tool(() => {
-    write_file("lock.dtb", each("DTB1 is not a whole table\n", ""))
+  with_ratings("", () => {
+    write_file("lock.dtb", each(not_a_table, ""))
     expect run_command("show lock.dtb")
       == CommandResult { exit_code: 1, stderr: "discharge: lock.dtb is damaged\n" }
     expect run_command("show x")
@@ -335,23 +357,10 @@ const first_export = """
 
 const not_a_table = "DTB1 is not a whole table\n"
 
-fn with_ratings(input: Str, scene: fn()) {
-  scenarios.run(
-    main,
-    autostart: false,
-    files: [("r.csv", input), ("out/lock.dtb", not_a_table)],
-    scene,
-  )
-}
-
-fn files_in(folder: Str) -> List<Text> {
-  paths = main_host().edit_disk(disk => disk.files.keys())
-  paths.filter_map(path => path.strip_prefix("{folder}/").map(name => copy name)).sorted()
-}
-
 test "export saves a file for each station, which show reads, and leaves other files alone"
     with scenarios {
   with_ratings(first_ratings, () => {
+    write_file("out/lock.dtb", not_a_table)
     expect run_command("export r.csv -o out") == CommandResult { stdout: first_export }
     expect files_in("out")
       == ["Ch%C3%A2teau%2C%20Old.dtb", "ford.dtb", "lock.dtb", "mill.dtb", "weir_2.dtb"]
@@ -463,6 +472,7 @@ test "export stops with 3 at a file that can't be saved" with scenarios {
 
 test "export saves nothing if one of its files would overwrite the ratings" with scenarios {
   with_ratings("", () => {
+    write_file("out/lock.dtb", not_a_table)
     write_file("out/mill.dtb", first_ratings)
     expect run_command("export out/mill.dtb -o out") == CommandResult {
       exit_code: 2,
@@ -475,11 +485,15 @@ test "export saves nothing if one of its files would overwrite the ratings" with
 }
 
 test "whatever fails, a station's file is the old one or the whole new one" with scenarios {
-  with_ratings(header + "lock,0,0.004,100,0,1\n", () => check_all_or_nothing("export r.csv -o out"))
+  with_ratings(header + "lock,0,0.004,100,0,1\n", () => {
+    write_file("out/lock.dtb", not_a_table)
+    check_all_or_nothing("export r.csv -o out")
+  })
 }
 
 test "two exports of one station act as if one ran after the other" with scenarios {
   with_ratings(header + "lock,0,0.004,100,0,1\n", () => {
+    write_file("out/lock.dtb", not_a_table)
     write_file("other.csv", header + "lock,0,0.002,300,0,1\n")
     check_concurrent("export r.csv -o out", "export other.csv -o out")
   })
@@ -500,6 +514,7 @@ test "verify says of each station's file whether it's still right, and changes n
     """
   with_ratings(first_ratings, () => {
     _ = run_command("export r.csv -o out")
+    write_file("out/lock.dtb", not_a_table)
     write_file("new.csv", later)
     before = main_host().edit_disk(disk => copy disk.files)
     expect run_command("verify new.csv out") == CommandResult {
@@ -571,6 +586,7 @@ test "a reader that goes away ends export, show and verify with 3" with scenario
 
 test "verify sees the old file or the new one while an export runs" with scenarios {
   with_ratings(header + "lock,0,0.004,100,0,1\n", () => {
+    write_file("out/lock.dtb", not_a_table)
     check_concurrent("export r.csv -o out", "verify r.csv out")
   })
 }
@@ -765,23 +781,6 @@ test "with three figures too, a station's file has the table that compile prints
   })
 }
 
-const whole_mill =
-  header + "mill,0,0.002,100,0,1\nmill,0.002,0.004,100,0,1\nmill,0.004,0.006,100,0,1\n"
-
-// Each command has to report just this problem, and leave the files of an earlier export alone.
-fn expect_stopped(input: Str, problem: Str) {
-  refusal = CommandResult { exit_code: 1, stderr: "discharge: r.csv:{problem}\n" }
-  with_ratings(input, () => {
-    expect run_command("export - -o out", input: whole_mill).exit_code == 0
-    before = main_host().edit_disk(disk => copy disk.files)
-    for command in ["export r.csv -o out", "verify r.csv out", "compile r.csv"] {
-      expect run_command(command) == refusal
-    }
-
-    expect main_host().edit_disk(disk => copy disk.files) == before
-  })
-}
-
 const no_letter = "station has to be a name, with at least one letter or digit"
 
 test "a ditto mark that a spreadsheet has saved isn't a station's name" with scenarios {
@@ -789,7 +788,7 @@ test "a ditto mark that a spreadsheet has saved isn't a station's name" with sce
 }
 
 test "a logger's file for a ditto mark is damaged" with scenarios {
-  with_tool(() => {
+  with_ratings("", () => {
     write_file("%22.dtb", model.file_bytes("\"", 2, [200, 300, 400], [2]))
     expect run_command("show %22.dtb")
       == CommandResult { exit_code: 1, stderr: "discharge: %22.dtb is damaged\n" }
