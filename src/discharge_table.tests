@@ -1,3 +1,4 @@
+import ./figures { Figures }
 import ./fixtures { coarse_segments, extreme_segment, line, odd_segments }
 import ./model
 
@@ -32,19 +33,36 @@ test "a dip is found wherever it is" {
   expect has_dip(entries)
 }
 
-test "a rating gets a table that keeps the rules, unless there's no such table" (seed: Int) {
-  segments = odd_segments(seed)
-  rating = Rating(segments) catch _ {
-    expect not model.has_table(segments)
+fn expect_table_or_none(segments: [Segment], figures: Figures) {
+  rating = Rating(segments, figures) catch _ {
+    expect not model.has_table(segments, figures)
     return
   }
 
   for method in Method.all {
-    model.expect_rules(segments, compile(rating, method).entries)
-  }
+    entries = compile(rating, method).entries
+    model.expect_rules(segments, entries, figures)
 
-  // `direct.fill` has a tested claim of this, but these runs are too long for it to be tried.
-  for i, segment in segments {
+    // The figures make no difference under 1,000.
+    for i, whole in compile(Rating(segments), method).entries {
+      expect if whole < 1000 { entries[i] == whole } else { entries[i] >= 1000 }
+    }
+  }
+}
+
+test "a rating gets a table that keeps the rules, unless there's no such table" (seed: Int) {
+  expect_table_or_none(odd_segments(seed), each(Figures.all, Figures.three))
+}
+
+// These segments are short, so this test can also try `direct.fill`'s claims on every one.
+test "so does one that rises and drops where three figures are furthest apart" (seed: Int) {
+  expect_table_or_none(coarse_segments(seed), each(Figures.all, Figures.three))
+}
+
+// `direct.fill` has a tested claim of this, but that isn't tried on a run that's too long.
+test "the direct compiler's powers are as if each were raised in full" (seed: Int) {
+  rating = Rating(odd_segments(seed)) catch _ { return }
+  for i, segment in rating.segments {
     quick = unlevelled(rating, :direct, i)
     var plain = List.filled(quick.size, u32(0))
     direct.plain_fill(segment.curve, segment.from, edit plain)
@@ -60,25 +78,6 @@ test "a drop is levelled at an entry of three figures" {
   // 2,017 is nearest to 2020, but that's too far above 2,005.
   lowered = Rating([line(0, 2, 2000.0, 17.0), line(2, 4, 2005.0, 6.0)], :three)
   expect compile(lowered, method).entries == [2000, 2010, 2010, 2010, 2020]
-}
-
-test "a rating gets a table of three figures that keeps the rules, unless there's none" (
-  seed: Int,
-) {
-  for segments in [odd_segments(seed), coarse_segments(seed)] {
-    rating = Rating(segments, :three) catch _ {
-      expect not model.has_table(segments, :three)
-      continue
-    }
-
-    for method in Method.all {
-      entries = compile(rating, method).entries
-      model.expect_rules(segments, entries, :three)
-      for i, whole in compile(Rating(segments), method).entries {
-        expect if whole < 1000 { entries[i] == whole } else { entries[i] >= 1000 }
-      }
-    }
-  }
 }
 
 test "from 1,000 up, either compiler gives the three figures that are nearest the curve" (

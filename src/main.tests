@@ -7,7 +7,7 @@ import server/scenarios {
   run_command, start_command, write_file,
 }
 import ./figures { Figures }
-import ./fixtures { coarse_segments, odd_segments }
+import ./fixtures { coarse_segments, odd_segments, pick }
 import ./model
 import ./rating { Segment }
 import ./sheets { header }
@@ -281,7 +281,25 @@ fn ratings_file(stations: [List<Segment>], is_interleaved: Bool) -> Text {
   header + rows.sorted_by(row => row.0).map(row => row.1).join("")
 }
 
-fn expect_tables(stations: [List<Segment>], text: Str, figures: Figures = :all) {
+// A made-up network, with its file and the options to compile it by.
+data Trial { stations: List<List<Segment>>, input: Text, options: Text }
+
+fn any_trial(seed: Int, figures: Figures) -> Trial {
+  var rng = random.new(seed)
+  stations = List.filled_by(rng.between(1, 3), _ => {
+    is_coarse = figures is :three and rng.chance(0.5)
+    if is_coarse { coarse_segments(rng.below(1 << 40)) } else { odd_segments(rng.below(1 << 40)) }
+  })
+
+  method = pick(edit rng, ["--method direct", "--method incremental"])
+  Trial {
+    input: ratings_file(stations, rng.chance(0.5)),
+    stations,
+    options: if figures is :three { "{method} --three-figures" } else { method },
+  }
+}
+
+fn expect_tables(stations: [List<Segment>], text: Str, figures: Figures) {
   rows = csv.rows(text, ',')
   var at = 1
   for station, segments in stations {
@@ -303,17 +321,15 @@ fn expect_tables(stations: [List<Segment>], text: Str, figures: Figures = :all) 
 test "any network gets tables that keep the rules, or none at all if a station can't have one" (
   seed: Int,
 ) with scenarios {
-  var rng = random.new(seed)
-  stations = List.filled_by(rng.between(1, 3), _ => odd_segments(rng.below(1 << 40)))
-  input = ratings_file(stations, rng.chance(0.5))
-  method = if rng.chance(0.5) { "direct" } else { "incremental" }
+  figures = each(Figures.all, Figures.three)
+  Trial { stations, input, options } = any_trial(seed, figures)
   with_ratings(input, () => {
-    result = run_command("compile r.csv --method {method}")
+    result = run_command("compile r.csv {options}")
     if result.exit_code == 0 {
-      expect_tables(stations, result.stdout)
+      expect_tables(stations, result.stdout, figures)
     } else {
       expect result.exit_code == 1 and result.stdout == ""
-      expect stations.any(segments => not model.has_table(segments))
+      expect stations.any(segments => not model.has_table(segments, figures))
     }
   })
 }
@@ -593,28 +609,31 @@ test "verify sees the old file or the new one while an export runs" with scenari
 
 test "any station that compiles alone gets a file with that table, which is ok" (seed: Int)
     with scenarios {
-  var rng = random.new(seed)
-  stations = List.filled_by(rng.between(1, 3), _ => odd_segments(rng.below(1 << 40)))
-  input = ratings_file(stations, rng.chance(0.5))
-  method = if rng.chance(0.5) { "direct" } else { "incremental" }
+  Trial { stations, input, options } = any_trial(seed, each(Figures.all, Figures.three))
   with_ratings(input, () => {
-    exported = run_command("export r.csv -o new --method {method}")
+    exported = run_command("export r.csv -o new {options}")
     var statuses: Text = "station,status\n", exit_code = 0
     for i in 0..stations.size {
-      rows = input.lines().filter(row => row.starts_with("s{i},")).join("\n")
-      alone = run_command("compile - --method {method}", input: header + rows)
+      own = header + input.lines().filter(row => row.starts_with("s{i},")).join("\n")
+      alone = run_command("compile - {options}", input: own)
       if alone.exit_code == 0 {
         expect run_command("show new/s{i}.dtb") == alone
         statuses.add("s{i},ok\n")
-      } else {
-        expect read_file_bytes("new/s{i}.dtb") is none
-        exit_code = 1
+        continue
       }
+
+      expect read_file_bytes("new/s{i}.dtb") is none
+      exit_code = 1
+
+      // `verify` lists a station that's only withheld for three figures.
+      if run_command("compile -", input: own).exit_code == 0 { statuses.add("s{i},missing\n") }
     }
 
-    stderr = run_command("compile r.csv").stderr
-    expect exported.exit_code == exit_code and exported.stderr == stderr
-    expect run_command("verify r.csv new") == CommandResult { exit_code, stdout: statuses, stderr }
+    compiled = run_command("compile r.csv {options}")
+    expect exported.exit_code == exit_code and compiled.exit_code == exit_code
+    expect exported.stderr == compiled.stderr
+    expect run_command("verify r.csv new")
+      == CommandResult { exit_code, stdout: statuses, stderr: run_command("compile r.csv").stderr }
   })
 }
 
@@ -681,24 +700,6 @@ test "a drop that three figures can't cross is refused, but only with the option
   })
 }
 
-test "any network gets three figures that keep the rules, or no tables if a station can't" (
-  seed: Int,
-) with scenarios {
-  var rng = random.new(seed)
-  stations = [odd_segments(seed), coarse_segments(seed)]
-  input = ratings_file(stations, rng.chance(0.5))
-  method = if rng.chance(0.5) { "direct" } else { "incremental" }
-  with_ratings(input, () => {
-    result = run_command("compile r.csv --three-figures --method {method}")
-    if result.exit_code == 0 {
-      expect_tables(stations, result.stdout, :three)
-    } else {
-      expect result.exit_code == 1 and result.stdout == ""
-      expect stations.any(segments => not model.has_table(segments, :three))
-    }
-  })
-}
-
 test "export saves three figures, which show and verify read as any other file" with scenarios {
   input = header + """
     mill,0.5,0.503,27.3,0.1,2
@@ -760,24 +761,6 @@ test "the help describes --three-figures" with scenarios {
   with_ratings("", () => {
     help = run_command("{each("compile", "export")} --help").stdout
     expect help.contains("--three-figures") and help.contains("three significant figures")
-  })
-}
-
-test "with three figures too, a station's file has the table that compile prints" (seed: Int)
-    with scenarios {
-  var rng = random.new(seed)
-  segments = if rng.chance(0.5) { odd_segments(seed) } else { coarse_segments(seed) }
-  options = "--three-figures --method {if rng.chance(0.5) { "direct" } else { "incremental" }}"
-  with_ratings(ratings_file([segments], false), () => {
-    compiled = run_command("compile r.csv {options}")
-    exported = run_command("export r.csv -o new {options}")
-    expect exported.exit_code == compiled.exit_code and exported.stderr == compiled.stderr
-    if compiled.exit_code == 0 {
-      expect run_command("show new/s0.dtb") == compiled
-      expect run_command("verify r.csv new") == CommandResult { stdout: "station,status\ns0,ok\n" }
-    } else {
-      expect read_file_bytes("new/s0.dtb") is none
-    }
   })
 }
 

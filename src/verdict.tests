@@ -1,5 +1,6 @@
 import random
 import ./discharge_table { Method }
+import ./figures { Figures }
 import ./fixtures { coarse_segments, extreme_segment, line, odd_segments }
 import ./model { file_bytes }
 import ./rating { Segment }
@@ -51,19 +52,10 @@ test "an entry may be exactly at the tolerance, and no further" {
   }
 }
 
-test "what either compiler makes is ok" (seed: Int) {
-  for segments in [odd_segments(seed), [extreme_segment(seed)]] {
-    rating = Rating(segments) catch _ { continue }
-    for method in Method.all {
-      file = logger_file.encode("a", discharge_table.compile(rating, method))
-      expect status_for(segments, file) == :ok
-    }
-  }
-}
-
-test "a table of three figures is ok too" (seed: Int) {
-  for segments in [odd_segments(seed), coarse_segments(seed)] {
-    rating = Rating(segments, :three) catch _ { continue }
+test "what either compiler makes is ok, with any figures" (seed: Int) {
+  figures = each(Figures.all, Figures.three)
+  for segments in [odd_segments(seed), coarse_segments(seed), [extreme_segment(seed)]] {
+    rating = Rating(segments, figures) catch _ { continue }
     for method in Method.all {
       file = logger_file.encode("a", discharge_table.compile(rating, method))
       expect status_for(segments, file) == :ok
