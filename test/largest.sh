@@ -1,10 +1,11 @@
 #!/bin/sh
 # Compiles the widest rated range, up to nearly the largest flow, and a network of many stations.
 set -eu
-check_rules=$(dirname "$0")/check_rules.awk
+here=$(dirname "$0")
+check_rules=$here/check_rules.awk
 header=station,from_m,to_m,coefficient,offset_m,exponent
 
-printf '%s\n' $header w,-10000,9000,1.41,-10000,1.5 w,9000,10000,28.356,-10000,1.196 > widest.csv
+cp "$here/widest.csv" .
 "$PROGRAM" compile widest.csv --method incremental | awk -f "$check_rules" widest.csv -
 [ "$("$PROGRAM" compile widest.csv --method direct | wc -l)" -eq 20000002 ]
 

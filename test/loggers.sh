@@ -1,9 +1,9 @@
 #!/bin/sh
 # Exports the widest rated range and a network of 2,000 stations, and reads the files back.
 set -eu
-header=station,from_m,to_m,coefficient,offset_m,exponent
+here=$(dirname "$0")
 
-printf '%s\n' $header w,-10000,9000,1.41,-10000,1.5 w,9000,10000,28.356,-10000,1.196 > widest.csv
+cp "$here/widest.csv" .
 "$PROGRAM" export widest.csv -o widest --method incremental > saved
 [ "$(wc -c < widest/w.dtb)" -eq $((20 + 4 * 20000001 + 4 * 2 + 1 + 4)) ]
 [ "$("$PROGRAM" show widest/w.dtb | cksum)" = \
@@ -11,7 +11,7 @@ printf '%s\n' $header w,-10000,9000,1.41,-10000,1.5 w,9000,10000,28.356,-10000,1
 "$PROGRAM" verify widest.csv widest > statuses
 printf '%s\n' station,status w,ok | cmp - statuses
 
-awk -f "$(dirname "$0")/national.awk" | awk '/-002000,/ { done = 1 } !done' > many.csv
+awk -f "$here/national.awk" | awk '/-002000,/ { done = 1 } !done' > many.csv
 "$PROGRAM" export many.csv -o many > saved
 [ "$(ls -A many | wc -l)" -eq 2000 ]
 "$PROGRAM" verify many.csv many > statuses

@@ -2,9 +2,8 @@
 # Rounds the widest rated range, up to nearly the largest flow, and the national network.
 set -eu
 here=$(dirname "$0")
-header=station,from_m,to_m,coefficient,offset_m,exponent
 
-printf '%s\n' $header w,-10000,9000,1.41,-10000,1.5 w,9000,10000,28.356,-10000,1.196 > widest.csv
+cp "$here/widest.csv" .
 options="--three-figures --method incremental"
 "$PROGRAM" compile widest.csv $options | awk -v three=1 -f "$here/check_rules.awk" widest.csv -
 "$PROGRAM" export widest.csv -o widest $options > saved
