@@ -34,7 +34,7 @@
   that isn't enough, and then as little as possible. With `--three-figures` the level has three
   figures, and a refusal says so if they're the cause.
 - `--three-figures` rounds the curve's discharge, and not its whole litre, so 1,234.6 L/s reads 1230
-  by either method.
+  by either method. One that's exactly halfway may go either way.
 
 ### Reading the ratings
 - Columns may be in any order, and other columns are ignored, as are spaces around a cell. That's
@@ -48,20 +48,24 @@
 - A name has no control characters, and no spaces at its ends. The letter or digit that it needs may
   be any of Unicode's, such as `川` or `Ⅳ`, but not an invisible letter, or a modifier letter such as
   the ditto marks `ʺ` and `々`. `show` accepts a name of any length.
+- To tell if names look alike, Unicode's Default_Ignorable_Code_Point characters are dropped, the
+  rest is composed (NFC), and each run of Unicode spaces is one plain space, with none at the ends.
+  A name that's spelled one way is printed that way.
 
 ### What's reported
-- Each bad row is reported. So is one problem with each station's rating, unless the station has a
-  bad row or a name that looks like another.
+- Each bad row is reported, at its first line. So is one problem with each station's rating, unless
+  the station has a bad row or a name that looks like another.
 - A bad row's station can't be told in two cases, which both stop everything. They differ in whether
   a gap is reported between the rows of a station on either side.
   - The row may be any station's. It isn't valid CSV, has the wrong number of cells, has no good
-    name, or has one of README.md's slips, as the header can too. It may fill the gap, which isn't
-    reported.
+    name, or has one of README.md's slips. It may fill the gap, which isn't reported.
   - The row names its station, but quotes have taken a comma and a line break into one of the six
     columns, so it may hide part of another station's row. The gap is reported.
 - A shifted row's name reads as a number if it could be a number's cell, such as `-0.5` or `1e3`. A
   good row vouches only for the same spelling, but does so even if its rating is refused.
-- Rows below a second header are read in the first one's order, to report their problems.
+- A header whose quotes have taken in rows is bad, as any other row would be.
+- A second header may have a byte-order mark. The rows below it are read in the first one's order,
+  to report their problems.
 - Of names that look alike, each later spelling is reported once, at the line where it first
   appears, with the line of the earliest. A row with a bad number counts as a spelling.
 - A problem with a file's name is reported once, at the station's first line, after any other
@@ -79,4 +83,5 @@
   whether it's a station's file for `verify` or RATINGS for `export`, so that exits with 2.
 - To `verify`, every file is `missing` if DIR is. A file that's there but can't be read exits with
   2, and no row is printed.
+- `bench` leaves out the time to read the ratings, and the disk's.
 - If their reader goes away, `export`, `show` and `verify` exit with 3, and `compile` with 141.

@@ -1,107 +1,144 @@
 # Discharge Table Compiler
 
-Compiles river gauges' segmented power-law ratings into lookup tables for field loggers, with one
-integer discharge, in litres per second, for every millimetre of stage.
+This program turns river gauges' ratings into lookup tables for field loggers. A rating gives the
+discharge as a power law of the stage, in segments, and a logger can't evaluate powers. So each
+logger gets a table with one whole number of litres per second for every millimetre of stage.
+
+Every table has to keep four rules, and a rating that can't keep them is refused.
+1. Entries never decrease as the stage rises. A small drop between two segments is levelled.
+2. Every entry is within the *tolerance* of the curve: half a percent, or 1 L/s if that's more.
+3. There's exactly one entry for each millimetre of the rated range.
+4. Each segment's entries start at its declared breakpoint, and no sooner.
+
+## From ratings to loggers' files
+
+Build the program first, from the top of this project.
 
     stet build -o tmp/discharge
-    tmp/discharge compile examples/ratings.csv
-    tmp/discharge compile examples/ratings.csv --method incremental -o tmp/tables.csv
-    tmp/discharge compile examples/ratings.csv --three-figures
-    tmp/discharge export examples/ratings.csv -o tmp/loggers
-    tmp/discharge show tmp/loggers/mill-weir.dtb
-    tmp/discharge verify examples/ratings.csv tmp/loggers
-    tmp/discharge bench
-    tmp/discharge bench examples/ratings.csv
 
-## Ratings in, tables out
+Write the ratings as a CSV file with a row for each segment. From `from_m` up to `to_m`, the
+discharge in m³/s at a stage of h metres is `coefficient × (h − offset_m) ^ exponent`. Each segment
+starts where its station's previous one ends.
 
-The input is a CSV file, or `-` for standard input, with a row for each segment of one station or of
-a whole network. From `from_m` up to `to_m`, the discharge in m³/s at a stage of h metres is
-`coefficient × (h − offset_m) ^ exponent`. Each segment starts where its station's previous one
-ends. Blank rows, such as a spreadsheet's `,,,,,`, are skipped.
-
+    $ cat examples/ratings.csv
     station,from_m,to_m,coefficient,offset_m,exponent
     mill-weir,0.000,0.300,1.38,0,2.5
     mill-weir,0.300,0.900,2.147,0.2,1.5
+    town-bridge,0.150,0.620,8.42,0.18,2.31
+    town-bridge,0.620,2.400,11.07,0.3,1.904
+    town-bridge,2.400,5.200,31.72,1.25,2.57
 
-The output has each station's table in turn. The last column has a segment's number where it starts.
+`export` saves a file for each station's logger, and reports any problem with its line number.
 
+    $ tmp/discharge export examples/ratings.csv -o tmp/loggers
+    station,file,crc32
+    mill-weir,mill-weir.dtb,f4634f2e
+    town-bridge,town-bridge.dtb,190361ea
+
+`verify` checks each file against the ratings. Run it again whenever they change.
+
+    $ tmp/discharge verify examples/ratings.csv tmp/loggers
+    station,status
+    mill-weir,ok
+    town-bridge,ok
+
+`show` prints the table in a file. These are the rows where the weir's second segment starts.
+
+    $ tmp/discharge show tmp/loggers/mill-weir.dtb | sed -n '1p;301,303p'
     station,stage_mm,discharge_lps,starts_segment
-    mill-weir,0,0,1
-    ...
     mill-weir,299,67,
     mill-weir,300,68,2
     mill-weir,301,69,
 
-If a segment starts a little below the flow that came before, the table stays level across the
-drop. If that can't be done within the tolerance, the rating is refused. Problems are reported by
-line, and if there's any, `compile` writes no table. [NOTES.md](NOTES.md) has the details.
+Before you load the loggers, look over the ratings for [what isn't noticed](#what-isnt-noticed).
 
-A file is also refused if two names *look alike*, since that would cut a station into two partial
-tables. They do if they differ, but are the same once invisible characters are dropped (Unicode's
-Default_Ignorable_Code_Point), accents are composed (NFC), and each run of Unicode spaces is one
-plain space, with none at the ends. That's the limit: another case, a misspelling or a letter from
-another alphabet still makes another station. A name that's spelled one way is printed that way.
+## What's proved, and what's only tested
 
-The exit code is 1 for a refused rating, a withheld station or a file that isn't right, 2 for a
-wrong option or unreadable input, and 3 if the output can't be written.
+The proofs take Stet's libraries as given, and start from the segments as they were read. So they
+can't tell if a slip has cost a station a row. "The curve" is the flow that the program works out in
+floating point. It's only tested that this is the power law, to twelve digits.
 
-## Slips that stop everything
+These things are **proved**, for both compilers, with or without `--three-figures`.
+- Only an accepted rating gets a table, and compiling it always ends without a panic.
+- A rating whose segments join, and whose flows are within the limit, is refused only if no table
+  with the figures asked for could keep the rules without the last billionth of the tolerance.
+- Every table keeps rules 1, 3 and 4. Each entry comes from its own segment's curve, and is only
+  moved to stay level with the one before it, or to let a later segment start within the tolerance.
+- In a table of three figures, no entry has more than three significant figures.
+- What `compile -o` saves, and what `show` prints, is the header and then each table once, in order,
+  with a row for each entry. Listing can't panic, short of more text than any memory could hold.
+- No two of `compile`'s tables have names that are the same, or that the program finds alike.
+- Whatever `export` saves at a station's path has the layout below, with that station's name and
+  whole table. The files' names that it works out differ by more than case, and fit in 200 bytes.
+- A damaged file is never read as a table, any other is read as what it holds, and reading never
+  panics. A good file that's cut short, or has any one byte changed, is damaged.
+- A file is judged `ok` if it isn't damaged, has the station's name and keeps the four rules for
+  its rating, and never otherwise. Here the tolerance is a trillionth wider, to allow for rounding.
+- `verify` changes no file.
 
-These make a row bad, and its station can't be told. So `compile`, `export` and `verify` only report
-the problems, and no file is saved or replaced.
-- **A mark for a name.** A name needs at least one letter or digit, of any script. A logger's file
-  whose name has none is damaged. One is enough, so `-do-` is a name.
-- **Rows inside quotes.** CSV reads all that's between two bare ditto marks (`"`) as one cell. So a
-  row that spans several lines is bad if two or more of them, each split at every comma, have a
-  number in all five numbers' columns. It's also bad if two of them each have a bare mark for a
-  cell, and are otherwise whole rows. It's reported at its first line. Other notes of several lines
-  are accepted, so other stray quotes can still hide a row if its numbers, or those of the row that
-  takes it in, are mistyped, are quoted or come after a quoted comma.
-- **A second header,** as joining two files leaves, since the rows below it may have their columns
-  in another order. That's any later row that has the six columns' names, in any order, with or
-  without a byte-order mark. A row that misspells one of them, or has it in another case, is just a
-  bad row. Rows that are added with no header are read by the first one's order.
-- **A row that has lost its name,** as when a spreadsheet shifts the cells left. That's a bad row
-  whose name reads as a number, and is on no good row. Numbers such as `39001` are still good names,
-  and any other bad row withholds just the station that it names. So a shifted row can still cut its
-  station short if what takes the name's place is a word or another station's number, or if numbers
-  from a later column make it a good row.
+These are **proved on a condition that's only tested**.
+- Rule 2 holds *if the powers are accurate*. That means that each curve rises, and that a compiler's
+  entries start out within the tolerance, or within half a litre plus 0.011% if they're to be
+  rounded. Then an exported file with a good name is `ok`, too, and from 1,000 up, rounding gives
+  the three figures nearest the curve, before any levelling.
+- The direct compiler's entries are as if every power were raised in full, *if its quick powers are
+  within their margin, and rounding gives the nearest litre*.
+- `compile` prints what it would save, *if each batch of tables passes between the cores unchanged*.
+  That a batch is the next one is checked each time that one is printed.
 
-## What isn't noticed
+The rest is **only tested**, mostly on generated files or against a slow model. That includes:
+- reading each row as its own station's segment, skipping blank rows and spaces, and reporting each
+  bad row and slip at the right line;
+- which names are good, and which look alike;
+- that a problem makes `compile` refuse the whole file, or `export` withhold just the right
+  stations, and that `export` saves each of the others under the name worked out for it;
+- that `verify` opens the right files and tells its other statuses apart, and the rows that it and
+  `export` print;
+- that `--three-figures` asks for those tables, and changes no entry under 1,000 at a drop;
+- that the text reaches its output and never overwrites the ratings, and that a saved file is the
+  old one or the whole new one, despite a kill, a power loss or a failing disk;
+- that the cores never wait for each other forever;
+- the command line, the exit codes and the bench.
 
-None of these gets a message of its own, so check for them by eye.
-- **A misspelled name, or a word such as "ditto",** makes another station. If that row was the top
-  or bottom segment, the real station gets a partial table.
-- **Ratings that are cut short.** A file that has lost its last rows, or the last digits of its last
-  number, is read as it stands.
-- **Ratings that never flow.** An offset that's typed in millimetres can give a table of zeros.
-- **A file left in DIR by a removed or renamed station.** `export` leaves it, and `verify` doesn't
-  list it. If only the name's case has changed, the two files can clash on a memory card.
-- **An unrounded file kept by a station that `--three-figures` withholds.** `export` reports the
-  station, but `verify` calls its old file `ok`, since it doesn't look at the figures.
+`stet prove --thorough` checks the proofs, and `stet test --thorough --scripts` runs the tests.
 
-## Three significant figures
+## Reference
 
-`--three-figures` makes `compile` and `export` round each discharge to three significant figures,
-still in whole litres per second, by either method. So 1,996.2 L/s reads 2000, and 1,234,567 reads
-1230000. Entries under 1,000 don't change, and a discharge that's exactly halfway may go either way.
+You don't need this part to get started. [NOTES.md](NOTES.md) has the finer rules.
 
-The tables still never decrease, and stay within the tolerance. So a rating is refused if it has a
-drop that no entry of three figures can cross, such as from 1,006 L/s to 1,004, even though it's
-accepted without the option. Nothing in a logger's file says that the option was used, and `show`,
-`verify` and `bench` don't take it.
+### Commands
 
-## A file for each logger
+RATINGS is a CSV file, or `-` for standard input. Its blank rows are skipped.
+- `compile RATINGS` prints every station's table as `show` does, or saves them with `-o FILE`. If
+  there's any problem, it writes no table.
+- `export RATINGS -o DIR` creates DIR if needed, replaces each station's file whole, and leaves
+  other files alone. It *withholds* a station that has a bad row, a refused rating or a name that
+  looks like another, or whose file's name is over 200 bytes or differs only in case from another's.
+  That station keeps its old file, and the others are saved.
+- `verify RATINGS DIR` calls a file `ok`, `stale`, `damaged` or `missing`, for each station that
+  `export` would save without `--three-figures`. A `stale` file is whole, but isn't right for
+  today's rating.
+- `bench [RATINGS]` times both compilers, on made-up networks if there's no file. It calls the
+  speedup worth it if it saves a tenth of the time to make the tables and their text.
 
-`export RATINGS -o DIR` saves each station's table as a file in DIR, which it creates if needed, and
-prints `station,file,crc32` for each. It takes `-`, `--method` and `--three-figures` as `compile`
-does. Each file is replaced whole or not at all, and other files are left alone. A file's name is
-the station's, with each byte other than an ASCII letter, digit, `-` or `_` written as `%XX`, and
-then `.dtb`.
+`compile` and `export` take two more options.
+- `--method incremental` advances each power by additions, and corrects it before it drifts by
+  0.01%. The default, `direct`, raises it for every entry and rounds to the nearest litre. On one
+  server, `incremental` saved 13% on large rivers, and was 15% slower on upland streams.
+- `--three-figures` rounds discharges of 1,000 L/s or more to three significant figures, so 1,996.2
+  reads 2000. It refuses a drop that no such entry can cross, as from 1,006 L/s to 1,004.
 
-A file has these parts, with no padding. Numbers are 32 bits, little-endian, and stages are signed
-millimetres.
+On four cores, 20,000 stations with 140 million entries take about 2 s to compile to a file, 6 s to
+export and under 1 s to verify. `compile` uses up to eight cores, and `STET_CORES` can lower that.
+
+The exit code is 1 for a refused rating, a withheld station or a file that isn't `ok`, 2 for a wrong
+option or unreadable input, and 3 if the output can't be written.
+
+### A logger's file
+
+A file's name is its station's, with each byte other than an ASCII letter, digit, `-` or `_` written
+as `%XX`, and then `.dtb`. It has these parts, with no padding. Numbers are 32 bits, little-endian,
+and stages are signed millimetres.
 1. The letters `DTB1`.
 2. The lowest stage, the number of entries, the number of segments, and the name's length in bytes.
 3. The entries.
@@ -109,156 +146,39 @@ millimetres.
 5. The station's name, in UTF-8.
 6. The CRC-32 (as in zip) of all the bytes before it.
 
-A station is *withheld* if it has a bad row, a refused rating or a name that looks like another, or
-if its file's name is over 200 bytes or differs only in case from another's. Its old file is
-untouched, and the others are still saved. But nothing is saved if a bad row's station can't be
-told, since that row might be any station's top segment.
+A file is *damaged* unless it has exactly that layout, the right checksum, a name and stages that a
+rating could have, entries that never decrease, and segment starts that begin at the lowest stage,
+rise, and stay below the top.
 
-`show FILE` prints a file's table as `compile` prints that station alone. A file is *damaged* unless
-it has exactly that layout, the right checksum, a name and stages that a rating could have, entries
-that never decrease, and segment starts that begin at the lowest stage, rise, and stay below the
-top.
+### Slips, and the limits of the rules on them
 
-`verify RATINGS DIR` prints `station,status` for each station that `export` would save without
-`--three-figures`, and changes no file. It exits with 0 only if no station is withheld and every
-file is `ok`.
+Two names *look alike* if they differ only in invisible characters, in how accents are composed, or
+in the kind and number of spaces between words. Another case or alphabet makes another station.
 
-| Status | The station's file |
-|-|-|
-| `ok` | has its name, range and breakpoints, and every entry is within the tolerance of today's curve |
-| `stale` | isn't damaged, but isn't `ok` |
-| `damaged` | is damaged, as above |
-| `missing` | isn't there |
+A bad row whose station can't be told might be any station's top segment. So it stops everything:
+the problems are reported, and no file is saved. These slips make such a row.
+- **A mark for a name.** A name needs a letter or digit, of any script. One is enough, so `-do-` is
+  a name.
+- **Rows inside quotes.** CSV reads all that's between two bare ditto marks (`"`) as one cell. So a
+  row is bad if two of its lines, split at every comma, have all five numbers in place, or if two
+  are whole rows with a bare mark for a cell. Other stray quotes can still hide a row, if its
+  numbers or those of the row that takes it in are mistyped, quoted or after a quoted comma.
+- **A second header,** as joining two files leaves. That's any later row with the six columns'
+  names, in any order. If it misspells one, or has it in another case, it's just a bad row. Rows
+  that are added with no header are read in the first one's order.
+- **A row that has shifted over its name.** That's a bad row whose name reads as a number, and is on
+  no good row. If a word or another station's number lands in the name's place, the row counts as
+  that station's bad row, and its real station can be cut short. That can also happen if numbers
+  from a later column make it a good row.
 
-## The two compilers
+### What isn't noticed
 
-- `--method direct`, the default, raises the power for every entry, and rounds to the nearest litre.
-  It works to twelve digits, and goes to full precision only if those leave the litre in doubt.
-- `--method incremental` advances it by additions, eight entries side by side, and raises it afresh
-  before it has drifted by 0.01%. So its entries can differ slightly from the direct one's.
-
-`bench` times both on three made-up networks of 200 stations, or on your file. It times the tables
-alone and with their CSV text, leaving out reading the ratings and the disk, and calls the speedup
-worth it if it saves a tenth of the second figure. On one core of an x86-64 server with AVX-512, the
-incremental compiler saved about 13% on large rivers and 5% on lowland ones, and was about 15%
-slower on upland streams. For a network of a million entries, both take about 2.5 ms.
-
-## Speed
-
-`compile` uses up to eight cores, and `STET_CORES` can lower that. These times are for the national
-network that test/national.awk makes, of 20,000 stations and 140 million entries, on four cores of
-that server. They're about the same by either method, and it takes 11 MB of memory.
-
-| The 3.6 GB of tables go to | Time | Most of which is |
-|-|-|-|
-| /dev/null | 0.14 s | compiling and listing |
-| a pipe, or a file by `>` | 1.3 to 1.7 s | the system's copying |
-| a file by `-o`, which syncs it | 2.0 s | the disk |
-
-`--three-figures` makes the first of those about four times as long, and hardly changes the second.
-
-`export` takes about 6 s for that network, most of it in syncing 20,000 files, and `verify` under 1
-s.
-
-## What's proved, and what's tested
-
-A table has to keep *four rules*:
-1. Entries never decrease as the stage rises.
-2. Every entry is within the *tolerance* of the curve: half a percent, or one litre per second if
-   that's more.
-3. There's exactly one entry for each millimetre of the rated range.
-4. Each segment's entries start at its declared breakpoint, and no sooner.
-
-The second is only partly proved, as set out below. Here "the curve" is the flow that `Curve.flow`
-works out in floating point, from the offset rounded to the nanometre. That this is the power law,
-to twelve digits, is only tested.
-
-The proofs take Stet's own libraries as given, and start from the segments as they were read. So
-they can't tell if a stray quote or a misspelled name has cost a station one of its segments.
-
-**Proved** of the ratings:
-- A rating whose segments join, and whose flows are within the limit, is refused only if no table
-  could keep the four rules without the last billionth of the tolerance. With `--three-figures`,
-  that's no table of three figures.
-- Only an accepted rating gets a table.
-- No two of the tables that `compile` writes have names that are the same or look alike. That the
-  program's idea of looking alike is the one described above is only tested.
-
-**Proved** of the tables, by either compiler:
-- Compiling an accepted rating always ends with a table, and never panics.
-- Entries never decrease as the stage rises.
-- There's exactly one entry for each millimetre of the rated range.
-- In a table of three figures, no entry has more than three significant figures, even at a drop.
-- Each segment is marked as starting at its declared breakpoint. From there on, and no sooner, its
-  entries are what the compiler makes of that segment's curve, with any rounding to three figures.
-  An entry is only moved from that to stay level with the one before it, or to let a later segment
-  start within the tolerance.
-
-**Proved** of the text:
-- What `compile -o` saves is the header, and then each station's table once, in order.
-- A table's text has one row for each entry, in order, with the station's name, the stage, the entry
-  and any segment's number. There's nothing else in it.
-- What `show` prints is the header, and then its file's table, in the same form.
-- Listing a table never panics, unless it has more text than any memory could hold.
-
-**Proved** of the loggers' files:
-- Whatever `export` saves at a station's path has exactly the layout above, with that station's name
-  and the whole table that the compiler makes of its rating.
-- The file names that it works out for those stations all differ, and by more than case. None is
-  over 200 bytes.
-- A damaged file is never read as a table, and any other is read as the name and table that it
-  holds. Reading never panics. Which names a rating could have is only tested.
-- A good file that's cut short, or has any one byte changed, is damaged.
-- A file is judged `ok` if it isn't damaged, has the station's name, and keeps the four rules for
-  its rating, and never otherwise. Here the tolerance is a trillionth wider, so that rounding can't
-  fail an entry that's exactly at it.
-- `verify` changes no file.
-
-**Partly proved: the tolerance.** It's only tested that the powers are accurate, since that's beyond
-the prover. *Accurate* means that each curve rises, and that the entries which a compiler first
-works out, with any drift, are within the tolerance. Those that go on to be rounded to three figures
-have to be within half a litre plus 0.011%. Tests try both compilers on segments from all over the
-accepted ranges. If the powers are accurate, it's proved that:
-- Every entry stays within the tolerance of its own segment's curve, even where it's rounded to
-  three figures or the table is levelled across a drop.
-- From 1,000 up, rounding to three figures gives the entry that's nearest the curve, before any
-  levelling.
-- An exported file is `ok`, if its station has a name that a rating could have.
-
-**Proved on other conditions, which are only tested:**
-- The direct compiler's entries are the same as if every power were raised in full. *The condition*
-  is that each twelve-digit power is within its margin of the full one, and that rounding a flow
-  gives the nearest litre. Tests check that on each entry, and compare the two results as well.
-- `compile` prints the same text that it would save with `-o`. *The condition* is that each batch of
-  tables reaches the core that prints it just as another core prepared it. A simulation tests that,
-  with the cores taking turns in many orders.
-
-**Checked as it runs:** before a batch of tables is printed, that it's the next one.
-
-**Only tested:**
-- That each row of the file is read as the segment that it spells and given to its station, that no
-  station is left out, and that each bad row is reported. Tests compare the quick reader with the
-  plain one, on good and damaged files, on every short cell of digits, signs and points, and on the
-  national network. Of the quick reader, it's proved only that it takes one segment from each line
-  that it passes, and that packing them loses none.
-- That a bad row, a refused rating or names that look alike make `compile` refuse the whole file.
-- That names are only refused if they do look alike, and which lines are reported for them.
-- That blank rows change nothing but the line numbers, in good and damaged files, and that plain
-  spaces around cells don't change which lines are reported.
-- That ditto marks, a second header and a shifted row stop everything, and that other names, notes
-  and bad rows don't. Tests make those slips in generated files, and in the national network.
-- That the text reaches the file or standard output. The proofs stop just before it's written.
-- That `export` withholds just the right stations, including both of two that look alike, and the
-  lines reported for them. That it saves each of the others under the name worked out for it.
-- That `verify` opens the right file for each station, and tells `stale`, `damaged` and `missing`
-  apart. The rows that it and `export` print.
-- That `--three-figures` is what asks for a table of three figures, in `compile` and `export` alike,
-  and that it changes no entry under 1,000 at a drop.
-- That the cores never wait for each other forever.
-- That `-o` leaves the old file or the whole new one, despite a kill, a power loss or a failing
-  disk, for `compile` and for `export`.
-- That the tables are never written over the ratings.
-- The command line, the exit codes and the bench.
-
-Tests also run the whole program on generated networks against a slow model of the rules, and the
-built one against awk's powers on millions of entries and the national network's checksums.
+None of these gets a message of its own, so check for them by eye.
+- **A misspelled name, or a word such as "ditto",** makes another station. If that row was the top
+  or bottom segment, the real station gets a partial table.
+- **Ratings that have lost their last rows or digits** are read as they stand.
+- **An offset that's typed in millimetres** can give a table of zeros.
+- **A removed or renamed station's file** stays in DIR, and `verify` doesn't list it. If only the
+  name's case has changed, the two files can clash on a memory card.
+- **A station that `--three-figures` withholds** keeps its unrounded file. `export` reports the
+  station, but `verify` calls the file `ok`, since nothing in it says which figures it has.
