@@ -1,4 +1,5 @@
-// Spots the slips that could cost a station one of its rows. README.md gives their limits.
+// Spots rows inside quotes, and second headers. README.md gives the limits of both. Of its other
+// slips, names.stet spots a mark for a name, and reading.stet a row that has shifted.
 import ./cells { is_number }
 import ./columns { Column, has_column_names }
 import ./csv_rows { CsvRows, rows_of }
@@ -24,7 +25,8 @@ pub fn find_swallowed(row: CsvRows, columns: [Column]) -> Swallowed {
   // after a quoted comma.
   if lines.count(line => is_row_with_ditto_mark(line, columns)) >= 2 { return :whole_rows }
 
-  // Those both need two lines that look whole. This doesn't, but it can't see into a note.
+  // Those need two lines that look whole. This doesn't, but it can't see into a note, and it only
+  // counts against a row that has a bad number.
   if has_row_in_needed_cell(row.cells(), columns) { :part_of_row } else { :nothing }
 }
 
